@@ -1,0 +1,27 @@
+// Receives datagrams of increments. It never replies, so a forged sender can't aim it at anyone.
+import net
+import tasks
+import ./collector { Shared }
+import ./statsd
+
+const max_datagram_size = 65_536
+
+// Runs until it's canceled. If the socket fails, the server stops, since its totals would be stale.
+pub fn run(socket: net.Socket) {
+  var datagram = List<u8>()
+  datagram.reserve(max_datagram_size + 1)
+
+  // Yielding lets readers in during a flood.
+  while tasks.yield_now() {
+    datagram.clear()
+    match Udp.receive(socket, edit datagram, max_datagram_size) {
+      :ok(_, _) => Shared.record_batch(statsd.parse_datagram(datagram))
+      :refused | :timed_out => {}
+      :canceled => return
+      :closed | :malformed => {
+        Log.line("the socket for increments failed")
+        tasks.quit(1)
+      }
+    }
+  }
+}

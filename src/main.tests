@@ -1,0 +1,71 @@
+// These tests run the real main on a simulated network and clock.
+import tasks
+import server/scenarios { checkpoint, send_sigterm, udp_connect_to, write_bytes }
+
+with scenarios
+
+const ingest_port: net.Port = 8125
+
+fn with_server(flags: Str, scenario: fn()) {
+  command_line = "--ingest 127.0.0.1:{ingest_port} --query 127.0.0.1:8090 {flags}"
+  scenarios.run(main, settings: command_line.words().list(), scenario)
+}
+
+// Sends one datagram, which gets no reply.
+fn emit(datagram: Str, sender: Str = "sender") {
+  udp_connect_to(sender, ingest_port)
+  expect write_bytes(sender, datagram, 10ms).bytes().is_empty()
+}
+
+fn reply_to(request: Str, reader: Str = "reader") -> Text {
+  write_bytes(reader, "{request}\n", 1s).bytes().utf8_lossy()
+}
+
+// Returns the lines of a successful reply.
+fn ask(request: Str, reader: Str = "reader") -> List<Text> {
+  reply = reply_to(request, reader)
+  lines = reply.lines().map(line => copy line)
+  expect lines[0] == "OK {lines.size - 1}"
+  lines[1..]
+}
+
+test "increments add up to a total for each metric" {
+  with_server("", () => {
+    emit("orders:2|c\nnonsense\nrefunds:1|c")
+    emit("orders:3|c")
+    expect ask("TOTAL orders") == ["total 5"]
+    expect ask("TOTAL refunds") == ["total 1"]
+    expect reply_to("TOTAL visits") == "ERR unknown_metric\n"
+  })
+}
+
+test "a full collector refuses new metrics, and keeps counting the others" {
+  with_server("--max-metrics 1", () => {
+    emit("orders:2|c\nrefunds:1|c\norders:3|c")
+    expect ask("TOTAL orders") == ["total 5"]
+    expect reply_to("TOTAL refunds") == "ERR unknown_metric\n"
+  })
+}
+
+test "a line that isn't a request closes the connection" {
+  with_server("", () => {
+    reply = write_bytes("reader", "{each("EAT orders", "a".repeat(2000))}\nTOTAL orders\n", 1s)
+    expect reply.bytes() == "ERR bad_request\n" and reply.is_closed()
+  })
+}
+
+test "senders that write at once are all counted" {
+  with_server("", () => {
+    simulate(only: [], () => tasks.each_index(3, i => emit("orders:1|c", "sender-{i}")))
+    expect ask("TOTAL orders") == ["total 3"]
+  })
+}
+
+test "a shutdown doesn't wait for an idle reader" {
+  with_server("", () => {
+    expect reply_to("TOTAL orders") == "ERR unknown_metric\n"
+    since = checkpoint()
+    send_sigterm()
+    expect since.exit_codes() == [0] and checkpoint().at - since.at < 1000
+  })
+}
