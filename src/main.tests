@@ -39,6 +39,16 @@ test "increments add up to a total for each metric" {
   })
 }
 
+test "a total is broken down by a label, with the largest value first" {
+  with_server("", () => {
+    emit("orders:2|c|#region:eu,plan:free\norders:3|c|#plan:paid,region:eu\norders:1|c")
+    emit("orders:7|c|#region:us \"west\"")
+    expect ask("TOTAL orders BY region")
+      == ["total 13", `value "us \"west\"" 7`, `value "eu" 5`, "unlabeled 1"]
+    expect ask("TOTAL orders BY color") == ["total 13", "unlabeled 13"]
+  })
+}
+
 test "a full collector refuses new metrics, and keeps counting the others" {
   with_server("--max-metrics 1", () => {
     emit("orders:2|c\nrefunds:1|c\norders:3|c")

@@ -1,14 +1,13 @@
-// Reads counter increments in StatsD's format, such as `orders:1|c`.
+// Reads counter increments in StatsD's format, with DogStatsD's labels, such as
+// `orders:1|c|#region:eu,plan:free`.
 must not panic
+
+import ./series { Count, Label }
 
 pub const max_line_size = 2048
 pub const max_name_size = 200
 
-// The most that one metric can count in one period.
-pub const max_count = 1_000_000_000_000_000
-
-pub type Count = Int where 0 <= it <= max_count
-pub data Increment { metric: Text, amount: Count }
+pub data Increment { metric: Text, labels: List<Label>, amount: Count }
 
 // The lines of one datagram.
 pub data Batch { increments: List<Increment>, malformed: Size }
@@ -24,12 +23,43 @@ fn parse_name(text: Str) -> Text? {
   }
 }
 
+// A bare name is a label with an empty value.
+fn parse_label(text: Str) -> Label? {
+  (name, value) = text.cut(':')
+  Label { name: try parse_name(name), value: value else "" }
+}
+
+// Returns the labels sorted by name. A name with two values is refused, since a breakdown by it
+// would count the increment twice.
+fn parse_labels(text: Str) -> List<Label>? {
+  var labels = List<Label>()
+  for part in text.split(',') {
+    if not part.is_empty() { labels.push(try parse_label(part)) }
+  }
+
+  labels.sort_by(label => label.name[..])
+  labels.dedup()
+  for i in 1..labels.size {
+    if labels[i - 1].name == labels[i].name { return none }
+  }
+
+  labels
+}
+
 fn parse_line(line: [u8]) -> Increment? {
   if line.size > max_line_size { return none }
   (metric, rest) = (try line.utf8()).cut(':')
-  (amount, kind) = (try rest).cut('|')
-  if kind != "c" { return none }
-  Increment { metric: try parse_name(metric), amount: try Count.of(try amount.parse_digits(10)) }
+  (amount, labels) = match (try rest).split('|').list() {
+    [digits, "c"] => (digits, "")
+    [digits, "c", tags] => (digits, try tags.strip_prefix("#"))
+    else => return none
+  }
+
+  Increment {
+    metric: try parse_name(metric),
+    labels: try parse_labels(labels),
+    amount: try Count.of(try amount.parse_digits(10)),
+  }
 }
 
 // A malformed line doesn't spoil the others, which may be about other metrics.

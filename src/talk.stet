@@ -2,6 +2,7 @@
 import net
 import server/listener
 import ./collector { Shared }
+import ./replies
 
 const max_line_size = 1024
 
@@ -10,11 +11,12 @@ pub const options: listener.Options = listener.Options {
   files_per_connection: 0,
 }
 
-type Request = total(metric: Text)
+type Request = total(metric: Text, by: Text?)
 
 fn parse_request(line: [u8]) -> Request? {
   match (try line.utf8()).words().list() {
-    ["TOTAL", metric] => :total(metric)
+    ["TOTAL", metric] => :total(metric, none)
+    ["TOTAL", metric, "BY", name] => :total(metric, name)
     else => none
   }
 }
@@ -32,9 +34,9 @@ pub fn handle_connection(edit connection: listener.Connection) {
 
 fn answer(request: Request) -> Text {
   match request {
-    :total(metric) => {
-      total = Shared.total(metric) else return "ERR unknown_metric\n"
-      "OK 1\ntotal {total}\n"
+    :total(metric, by) => {
+      series = Shared.series_of(metric) else return "ERR unknown_metric\n"
+      replies.total(series, by)
     }
   }
 }
