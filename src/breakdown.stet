@@ -1,17 +1,24 @@
 // A metric's total, split by the values of one label.
-import ./series { SeriesSet, value_of }
+import ./period { Period }
+import ./series { value_of }
 
 pub data Breakdown { by_value: Map<Text, Int> = Map(), unlabeled: Int = 0 }
 
-pub fn break_down(series: SeriesSet, name: Str) -> Breakdown {
-  var breakdown = Breakdown {}
-  for labels, count in series.counts {
+pub fn total_of(periods: [Frozen<Period>]) -> Int { periods.sum(period => period.series.total) }
+
+fn Breakdown.add_period(edit self, period: Period, name: Str) {
+  for labels, count in period.series.counts {
     if value_of(labels, name) is some(value) {
-      breakdown.by_value.get_or_insert(value, 0) += count
+      @by_value.get_or_insert(value, 0) += count
     } else {
-      breakdown.unlabeled += count
+      @unlabeled += count
     }
   }
+}
+
+pub fn break_down(periods: [Frozen<Period>], name: Str) -> Breakdown {
+  var breakdown = Breakdown {}
+  for period in periods { breakdown.add_period(period.value, name) }
 
   breakdown
 }

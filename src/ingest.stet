@@ -3,11 +3,12 @@ import net
 import tasks
 import ./collector { Shared }
 import ./statsd
+import ./steady_clock { SteadyClock }
 
 const max_datagram_size = 65_536
 
 // Runs until it's canceled. If the socket fails, the server stops, since its totals would be stale.
-pub fn run(socket: net.Socket) {
+pub fn run(socket: net.Socket, clock: SteadyClock) {
   var datagram = List<u8>()
   datagram.reserve(max_datagram_size + 1)
 
@@ -15,7 +16,7 @@ pub fn run(socket: net.Socket) {
   while tasks.yield_now() {
     datagram.clear()
     match Udp.receive(socket, edit datagram, max_datagram_size) {
-      :ok(_, _) => Shared.record_batch(statsd.parse_datagram(datagram))
+      :ok(_, _) => Shared.record_batch(statsd.parse_datagram(datagram), clock.now())
       :refused | :timed_out => {}
       :canceled => return
       :closed | :malformed => {

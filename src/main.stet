@@ -8,15 +8,21 @@ import tasks
 import server/listener
 import ./collector { Collector, Shared }
 import ./ingest
+import ./policy { MetricLimit, PeriodCount, PeriodLength, Policy }
+import ./steady_clock { SteadyClock }
 import ./talk
-
-type MetricLimit = Int where 1 <= it <= 100_000
 
 // Collects counters, and folds away any label that creates too many series.
 data Options is cli.Cli {
   ingest: net.Address,              // where increments arrive, over UDP
   query: net.Address,               // where readers connect, over TCP
+  period: PeriodLength = 1m,        // how long each period is
+  keep: PeriodCount = 60,           // how many periods to keep
   max_metrics: MetricLimit = 1000,  // how many metrics to keep
+}
+
+fn Options.policy(self) -> Policy {
+  Policy { period: @period, keep: @keep, max_metrics: @max_metrics }
 }
 
 // The exit code is 2 for a bad option, and 1 for any other failure.
@@ -24,15 +30,16 @@ fn main() {
   options = cli.read<Options>("label-guard")
   _serving = serving.begin()
   socket = net.listen_udp(options.ingest.host, options.ingest.port)
-  with Shared = Collector(options.max_metrics) {
+  clock = SteadyClock()
+  with Shared = Collector(options.policy(), clock.now()) {
     has_listened = listener.serve(
       options.query.host,
       options.query.port,
       talk.options,
       port => Console.line("listening on {options.query.line_with_port(port)}"),
-      connection => talk.handle_connection(edit connection),
+      connection => talk.handle_connection(edit connection, clock),
       talk.send_goodbye,
-      background: () => ingest.run(socket),
+      background: () => ingest.run(socket, clock),
     )
     if not has_listened { tasks.quit(1) }
   }

@@ -1,6 +1,8 @@
 // These tests run the real main on a simulated network and clock.
 import tasks
-import server/scenarios { checkpoint, send_sigterm, udp_connect_to, write_bytes }
+import server/scenarios {
+  checkpoint, close, move_clock, send_sigterm, udp_connect_to, wait, write_bytes,
+}
 
 with scenarios
 
@@ -17,8 +19,11 @@ fn emit(datagram: Str, sender: Str = "sender") {
   expect write_bytes(sender, datagram, 10ms).bytes().is_empty()
 }
 
+// Makes one request, on a connection of its own.
 fn reply_to(request: Str, reader: Str = "reader") -> Text {
-  write_bytes(reader, "{request}\n", 1s).bytes().utf8_lossy()
+  reply = write_bytes(reader, "{request}\n", 1s)
+  close(reader)
+  reply.bytes().utf8_lossy()
 }
 
 // Returns the lines of a successful reply.
@@ -29,12 +34,25 @@ fn ask(request: Str, reader: Str = "reader") -> List<Text> {
   lines[1..]
 }
 
+// Returns the lines of a reply to TOTAL, apart from its span.
+fn total(query: Str, reader: Str = "reader") -> List<Text> {
+  ask("TOTAL {query}", reader).filter(line => not line.starts_with("span "))
+}
+
+// Waits until the next one-minute period begins, and returns that time.
+fn next_period() -> Moment {
+  now = Moment.from_ms(checkpoint().at)
+  start = now.round_down(1m) + 1m
+  wait(start - now)
+  start
+}
+
 test "increments add up to a total for each metric" {
   with_server("", () => {
     emit("orders:2|c\nnonsense\nrefunds:1|c")
     emit("orders:3|c")
-    expect ask("TOTAL orders") == ["total 5"]
-    expect ask("TOTAL refunds") == ["total 1"]
+    expect total("orders") == ["total 5"]
+    expect total("refunds") == ["total 1"]
     expect reply_to("TOTAL visits") == "ERR unknown_metric\n"
   })
 }
@@ -43,17 +61,58 @@ test "a total is broken down by a label, with the largest value first" {
   with_server("", () => {
     emit("orders:2|c|#region:eu,plan:free\norders:3|c|#plan:paid,region:eu\norders:1|c")
     emit("orders:7|c|#region:us \"west\"")
-    expect ask("TOTAL orders BY region")
+    expect total("orders BY region")
       == ["total 13", `value "us \"west\"" 7`, `value "eu" 5`, "unlabeled 1"]
-    expect ask("TOTAL orders BY color") == ["total 13", "unlabeled 13"]
+    expect total("orders BY color") == ["total 13", "unlabeled 13"]
   })
 }
 
 test "a full collector refuses new metrics, and keeps counting the others" {
   with_server("--max-metrics 1", () => {
     emit("orders:2|c\nrefunds:1|c\norders:3|c")
-    expect ask("TOTAL orders") == ["total 5"]
+    expect total("orders") == ["total 5"]
     expect reply_to("TOTAL refunds") == "ERR unknown_metric\n"
+  })
+}
+
+test "a query can choose its periods" {
+  with_server("", () => {
+    first = next_period()
+    emit("orders:1|c")
+    second = next_period()
+    emit("orders:10|c")
+    third = next_period()
+    emit("orders:100|c")
+    expect ask("TOTAL orders") == ["total 111", "span {first} {third + 1m}"]
+    expect ask("TOTAL orders FROM {second + 1s} TO {third}")
+      == ["total 10", "span {second} {third}"]
+    expect ask("TOTAL orders TO {first}") == ["total 0"]
+  })
+}
+
+test "old periods are dropped, and a silent metric makes room for another" {
+  with_server("--keep 2 --max-metrics 1", () => {
+    _ = next_period()
+    emit("orders:1|c")
+    _ = next_period()
+    emit("orders:10|c")
+    expect total("orders") == ["total 11"]
+    _ = next_period()
+    expect total("orders") == ["total 10"]
+    _ = next_period()
+    emit("refunds:1|c")
+    expect total("refunds") == ["total 1"]
+    expect reply_to("TOTAL orders") == "ERR unknown_metric\n"
+  })
+}
+
+test "setting the system's clock doesn't move the periods" {
+  with_server("", () => {
+    start = next_period()
+    emit("orders:1|c")
+    move_clock(each(-24h, 24h))
+    emit("orders:1|c")
+    expect ask("TOTAL orders") == ["total 2", "span {start} {start + 1m}"]
   })
 }
 
@@ -67,13 +126,13 @@ test "a line that isn't a request closes the connection" {
 test "senders that write at once are all counted" {
   with_server("", () => {
     simulate(only: [], () => tasks.each_index(3, i => emit("orders:1|c", "sender-{i}")))
-    expect ask("TOTAL orders") == ["total 3"]
+    expect total("orders") == ["total 3"]
   })
 }
 
 test "a shutdown doesn't wait for an idle reader" {
   with_server("", () => {
-    expect reply_to("TOTAL orders") == "ERR unknown_metric\n"
+    expect write_bytes("reader", "TOTAL orders\n", 1s).bytes() == "ERR unknown_metric\n"
     since = checkpoint()
     send_sigterm()
     expect since.exit_codes() == [0] and checkpoint().at - since.at < 1000

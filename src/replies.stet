@@ -1,7 +1,8 @@
 // The wording of replies. A successful one is `OK n`, followed by n lines.
 import json
-import ./breakdown { break_down }
-import ./series { SeriesSet }
+import ./breakdown { break_down, total_of }
+import ./metric { History }
+import ./request { TotalQuery }
 
 fn listing(lines: [Text]) -> Text {
   var reply = "OK {lines.size}\n"
@@ -10,11 +11,15 @@ fn listing(lines: [Text]) -> Text {
   reply
 }
 
-pub fn total(series: SeriesSet, by: Str?) -> Text {
-  var lines: List<Text> = ["total {series.total}"]
-  name = by else return listing(lines)
+pub fn total(history: History, query: TotalQuery) -> Text {
+  periods = history.filter(period => query.covers(period.value))
+  var lines: List<Text> = ["total {total_of(periods)}"]
+  if periods.first() is some(first) and periods.last() is some(last) {
+    lines.push("span {first.start} {last.end}")
+  }
 
-  parts = break_down(series, name)
+  name = query.by else return listing(lines)
+  parts = break_down(periods, name)
   var values = parts.by_value.entry_list()
   values.sort_by(entry => (-entry.value, entry.key[..]))
   for entry in values { lines.push("value {json.quote(entry.key)} {entry.value}") }

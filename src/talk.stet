@@ -1,8 +1,11 @@
 // Handles one reader's connection: it reads each line, parses it, and sends the reply.
+import cores
 import net
 import server/listener
 import ./collector { Shared }
 import ./replies
+import ./request { Request }
+import ./steady_clock { SteadyClock }
 
 const max_line_size = 1024
 
@@ -11,32 +14,24 @@ pub const options: listener.Options = listener.Options {
   files_per_connection: 0,
 }
 
-type Request = total(metric: Text, by: Text?)
-
-fn parse_request(line: [u8]) -> Request? {
-  match (try line.utf8()).words().list() {
-    ["TOTAL", metric] => :total(metric, none)
-    ["TOTAL", metric, "BY", name] => :total(metric, name)
-    else => none
-  }
-}
-
-pub fn handle_connection(edit connection: listener.Connection) {
+pub fn handle_connection(edit connection: listener.Connection, clock: SteadyClock) {
   loop {
     connection.mark_idle()  // A shutdown doesn't wait for a connection that is between requests.
     line = connection.read_line(max_line_size)
 
     // A bad line closes the connection, since the client may be speaking some other protocol.
-    request = parse_request(line) else return connection.send("ERR bad_request\n")
-    connection.send(answer(request))
+    asked = request.parse(line) else return connection.send("ERR bad_request\n")
+    connection.send(answer(asked, clock.now()))
   }
 }
 
-fn answer(request: Request) -> Text {
-  match request {
-    :total(metric, by) => {
-      series = Shared.series_of(metric) else return "ERR unknown_metric\n"
-      replies.total(series, by)
+fn answer(asked: Request, now: Moment) -> Text {
+  match asked {
+    :total(query) => {
+      history = Shared.history(query.metric, now) else return "ERR unknown_metric\n"
+
+      // Increments would be dropped if a long query held up the core that receives them.
+      cores.compute(() => replies.total(history, query)) else "ERR busy\n"
     }
   }
 }

@@ -1,0 +1,43 @@
+// One metric's recent periods.
+must only panic explicitly
+
+import ./period { Period }
+import ./policy { Policy }
+import ./series { Count, Label }
+
+// A metric's periods, oldest first. The closed ones are shared with the metric, and not copied.
+pub type History = List<Frozen<Period>>
+
+pub type Metric {
+  closed: Deque<Frozen<Period>> = Deque(),
+  pub readonly open: Period,
+
+  // When the latest period with an increment will be too old to keep.
+  pub readonly expires: Moment,
+}
+
+pub fn Metric.new(policy: Policy, now: Moment) -> Metric {
+  Metric { open: Period(now.round_down(policy.period), policy.period), expires: now }
+}
+
+pub fn Metric.add(edit self, labels: [Label], amount: Count, policy: Policy) {
+  require @open.series.has_room_for(amount)
+
+  @open.add(labels, amount)
+  @expires = @open.start + policy.period * policy.keep
+}
+
+// Closes every period that has ended.
+pub fn Metric.advance(edit self, policy: Policy, now: Moment) {
+  while @open.end <= now {
+    next = @open.next()
+    @closed.push_back(Frozen.of(replace(edit @open, next)))
+    if @closed.size >= policy.keep { @closed.pop_front() }
+  }
+}
+
+pub fn Metric.history(self) -> History {
+  var periods = @closed.map(period => copy period)
+  periods.push(Frozen.of(@open))
+  periods
+}

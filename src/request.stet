@@ -1,0 +1,37 @@
+// What a reader can ask.
+must not panic
+
+import time
+import ./period { Period }
+
+pub data TotalQuery { metric: Text, by: Text? = none, from: Moment? = none, to: Moment? = none }
+pub type Request = total(TotalQuery)
+
+// A period is never split, so it counts in full if any of it is in the range.
+pub fn TotalQuery.covers(self, period: Period) -> Bool {
+  (@from else period.start) < period.end and period.start < (@to else period.end)
+}
+
+// The clauses may come in any order, but only once each.
+fn parse_total(metric: Str, clauses: [Str]) -> TotalQuery? {
+  var query = TotalQuery { metric }
+  for clause in clauses.chunks(2) {
+    match clause {
+      ["BY", name] if query.by is none => query.by = name
+      ["FROM", moment] if query.from is none => query.from = try time.parse(moment)
+      ["TO", moment] if query.to is none => query.to = try time.parse(moment)
+      else => return none
+    }
+  }
+
+  if query.from is some(from) and query.to is some(to) and to <= from { return none }
+  query
+}
+
+pub fn parse(line: [u8]) -> Request? {
+  words = (try line.utf8()).words().list()
+  match words {
+    ["TOTAL", metric, ..] => :total(try parse_total(metric, words[2..]))
+    else => none
+  }
+}
