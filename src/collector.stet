@@ -4,15 +4,18 @@ must only panic explicitly
 import ./metric { History, Metric }
 import ./policy { Policy }
 import ./statsd { Batch, Increment }
+import ./watcher { Estimate, HashKey }
 
-pub shared port Shared = Collector { record_batch, history }
+pub shared port Shared = Collector { record_batch, history, estimates }
 
-pub type Collector { policy: Policy, now: Moment, metrics: Map<Text, Metric> = Map() }
+pub type Collector { policy: Policy, key: HashKey, now: Moment, metrics: Map<Text, Metric> = Map() }
 
 // Why an increment wasn't counted.
 pub type Refusal = too_many_metrics | overflow
 
-pub fn Collector.new(policy: Policy, now: Moment) -> Collector { Collector { policy, now } }
+pub fn Collector.new(policy: Policy, key: HashKey, now: Moment) -> Collector {
+  Collector { policy, key, now }
+}
 
 // Every call of the port begins with this, so periods end without a timer.
 fn Collector.advance(edit self, now: Moment) {
@@ -30,7 +33,7 @@ fn Collector.record(edit self, increment: Increment) fails Refusal {
     fail :too_many_metrics
   }
 
-  edit metric = @metrics.get_or_insert_by(increment.metric, () => Metric(@policy, @now))
+  edit metric = @metrics.get_or_insert_by(increment.metric, () => Metric(@policy, @key, @now))
   if not metric.open.series.has_room_for(increment.amount) { fail :overflow }
   metric.add(increment.labels, increment.amount, @policy)
 }
@@ -47,4 +50,9 @@ pub fn Collector.record_batch(edit self, batch: Batch, now: Moment) {
 pub fn Collector.history(edit self, metric: Str, now: Moment) -> History? {
   @advance(now)
   (try @metrics.get(metric)).history()
+}
+
+pub fn Collector.estimates(edit self, metric: Str, now: Moment) -> List<Estimate>? {
+  @advance(now)
+  (try @metrics.get(metric)).estimates()
 }

@@ -1,6 +1,7 @@
 // label-guard --ingest HOST:PORT --query HOST:PORT
 //
 // Counts the increments that arrive over UDP, and answers readers over TCP.
+import arrays
 import cli
 import net
 import serving
@@ -30,8 +31,9 @@ fn main() {
   options = cli.read<Options>("label-guard")
   _serving = serving.begin()
   socket = net.listen_udp(options.ingest.host, options.ingest.port)
+  key = arrays.map([0; 16], _ => u8(Random.below(256)))
   clock = SteadyClock()
-  with Shared = Collector(options.policy(), clock.now()) {
+  with Shared = Collector(options.policy(), key, clock.now()) {
     has_listened = listener.serve(
       options.query.host,
       options.query.port,

@@ -116,6 +116,17 @@ test "setting the system's clock doesn't move the periods" {
   })
 }
 
+test "a reader can see how many values each label takes" {
+  with_server("", () => {
+    _ = next_period()
+    emit("orders:1|c|#region:eu\norders:1|c|#region:us")
+    _ = next_period()
+    emit("orders:1|c|#region:eu,order:1\norders:1|c|#region:us,order:1")
+    expect ask("LABELS orders") == ["label order values=1 new=1", "label region values=2 new=0"]
+    expect reply_to("LABELS visits") == "ERR unknown_metric\n"
+  })
+}
+
 test "a line that isn't a request closes the connection" {
   with_server("", () => {
     reply = write_bytes("reader", "{each("EAT orders", "a".repeat(2000))}\nTOTAL orders\n", 1s)

@@ -4,6 +4,7 @@ must only panic explicitly
 import ./period { Period }
 import ./policy { Policy }
 import ./series { Count, Label }
+import ./watcher { Estimate, HashKey, Watcher }
 
 // A metric's periods, oldest first. The closed ones are shared with the metric, and not copied.
 pub type History = List<Frozen<Period>>
@@ -11,18 +12,24 @@ pub type History = List<Frozen<Period>>
 pub type Metric {
   closed: Deque<Frozen<Period>> = Deque(),
   pub readonly open: Period,
+  watcher: Watcher,
 
   // When the latest period with an increment will be too old to keep.
   pub readonly expires: Moment,
 }
 
-pub fn Metric.new(policy: Policy, now: Moment) -> Metric {
-  Metric { open: Period(now.round_down(policy.period), policy.period), expires: now }
+pub fn Metric.new(policy: Policy, key: HashKey, now: Moment) -> Metric {
+  Metric {
+    open: Period(now.round_down(policy.period), policy.period),
+    watcher: Watcher(key),
+    expires: now,
+  }
 }
 
 pub fn Metric.add(edit self, labels: [Label], amount: Count, policy: Policy) {
   require @open.series.has_room_for(amount)
 
+  @watcher.observe(labels)
   @open.add(labels, amount)
   @expires = @open.start + policy.period * policy.keep
 }
@@ -30,6 +37,7 @@ pub fn Metric.add(edit self, labels: [Label], amount: Count, policy: Policy) {
 // Closes every period that has ended.
 pub fn Metric.advance(edit self, policy: Policy, now: Moment) {
   while @open.end <= now {
+    @watcher.end_period()
     next = @open.next()
     @closed.push_back(Frozen.of(replace(edit @open, next)))
     if @closed.size >= policy.keep { @closed.pop_front() }
@@ -41,3 +49,5 @@ pub fn Metric.history(self) -> History {
   periods.push(Frozen.of(@open))
   periods
 }
+
+pub fn Metric.estimates(self) -> List<Estimate> { @watcher.estimates() }

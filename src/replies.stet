@@ -3,6 +3,7 @@ import json
 import ./breakdown { break_down, total_of }
 import ./metric { History }
 import ./request { TotalQuery }
+import ./watcher { Estimate }
 
 fn listing(lines: [Text]) -> Text {
   var reply = "OK {lines.size}\n"
@@ -26,4 +27,8 @@ pub fn total(history: History, query: TotalQuery) -> Text {
 
   lines.push("unlabeled {parts.unlabeled}")
   listing(lines)
+}
+
+pub fn labels(estimates: [Estimate]) -> Text {
+  listing(estimates.map(each => "label {each.label} values={each.values} new={each.new_values}"))
 }

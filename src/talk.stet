@@ -8,6 +8,7 @@ import ./request { Request }
 import ./steady_clock { SteadyClock }
 
 const max_line_size = 1024
+const unknown_metric = "ERR unknown_metric\n"
 
 pub const options: listener.Options = listener.Options {
   shutdown_timeout: 4s,
@@ -28,11 +29,12 @@ pub fn handle_connection(edit connection: listener.Connection, clock: SteadyCloc
 fn answer(asked: Request, now: Moment) -> Text {
   match asked {
     :total(query) => {
-      history = Shared.history(query.metric, now) else return "ERR unknown_metric\n"
+      history = Shared.history(query.metric, now) else return unknown_metric
 
       // Increments would be dropped if a long query held up the core that receives them.
       cores.compute(() => replies.total(history, query)) else "ERR busy\n"
     }
+    :labels(metric) => replies.labels(Shared.estimates(metric, now) else return unknown_metric)
   }
 }
 
