@@ -35,7 +35,7 @@ fn Collector.record(edit self, increment: Increment) fails Refusal {
 
   edit metric = @metrics.get_or_insert_by(increment.metric, () => Metric(@policy, @key, @now))
   if not metric.open.series.has_room_for(increment.amount) { fail :overflow }
-  metric.add(increment.labels, increment.amount, @policy)
+  metric.add(increment.labels, increment.amount, @policy, @now)
 }
 
 pub fn Collector.record_batch(edit self, batch: Batch, now: Moment) {

@@ -9,7 +9,7 @@ import tasks
 import server/listener
 import ./collector { Collector, Shared }
 import ./ingest
-import ./policy { MetricLimit, PeriodCount, PeriodLength, Policy }
+import ./policy { Allowance, MetricLimit, PeriodCount, PeriodLength, Policy }
 import ./steady_clock { SteadyClock }
 import ./talk
 
@@ -17,13 +17,14 @@ import ./talk
 data Options is cli.Cli {
   ingest: net.Address,              // where increments arrive, over UDP
   query: net.Address,               // where readers connect, over TCP
+  allowance: Allowance = 1000,      // how many series a metric may have in a period
   period: PeriodLength = 1m,        // how long each period is
   keep: PeriodCount = 60,           // how many periods to keep
   max_metrics: MetricLimit = 1000,  // how many metrics to keep
 }
 
 fn Options.policy(self) -> Policy {
-  Policy { period: @period, keep: @keep, max_metrics: @max_metrics }
+  Policy { allowance: @allowance, period: @period, keep: @keep, max_metrics: @max_metrics }
 }
 
 // The exit code is 2 for a bad option, and 1 for any other failure.

@@ -47,6 +47,11 @@ fn next_period() -> Moment {
   start
 }
 
+// Counts one order for each number, with that number in a label.
+fn emit_orders(from: Int, to: Int, sender: Str = "sender") {
+  emit(List.filled_by(to - from, i => "orders:1|c|#region:eu,order:{from + i}").join("\n"), sender)
+}
+
 test "increments add up to a total for each metric" {
   with_server("", () => {
     emit("orders:2|c\nnonsense\nrefunds:1|c")
@@ -124,6 +129,47 @@ test "a reader can see how many values each label takes" {
     emit("orders:1|c|#region:eu,order:1\norders:1|c|#region:us,order:1")
     expect ask("LABELS orders") == ["label order values=1 new=1", "label region values=2 new=0"]
     expect reply_to("LABELS visits") == "ERR unknown_metric\n"
+  })
+}
+
+test "a query by a removed label says which periods can't be broken down" {
+  with_server("--allowance 5", () => {
+    _ = next_period()
+    emit("orders:7|c|#region:us,order:x")
+    second = next_period()
+    emit_orders(0, 50)
+    third = next_period()
+    emit_orders(50, 53)
+    expect total("orders BY region") == ["total 60", `value "eu" 53`, `value "us" 7`, "unlabeled 0"]
+    expect total("orders BY order") == [
+      "total 60",
+      `value "x" 7`,
+      "unlabeled 0",
+      "folded {second} {third} 50",
+      "folded {third} {third + 1m} 3",
+    ]
+  })
+}
+
+test "an explosion doesn't cost another metric the same label" {
+  with_server("--allowance 5", () => {
+    emit("refunds:1|c|#order:1")
+    emit_orders(0, 50)
+    emit("refunds:2|c|#order:2")
+    expect total("refunds BY order") == ["total 3", `value "2" 2`, `value "1" 1`, "unlabeled 0"]
+  })
+}
+
+test "a reader never sees half of a fold" {
+  with_server("--allowance 5", () => {
+    emit_orders(0, 4)
+    simulate(only: [], () => tasks.each_index(4, i => {
+      if i < 2 { return emit_orders(4 + 4 * i, 8 + 4 * i, "sender-{i}") }
+      seen = total("orders BY region", "reader-{i}")
+      expect [4, 8, 12].any(n => seen == ["total {n}", "value \"eu\" {n}", "unlabeled 0"])
+    }))
+
+    expect total("orders") == ["total 12"]
   })
 }
 

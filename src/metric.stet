@@ -20,17 +20,17 @@ pub type Metric {
 
 pub fn Metric.new(policy: Policy, key: HashKey, now: Moment) -> Metric {
   Metric {
-    open: Period(now.round_down(policy.period), policy.period),
+    open: Period(now.round_down(policy.period), policy.period, policy.allowance),
     watcher: Watcher(key),
     expires: now,
   }
 }
 
-pub fn Metric.add(edit self, labels: [Label], amount: Count, policy: Policy) {
+pub fn Metric.add(edit self, labels: [Label], amount: Count, policy: Policy, now: Moment) {
   require @open.series.has_room_for(amount)
 
   @watcher.observe(labels)
-  @open.add(labels, amount)
+  @open.add(labels, amount, @watcher, now)
   @expires = @open.start + policy.period * policy.keep
 }
 

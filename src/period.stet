@@ -1,24 +1,68 @@
-// What one metric counted in one period.
+// What one metric counted in one period, and which labels were removed to fit its allowance.
 must not panic
 
+import ./policy { Allowance }
 import ./series { Count, Label, SeriesSet }
+import ./watcher { Estimate, Watcher }
+
+// Why a label was removed. Labels that had to go together have the same time and numbers of series.
+pub data Removal { estimate: Estimate, at: Moment, series_before: Size, series_after: Size }
 
 pub type Period {
   pub readonly start: Moment,
   pub readonly end: Moment,
+  pub readonly allowance: Allowance,
   pub readonly series: SeriesSet = SeriesSet(),
+
+  // The removals in force, by label. Some may have been made in an earlier period.
+  pub readonly removals: Map<Text, Removal> = Map(),
 }
 
-pub fn Period.new(start: Moment, length: Duration) -> Period {
-  Period { start, end: start + length }
+pub fn Period.new(start: Moment, length: Duration, allowance: Allowance) -> Period {
+  Period { start, end: start + length, allowance }
 }
 
 pub fn Period.is_empty(self) -> Bool { @series.counts.is_empty() }
 
-pub fn Period.add(edit self, labels: [Label], amount: Count) {
-  require @series.has_room_for(amount)
+// Whether the period can't be broken down by this label.
+pub fn Period.hides(self, name: Str) -> Bool { @removals.has(name) }
 
-  @series.add(labels, amount)
+// Chooses which labels to remove, from all that the series have, ranked most responsible first.
+//
+// Removing them one by one until the series fit would take innocent labels too, whenever a removal
+// merges nothing. So this starts with all of them, and spares each that it can, least responsible
+// first. Two labels that run away together, such as an order and its trace, are both left.
+fn choose_culprits(series: SeriesSet, ranked: [Text], allowance: Allowance) -> List<Text> {
+  var culprits = copy ranked
+  for name in reverse ranked {
+    others = culprits.filter(culprit => culprit != name)
+    if series.without(others).counts.size <= allowance { culprits = others }
+  }
+
+  culprits
 }
 
-pub fn Period.next(self) -> Period { Period(@end, @end - @start) }
+pub fn Period.add(edit self, labels: [Label], amount: Count, watcher: Watcher, now: Moment) {
+  require @series.has_room_for(amount)
+
+  @series.add(labels.filter(label => not @hides(label.name)), amount)
+  series_before = @series.counts.size
+  if series_before <= @allowance { return }
+
+  culprits = choose_culprits(@series, watcher.rank(@series.label_names()), @allowance)
+  @series = @series.without(culprits)
+  for name in culprits {
+    estimate = watcher.estimate(name)
+    @removals[name] = Removal {
+      estimate,
+      at: now,
+      series_before,
+      series_after: @series.counts.size,
+    }
+  }
+}
+
+// The empty period that follows, in which the same labels are removed.
+pub fn Period.next(self) -> Period {
+  Period { start: @end, end: @end + (@end - @start), allowance: @allowance, removals: @removals }
+}

@@ -26,6 +26,8 @@ pub fn total(history: History, query: TotalQuery) -> Text {
   for entry in values { lines.push("value {json.quote(entry.key)} {entry.value}") }
 
   lines.push("unlabeled {parts.unlabeled}")
+  for gap in parts.gaps { lines.push("folded {gap.start} {gap.end} {gap.total}") }
+
   listing(lines)
 }
 

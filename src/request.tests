@@ -15,7 +15,7 @@ test "a request that's incomplete, repeats a clause or has an empty range is ref
 }
 
 test "a range covers the periods that it overlaps, and not those that it only touches" {
-  period = Period(Moment.from_seconds(60), 1m)
+  period = Period(Moment.from_seconds(60), 1m, 10)
   expect TotalQuery { metric: "a", from: period.end - 1us }.covers(period)
   expect TotalQuery { metric: "a", to: period.start + 1us }.covers(period)
   expect not TotalQuery { metric: "a", from: period.end }.covers(period)

@@ -26,6 +26,25 @@ pub fn SeriesSet.add(edit self, labels: [Label], amount: Count) {
   @total += amount
 }
 
+// Removes these labels, and merges the series that only differed in them.
+pub fn SeriesSet.without(self, names: [Text]) -> SeriesSet {
+  var merged = SeriesSet()
+  for labels, count in @counts {
+    merged.add(labels.filter(label => not names.has(label.name)), count)
+  }
+
+  merged
+}
+
+pub fn SeriesSet.label_names(self) -> List<Text> {
+  var names = List<Text>()
+  for labels, _ in @counts {
+    for label in labels { names.push_unique(label.name) }
+  }
+
+  names
+}
+
 pub fn value_of(labels: [Label], name: Str) -> Str? {
   (try labels.first_where(label => label.name == name)).value
 }

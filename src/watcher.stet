@@ -48,11 +48,14 @@ pub fn Watcher.estimate(self, label: Str) -> Estimate {
 }
 
 // Ranks labels by how responsible they are for new series, most responsible first.
-pub fn Watcher.rank(self, labels: [Text]) -> List<Estimate> {
-  var estimates = labels.map(label => @estimate(label))
-  estimates.sort_by(estimate => (-estimate.new_values, -estimate.values, estimate.label[..]))
-  estimates
+pub fn Watcher.rank(self, labels: [Text]) -> List<Text> {
+  labels.sorted_by(label => {
+    estimate = @estimate(label)
+    (-estimate.new_values, -estimate.values, label[..])
+  })
 }
 
-// Ranks all the labels of this period.
-pub fn Watcher.estimates(self) -> List<Estimate> { @rank(@current.keys()) }
+// The estimates for all the labels of this period, in order of rank.
+pub fn Watcher.estimates(self) -> List<Estimate> {
+  @rank(@current.keys()).map(label => @estimate(label))
+}
