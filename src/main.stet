@@ -20,11 +20,18 @@ data Options is cli.Cli {
   allowance: Allowance = 1000,      // how many series a metric may have in a period
   period: PeriodLength = 1m,        // how long each period is
   keep: PeriodCount = 60,           // how many periods to keep
+  calm: PeriodCount = 3,            // how many calm periods bring a removed label back
   max_metrics: MetricLimit = 1000,  // how many metrics to keep
 }
 
 fn Options.policy(self) -> Policy {
-  Policy { allowance: @allowance, period: @period, keep: @keep, max_metrics: @max_metrics }
+  Policy {
+    allowance: @allowance,
+    period: @period,
+    keep: @keep,
+    calm: @calm,
+    max_metrics: @max_metrics,
+  }
 }
 
 // The exit code is 2 for a bad option, and 1 for any other failure.

@@ -151,6 +151,24 @@ test "a query by a removed label says which periods can't be broken down" {
   })
 }
 
+test "detail returns after things calm down, and only the folded periods stay folded" {
+  with_server("--allowance 5 --calm 1", () => {
+    first = next_period()
+    emit_orders(0, 50)
+    second = next_period()
+    emit_orders(50, 52)
+    _ = next_period()
+    emit_orders(52, 53)
+    expect total("orders BY order") == [
+      "total 53",
+      `value "52" 1`,
+      "unlabeled 0",
+      "folded {first} {second} 50",
+      "folded {second} {second + 1m} 2",
+    ]
+  })
+}
+
 test "an explosion doesn't cost another metric the same label" {
   with_server("--allowance 5", () => {
     emit("refunds:1|c|#order:1")

@@ -3,6 +3,7 @@ must only panic explicitly
 
 import ./period { Period }
 import ./policy { Policy }
+import ./recovery { Recovery }
 import ./series { Count, Label }
 import ./watcher { Estimate, HashKey, Watcher }
 
@@ -13,6 +14,7 @@ pub type Metric {
   closed: Deque<Frozen<Period>> = Deque(),
   pub readonly open: Period,
   watcher: Watcher,
+  recovery: Recovery,
 
   // When the latest period with an increment will be too old to keep.
   pub readonly expires: Moment,
@@ -22,6 +24,7 @@ pub fn Metric.new(policy: Policy, key: HashKey, now: Moment) -> Metric {
   Metric {
     open: Period(now.round_down(policy.period), policy.period, policy.allowance),
     watcher: Watcher(key),
+    recovery: Recovery(key),
     expires: now,
   }
 }
@@ -30,6 +33,7 @@ pub fn Metric.add(edit self, labels: [Label], amount: Count, policy: Policy, now
   require @open.series.has_room_for(amount)
 
   @watcher.observe(labels)
+  @recovery.observe(labels, @open)
   @open.add(labels, amount, @watcher, now)
   @expires = @open.start + policy.period * policy.keep
 }
@@ -38,7 +42,7 @@ pub fn Metric.add(edit self, labels: [Label], amount: Count, policy: Policy, now
 pub fn Metric.advance(edit self, policy: Policy, now: Moment) {
   while @open.end <= now {
     @watcher.end_period()
-    next = @open.next()
+    next = @open.next(@recovery.end_period(@open, policy.calm))
     @closed.push_back(Frozen.of(replace(edit @open, next)))
     if @closed.size >= policy.keep { @closed.pop_front() }
   }

@@ -62,7 +62,8 @@ pub fn Period.add(edit self, labels: [Label], amount: Count, watcher: Watcher, n
   }
 }
 
-// The empty period that follows, in which the same labels are removed.
-pub fn Period.next(self) -> Period {
-  Period { start: @end, end: @end + (@end - @start), allowance: @allowance, removals: @removals }
+// The empty period that follows, in which the same labels are removed, apart from `restored`.
+pub fn Period.next(self, restored: Str?) -> Period {
+  removals = @removals.filter((name, _) => name != restored)
+  Period { start: @end, end: @end + (@end - @start), allowance: @allowance, removals }
 }

@@ -19,7 +19,7 @@ pub type Watcher {
 
 pub fn Watcher.new(key: HashKey) -> Watcher { Watcher { key } }
 
-fn hash_of(key: HashKey, label: Label) -> u64 {
+pub fn hash_of(key: HashKey, label: Label) -> u64 {
   siphash.siphash13(key, siphash.siphash13(key, 0, label.name), label.value)
 }
 

@@ -1,0 +1,68 @@
+import ./statsd
+
+const small = Policy { allowance: 10, period: 1m, keep: 60, calm: 2, max_metrics: 1 }
+
+fn new_metric() -> Metric { Metric(small, [1; 16], Moment.epoch()) }
+
+// Fills the open period with `count` increments, ends it, and returns the labels that stay removed.
+fn Metric.run_period(edit self, count: Int, labels: fn(Int) -> Text) -> List<Text> {
+  for i in 0..count {
+    increment = statsd.parse_datagram("m:1|c|#{labels(i)}").increments[0]
+    @add(increment.labels, 1, small, @open.start)
+  }
+
+  @advance(small, @open.end)
+  @open.removals.keys().sorted()
+}
+
+test "a label stays out while it runs away, and comes back after enough calm periods" {
+  var orders = new_metric()
+  for _ in 0..5 { expect orders.run_period(11, i => "order:{i}") == ["order"] }
+
+  calm_count = each(0, 1, 10)
+  expect orders.run_period(calm_count, i => "order:{i}") == ["order"]
+  expect orders.run_period(calm_count, i => "order:{i}") == []
+}
+
+test "a relapse starts the wait again" {
+  var orders = new_metric()
+  for count in [11, 1, 11, 1] {
+    expect orders.run_period(count, i => "order:{i}") == ["order"]
+  }
+
+  expect orders.run_period(1, i => "order:{i}") == []
+}
+
+test "a label with few values stays out if it would still multiply the others too far" {
+  var orders = new_metric()
+  for _ in 0..5 {
+    expect orders.run_period(12, i => "a:{i % 4},b:{i / 4}") == ["a"]
+  }
+}
+
+test "labels come back one at a time" {
+  var orders = new_metric()
+  expect orders.run_period(11, i => "order:{i},trace:{i}") == ["order", "trace"]
+  expect orders.run_period(0, _ => "") == ["order", "trace"]
+  expect orders.run_period(0, _ => "") == ["trace"]
+  expect orders.run_period(0, _ => "") == []
+}
+
+test "of two labels that don't fit together, only the smaller comes back" {
+  var orders = new_metric()
+  expect orders.run_period(11, i => "a:{i},b:{i}") == ["a", "b"]
+  expect orders.run_period(12, i => "a:{i % 4},b:{i / 4}") == ["a", "b"]
+  for _ in 0..5 {
+    expect orders.run_period(12, i => "a:{i % 4},b:{i / 4}") == ["a"]
+  }
+}
+
+test "a steady label that was blamed for want of history comes back, while the runaway stays out" {
+  var orders = new_metric()
+  labels = List.filled_by(40, i => if i < 9 { "host:{i}" } else { "host:0,order:{i}" })
+  for _ in 0..2 {
+    expect orders.run_period(40, i => labels[i]) == ["host", "order"]
+  }
+
+  for _ in 0..5 { expect orders.run_period(40, i => labels[i]) == ["order"] }
+}
