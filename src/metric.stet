@@ -32,17 +32,18 @@ pub fn Metric.new(policy: Policy, key: HashKey, now: Moment) -> Metric {
 pub fn Metric.add(edit self, labels: [Label], amount: Count, policy: Policy, now: Moment) {
   require @open.series.has_room_for(amount)
 
-  @watcher.observe(labels)
-  @recovery.observe(labels, @open)
-  @open.add(labels, amount, @watcher, now)
+  admitted = @open.admit(labels, now)
+  @watcher.observe(admitted)
+  @recovery.observe(admitted, @open)
+  @open.add(admitted, amount, @watcher, now)
   @expires = @open.start + policy.period * policy.keep
 }
 
 // Closes every period that has ended.
 pub fn Metric.advance(edit self, policy: Policy, now: Moment) {
   while @open.end <= now {
+    next = @open.next(@recovery.end_period(@open, policy.calm), @watcher.regulars())
     @watcher.end_period()
-    next = @open.next(@recovery.end_period(@open, policy.calm))
     @closed.push_back(Frozen.of(replace(edit @open, next)))
     if @closed.size >= policy.keep { @closed.pop_front() }
   }

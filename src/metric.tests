@@ -1,3 +1,4 @@
+import ./period { max_label_names }
 import ./statsd
 
 const small = Policy { allowance: 10, period: 1m, keep: 60, calm: 2, max_metrics: 1 }
@@ -65,4 +66,37 @@ test "a steady label that was blamed for want of history comes back, while the r
   }
 
   for _ in 0..5 { expect orders.run_period(40, i => labels[i]) == ["order"] }
+}
+
+test "a flood of label names is bounded, and keeps its total" {
+  var orders = new_metric()
+  steady_periods = each(0, 1)
+  for _ in 0..steady_periods { _ = orders.run_period(2, i => "region:{i}") }
+
+  for round in 0..3 {
+    _ = orders.run_period(500, i => "order_{round}_{i},region:{i % 2}")
+    flooded = orders.history()[steady_periods + round]
+    expect flooded.series.total == 500 and flooded.hides("order_{round}_499")
+    expect flooded.removals.size <= max_label_names
+
+    // With no history, both regions are new, so that label outranks each name of the flood.
+    if steady_periods > 0 { expect not flooded.hides("region") }
+  }
+}
+
+test "a regular label keeps its place, even if a flood of names arrives first" {
+  var orders = new_metric()
+  for _ in 0..2 { _ = orders.run_period(1, _ => "error:timeout") }
+
+  _ = orders.run_period(100, i => if i < 99 { "order_{i}" } else { "error:timeout" })
+  expect not orders.history()[2].hides("error")
+}
+
+test "a period has room for exactly its limit of names, and the next begins afresh" {
+  var orders = new_metric()
+  for count in [max_label_names, max_label_names + 1, 1] {
+    _ = orders.run_period(1, _ => List.filled_by(count, i => "n{i}").join(","))
+  }
+
+  expect orders.history().map(kept => kept.crowding is not none) == [false, true, false, false]
 }

@@ -5,8 +5,13 @@ import ./policy { Allowance }
 import ./series { Count, Label, SeriesSet }
 import ./watcher { Estimate, Watcher }
 
+pub const max_label_names = 32
+
 // Why a label was removed. Labels that had to go together have the same time and numbers of series.
 pub data Removal { estimate: Estimate, at: Moment, series_before: Size, series_after: Size }
+
+// The first label that a period had no room for, as when an order number is in a label's name.
+pub data Crowding { label: Text, at: Moment }
 
 pub type Period {
   pub readonly start: Moment,
@@ -16,6 +21,10 @@ pub type Period {
 
   // The removals in force, by label. Some may have been made in an earlier period.
   pub readonly removals: Map<Text, Removal> = Map(),
+
+  // The label names that have a place. Once there's `crowding`, all others are removed.
+  names: Set<Text> = Set(),
+  pub readonly crowding: Crowding? = none,
 }
 
 pub fn Period.new(start: Moment, length: Duration, allowance: Allowance) -> Period {
@@ -25,7 +34,23 @@ pub fn Period.new(start: Moment, length: Duration, allowance: Allowance) -> Peri
 pub fn Period.is_empty(self) -> Bool { @series.counts.is_empty() }
 
 // Whether the period can't be broken down by this label.
-pub fn Period.hides(self, name: Str) -> Bool { @removals.has(name) }
+pub fn Period.hides(self, name: Str) -> Bool {
+  @removals.has(name) or (@crowding is not none and not @names.has(name))
+}
+
+// Gives each label a place while there's room, and returns those that have one.
+pub fn Period.admit(edit self, labels: [Label], now: Moment) -> List<Label> {
+  for label in labels {
+    if @crowding is not none or @names.has(label.name) { continue }
+    if @names.size < max_label_names {
+      @names.add(label.name)
+    } else {
+      @crowding = Crowding { label: label.name, at: now }
+    }
+  }
+
+  labels.filter(label => @names.has(label.name))
+}
 
 // Chooses which labels to remove, from all that the series have, ranked most responsible first.
 //
@@ -62,8 +87,10 @@ pub fn Period.add(edit self, labels: [Label], amount: Count, watcher: Watcher, n
   }
 }
 
-// The empty period that follows, in which the same labels are removed, apart from `restored`.
-pub fn Period.next(self, restored: Str?) -> Period {
+// The empty period that follows, in which the same labels are removed, apart from `restored`. Those
+// and the `regulars` keep their places, so that a flood of new names can't take them.
+pub fn Period.next(self, restored: Str?, regulars: [Text]) -> Period {
   removals = @removals.filter((name, _) => name != restored)
-  Period { start: @end, end: @end + (@end - @start), allowance: @allowance, removals }
+  names = Set.of(@names.keys().filter(name => removals.has(name) or regulars.has(name)))
+  Period { start: @end, end: @end + (@end - @start), allowance: @allowance, removals, names }
 }

@@ -15,7 +15,7 @@ fn Watched.add(edit self, labels: Str) {
 
 fn Watched.end_period(edit self) {
   @watcher.end_period()
-  @period = @period.next(none)
+  @period = @period.next(none, [])
 }
 
 fn Watched.removed(self) -> List<Text> { @period.removals.keys() }

@@ -30,6 +30,9 @@ pub fn Watcher.observe(edit self, labels: [Label]) {
   }
 }
 
+// The labels that this period and the one before it both had.
+pub fn Watcher.regulars(self) -> List<Text> { @current.keys().filter(name => @earlier.has(name)) }
+
 // A period without labels leaves `earlier` alone, or a pause would make every value look new.
 pub fn Watcher.end_period(edit self) {
   if not @current.is_empty() { @earlier = replace(edit @current, Map()) }
