@@ -169,6 +169,22 @@ test "detail returns after things calm down, and only the folded periods stay fo
   })
 }
 
+test "a reader is told why each label was removed" {
+  with_server("--allowance 40", () => {
+    start = next_period()
+    emit_orders(0, 50)
+    emit(List.filled_by(40, i => "orders:1|c|#cart_{i}").join("\n"))
+    [removed, crowded] = ask("EXPLAIN orders") else panic("there should be two lines")
+    expect removed.starts_with("removed order at=")
+    expect removed.ends_with(" values=41 new=41 series=41 allowance=40 merged=1 restored=no")
+    expect crowded.starts_with("crowded cart_30 at=")
+    expect crowded.ends_with(" limit=32 until={start + 1m}")
+    expect total("orders BY cart_39")
+      == ["total 90", "unlabeled 0", "folded {start} {start + 1m} 90"]
+    expect reply_to("EXPLAIN visits") == "ERR unknown_metric\n"
+  })
+}
+
 test "an explosion doesn't cost another metric the same label" {
   with_server("--allowance 5", () => {
     emit("refunds:1|c|#order:1")

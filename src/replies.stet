@@ -1,6 +1,7 @@
 // The wording of replies. A successful one is `OK n`, followed by n lines.
 import json
 import ./breakdown { break_down, total_of }
+import ./explanation
 import ./metric { History }
 import ./request { TotalQuery }
 import ./watcher { Estimate }
@@ -34,3 +35,5 @@ pub fn total(history: History, query: TotalQuery) -> Text {
 pub fn labels(estimates: [Estimate]) -> Text {
   listing(estimates.map(each => "label {each.label} values={each.values} new={each.new_values}"))
 }
+
+pub fn explain(history: History) -> Text { listing(explanation.explain(history)) }

@@ -5,7 +5,7 @@ import time
 import ./period { Period }
 
 pub data TotalQuery { metric: Text, by: Text? = none, from: Moment? = none, to: Moment? = none }
-pub type Request = total(TotalQuery) | labels(metric: Text)
+pub type Request = total(TotalQuery) | labels(metric: Text) | explain(metric: Text)
 
 // A period is never split, so it counts in full if any of it is in the range.
 pub fn TotalQuery.covers(self, period: Period) -> Bool {
@@ -32,6 +32,7 @@ pub fn parse(line: [u8]) -> Request? {
   words = (try line.utf8()).words().list()
   match words {
     ["TOTAL", metric, ..] => :total(try parse_total(metric, words[2..]))
+    ["EXPLAIN", metric] => :explain(metric)
     ["LABELS", metric] => :labels(metric)
     else => none
   }

@@ -8,6 +8,7 @@ import ./request { Request }
 import ./steady_clock { SteadyClock }
 
 const max_line_size = 1024
+const busy = "ERR busy\n"
 const unknown_metric = "ERR unknown_metric\n"
 
 pub const options: listener.Options = listener.Options {
@@ -26,13 +27,16 @@ pub fn handle_connection(edit connection: listener.Connection, clock: SteadyCloc
   }
 }
 
+// Work on a whole history goes to another core, or increments would be dropped while it ran.
 fn answer(asked: Request, now: Moment) -> Text {
   match asked {
     :total(query) => {
       history = Shared.history(query.metric, now) else return unknown_metric
-
-      // Increments would be dropped if a long query held up the core that receives them.
-      cores.compute(() => replies.total(history, query)) else "ERR busy\n"
+      cores.compute(() => replies.total(history, query)) else busy
+    }
+    :explain(metric) => {
+      history = Shared.history(metric, now) else return unknown_metric
+      cores.compute(() => replies.explain(history)) else busy
     }
     :labels(metric) => replies.labels(Shared.estimates(metric, now) else return unknown_metric)
   }
@@ -40,7 +44,7 @@ fn answer(asked: Request, now: Moment) -> Text {
 
 pub fn send_goodbye(socket: net.Conn, reason: listener.EndReason) {
   match reason {
-    :full => _ = Net.write(socket, "ERR busy\n")
+    :full => _ = Net.write(socket, busy)
     :too_long => _ = Net.write(socket, "ERR bad_request\n")
     :draining | :idle | :stopped(_) | :closed | :aborted => {}
   }
