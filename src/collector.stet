@@ -6,18 +6,43 @@ import ./policy { Policy }
 import ./statsd { Batch, Increment }
 import ./watcher { Estimate, HashKey }
 
-pub shared port Shared = Collector { record_batch, history, estimates }
+pub shared port Shared = Collector {
+  record_batch,
+  refuse_batch,
+  history,
+  estimates,
+  summaries,
+  stats,
+}
 
-pub type Collector { policy: Policy, key: HashKey, now: Moment, metrics: Map<Text, Metric> = Map() }
+// What became of every line that arrived. UDP has no reply in which to report a refusal.
+pub data Stats {
+  counted: Int = 0,
+  malformed: Int = 0,
+  too_many_metrics: Int = 0,
+  overflow: Int = 0,
+  out_of_memory: Int = 0,
+}
+
+// One metric's open period.
+pub data Summary { metric: Text, series: Size, removed: Size }
+
+pub type Collector {
+  policy: Policy,
+  key: HashKey,
+  now: Moment,
+  metrics: Map<Text, Metric> = Map(),
+  lines: Stats = Stats {},
+}
 
 // Why an increment wasn't counted.
-pub type Refusal = too_many_metrics | overflow
+type Refusal = too_many_metrics | overflow
 
 pub fn Collector.new(policy: Policy, key: HashKey, now: Moment) -> Collector {
   Collector { policy, key, now }
 }
 
-// Every call of the port begins with this, so periods end without a timer.
+// Every call that uses the metrics begins with this, so periods end without a timer.
 fn Collector.advance(edit self, now: Moment) {
   is_new_period = now.round_down(@policy.period) > @now
   @now = max(@now, now)
@@ -40,11 +65,26 @@ fn Collector.record(edit self, increment: Increment) fails Refusal {
 
 pub fn Collector.record_batch(edit self, batch: Batch, now: Moment) {
   @advance(now)
-
-  // UDP has no reply in which to report a refusal.
+  @lines.malformed += batch.malformed
   for increment in batch.increments {
-    @record(increment) catch _ {}
+    @record(increment) catch refusal {
+      match refusal {
+        :too_many_metrics => @lines.too_many_metrics += 1
+        :overflow => @lines.overflow += 1
+      }
+
+      continue
+    }
+
+    @lines.counted += 1
   }
+}
+
+// For a batch that there's no memory for. Old periods still expire, which is what frees some.
+pub fn Collector.refuse_batch(edit self, batch: Batch, now: Moment) {
+  @advance(now)
+  @lines.malformed += batch.malformed
+  @lines.out_of_memory += batch.increments.size
 }
 
 pub fn Collector.history(edit self, metric: Str, now: Moment) -> History? {
@@ -56,3 +96,14 @@ pub fn Collector.estimates(edit self, metric: Str, now: Moment) -> List<Estimate
   @advance(now)
   (try @metrics.get(metric)).estimates()
 }
+
+pub fn Collector.summaries(edit self, now: Moment) -> List<Summary> {
+  @advance(now)
+  @metrics.map((name, metric) => Summary {
+    metric: name,
+    series: metric.open.series.counts.size,
+    removed: metric.open.removals.size,
+  })
+}
+
+pub fn Collector.stats(self) -> Stats { @lines }

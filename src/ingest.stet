@@ -1,11 +1,21 @@
 // Receives datagrams of increments. It never replies, so a forged sender can't aim it at anyone.
 import net
 import tasks
+import server/config
 import ./collector { Shared }
 import ./statsd
 import ./steady_clock { SteadyClock }
 
 const max_datagram_size = 65_536
+
+fn record(datagram: [u8], now: Moment) {
+  batch = statsd.parse_datagram(datagram)
+  if config.has_memory_for_growth() {
+    Shared.record_batch(batch, now)
+  } else {
+    Shared.refuse_batch(batch, now)
+  }
+}
 
 // Runs until it's canceled. If the socket fails, the server stops, since its totals would be stale.
 pub fn run(socket: net.Socket, clock: SteadyClock) {
@@ -16,7 +26,7 @@ pub fn run(socket: net.Socket, clock: SteadyClock) {
   while tasks.yield_now() {
     datagram.clear()
     match Udp.receive(socket, edit datagram, max_datagram_size) {
-      :ok(_, _) => Shared.record_batch(statsd.parse_datagram(datagram), clock.now())
+      :ok(_, _) => record(datagram, clock.now())
       :refused | :timed_out => {}
       :canceled => return
       :closed | :malformed => {

@@ -3,6 +3,7 @@ import tasks
 import server/scenarios {
   checkpoint, close, move_clock, send_sigterm, udp_connect_to, wait, write_bytes,
 }
+import ./series { max_count }
 
 with scenarios
 
@@ -204,6 +205,25 @@ test "a reader never sees half of a fold" {
     }))
 
     expect total("orders") == ["total 12"]
+  })
+}
+
+test "a reader can list the metrics" {
+  with_server("--allowance 5", () => {
+    expect ask("METRICS") == []
+    emit("refunds:1|c|#order:1\nrefunds:1|c|#order:2")
+    emit_orders(0, 50)
+    expect ask("METRICS")
+      == ["metric orders series=1 removed=1", "metric refunds series=2 removed=0"]
+  })
+}
+
+test "every line is accounted for, and a refused one changes no total" {
+  with_server("--max-metrics 1", () => {
+    emit("bytes:{max_count - 1}|c\nbytes:2|c\nbytes:1|c\nvisits:1|c\nbytes:1|g")
+    expect total("bytes") == ["total {max_count}"]
+    expect ask("STATS")
+      == ["counted 2", "malformed 1", "too_many_metrics 1", "overflow 1", "out_of_memory 0"]
   })
 }
 

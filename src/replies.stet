@@ -1,6 +1,7 @@
 // The wording of replies. A successful one is `OK n`, followed by n lines.
 import json
 import ./breakdown { break_down, total_of }
+import ./collector { Stats, Summary }
 import ./explanation
 import ./metric { History }
 import ./request { TotalQuery }
@@ -37,3 +38,18 @@ pub fn labels(estimates: [Estimate]) -> Text {
 }
 
 pub fn explain(history: History) -> Text { listing(explanation.explain(history)) }
+
+pub fn metrics(take summaries: List<Summary>) -> Text {
+  summaries.sort_by(each => each.metric[..])
+  listing(summaries.map(each => "metric {each.metric} series={each.series} removed={each.removed}"))
+}
+
+pub fn stats(lines: Stats) -> Text {
+  listing([
+    "counted {lines.counted}",
+    "malformed {lines.malformed}",
+    "too_many_metrics {lines.too_many_metrics}",
+    "overflow {lines.overflow}",
+    "out_of_memory {lines.out_of_memory}",
+  ])
+}

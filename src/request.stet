@@ -5,7 +5,13 @@ import time
 import ./period { Period }
 
 pub data TotalQuery { metric: Text, by: Text? = none, from: Moment? = none, to: Moment? = none }
-pub type Request = total(TotalQuery) | labels(metric: Text) | explain(metric: Text)
+
+pub type Request =
+  | total(TotalQuery)
+  | labels(metric: Text)
+  | explain(metric: Text)
+  | metrics
+  | stats
 
 // A period is never split, so it counts in full if any of it is in the range.
 pub fn TotalQuery.covers(self, period: Period) -> Bool {
@@ -34,6 +40,8 @@ pub fn parse(line: [u8]) -> Request? {
     ["TOTAL", metric, ..] => :total(try parse_total(metric, words[2..]))
     ["EXPLAIN", metric] => :explain(metric)
     ["LABELS", metric] => :labels(metric)
+    ["METRICS"] => :metrics
+    ["STATS"] => :stats
     else => none
   }
 }

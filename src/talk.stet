@@ -39,6 +39,8 @@ fn answer(asked: Request, now: Moment) -> Text {
       cores.compute(() => replies.explain(history)) else busy
     }
     :labels(metric) => replies.labels(Shared.estimates(metric, now) else return unknown_metric)
+    :metrics => replies.metrics(Shared.summaries(now))
+    :stats => replies.stats(Shared.stats())
   }
 }
 
