@@ -1,0 +1,121 @@
+// Compares the collector with a model that keeps every increment whole, and never folds anything.
+import ./breakdown { break_down, total_of }
+import ./statsd
+
+const small = Policy { allowance: 3, period: 1m, keep: 4, calm: 1, max_metrics: 2 }
+const label_names: List<Text> = ["a", "b", "c"]
+
+type Name = orders | refunds
+type Small = Int where 0 <= it <= 4
+
+// A label with the value 0 is left out.
+data Sent { metric: Name, values: [Small; 3], amount: Small }
+type Step = send(Sent) | burst(Sent) | pause(half_minutes: Small)
+data Logged { sent: Sent, at: Moment }
+
+fn Sent.batch(self) -> Batch {
+  var line = "{@metric.name}:{@amount}|c|#"
+  for index, value in @values {
+    if value > 0 { line.add("{label_names[index]}:{value},") }
+  }
+
+  statsd.parse_datagram(line)
+}
+
+// The increments of the steps, and the time at which they end. A burst varies one label.
+fn log_of(steps: [Step]) -> (List<Logged>, Moment) {
+  var log = List<Logged>(), at = Moment.epoch()
+  for step in steps {
+    match step {
+      :send(sent) => log.push(Logged { sent, at })
+      :burst(sent) => for value in 1..=4 {
+        var varied = sent
+        varied.values[sent.amount % 3] = value
+        log.push(Logged { sent: varied, at })
+      }
+      :pause(half_minutes) => at += 30s * half_minutes
+    }
+  }
+
+  (log, at)
+}
+
+fn history_after(log: [Logged], metric: Name, now: Moment) -> History {
+  var collector = Collector(small, [1; 16], Moment.epoch())
+  for entry in log { collector.record_batch(entry.sent.batch(), entry.at) }
+
+  collector.history(metric.name, now) else []
+}
+
+fn sent_between(log: [Logged], metric: Name, start: Moment, end: Moment) -> List<Sent> {
+  log
+    .filter(entry => entry.sent.metric == metric and start <= entry.at < end)
+    .map(entry => entry.sent)
+}
+
+fn count_series(sent: [Sent]) -> Size { Set.of(sent.map(one => one.values)).size }
+
+test "totals and breakdowns agree with the model" (steps: List<Step>, metric: Name) {
+  (log, now) = log_of(steps)
+  history = history_after(log, metric, now)
+  kept = sent_between(log, metric, now.round_down(1m) - 3m, now + 1m)
+  expect total_of(history) == kept.sum(one => one.amount)
+
+  for index, name in label_names {
+    parts = break_down(history, name)
+    for gap in parts.gaps {
+      expect gap.total == sent_between(log, metric, gap.start, gap.end).sum(one => one.amount)
+    }
+
+    clear = log.filter(entry => not parts.gaps.any(gap => gap.start <= entry.at < gap.end))
+    sent = sent_between(clear, metric, now.round_down(1m) - 3m, now + 1m)
+    for value in 0..=4 {
+      reported = if value == 0 { parts.unlabeled } else { parts.by_value.get("{value}") else 0 }
+      expect reported == sent.filter(one => one.values[index] == value).sum(one => one.amount)
+    }
+  }
+}
+
+test "a period fits its allowance, and only removes a label if it has to" (steps: List<Step>) {
+  (log, now) = log_of(steps)
+  for period in history_after(log, :orders, now) {
+    expect period.series.counts.size <= small.allowance
+    if period.removals.any((_, removal) => removal.at >= period.start) {
+      expect count_series(sent_between(log, :orders, period.start, period.end)) > small.allowance
+    }
+  }
+}
+
+test "a metric ends up the same as if it had been alone" (steps: List<Step>) {
+  (log, now) = log_of(steps)
+  alone = log.filter(entry => entry.sent.metric == :orders)
+  expect history_after(log, :orders, now) == history_after(alone, :orders, now)
+}
+
+test "whatever happened, all detail is back after a calm stretch" (steps: List<Step>, calm: Sent) {
+  (stormy, end) = log_of(steps)
+
+  // That's the rest of one period, and then one for each label.
+  periods = 1 + label_names.size
+  log = stormy + List.filled_by(periods + 1, i => Logged { sent: calm, at: end + 1m * i })
+  history = history_after(log, calm.metric, end + 1m * periods)
+  expect label_names.all(name => not history[history.size - 1].hides(name))
+}
+
+test "an earlier time counts in the open period, and a far later one forgets everything" {
+  sent = Sent { metric: :orders, values: [1, 0, 0], amount: 1 }
+  start = Moment.from_seconds(600)
+  log = [Logged { sent, at: start }, Logged { sent, at: start - 5m }]
+  expect history_after(log, :orders, start).map(kept => (kept.start, kept.series.total))
+    == [(start, 2)]
+  expect history_after(log, :orders, start + 24h * 3_000_000).is_empty()
+}
+
+test "a batch that there's no memory for is only tallied, and time still passes" {
+  var collector = Collector(small, [1; 16], Moment.epoch())
+  batch = statsd.parse_datagram("orders:1|c\nnonsense")
+  collector.record_batch(batch, Moment.epoch())
+  collector.refuse_batch(batch, Moment.epoch() + 4m)
+  expect collector.metrics.is_empty()
+  expect collector.stats() == Stats { counted: 1, malformed: 2, out_of_memory: 1 }
+}
