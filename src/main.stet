@@ -45,7 +45,7 @@ fn main() {
     has_listened = listener.serve(
       options.query.host,
       options.query.port,
-      talk.options,
+      talk.options(options.allowance),
       port => Console.line("listening on {options.query.line_with_port(port)}"),
       connection => talk.handle_connection(edit connection, clock),
       talk.send_goodbye,

@@ -5,6 +5,7 @@ import ./collector { Stats, Summary }
 import ./explanation
 import ./metric { History }
 import ./request { TotalQuery }
+import ./series { value_of }
 import ./watcher { Estimate }
 
 fn listing(lines: [Text]) -> Text {
@@ -12,6 +13,20 @@ fn listing(lines: [Text]) -> Text {
   for line in lines { reply.add("{line}\n") }
 
   reply
+}
+
+// Roughly the most memory that `total` needs. Each value is held in a few places on its way out.
+pub fn memory_for_total(history: History, query: TotalQuery) -> Int {
+  name = query.by else return 0
+  var bytes = 0
+  for period in history {
+    if not query.covers(period.value) { continue }
+    for labels, _ in period.series.counts {
+      if value_of(labels, name) is some(value) { bytes += 128 + 4 * value.size }
+    }
+  }
+
+  bytes
 }
 
 pub fn total(history: History, query: TotalQuery) -> Text {
@@ -23,9 +38,9 @@ pub fn total(history: History, query: TotalQuery) -> Text {
 
   name = query.by else return listing(lines)
   parts = break_down(periods, name)
-  var values = parts.by_value.entry_list()
-  values.sort_by(entry => (-entry.value, entry.key[..]))
-  for entry in values { lines.push("value {json.quote(entry.key)} {entry.value}") }
+  var values = (take parts.by_value).into_list()
+  values.sort_by(((value, count)) => (-count, value[..]))
+  for (value, count) in take values { lines.push("value {json.quote(value)} {count}") }
 
   lines.push("unlabeled {parts.unlabeled}")
   for gap in parts.gaps { lines.push("folded {gap.start} {gap.end} {gap.total}") }

@@ -3,17 +3,23 @@ import cores
 import net
 import server/listener
 import ./collector { Shared }
+import ./policy { Allowance }
 import ./replies
 import ./request { Request }
+import ./statsd
 import ./steady_clock { SteadyClock }
 
 const max_line_size = 1024
 const busy = "ERR busy\n"
 const unknown_metric = "ERR unknown_metric\n"
 
-pub const options: listener.Options = listener.Options {
-  shutdown_timeout: 4s,
-  files_per_connection: 0,
+// A query holds a copy of one open period, whose series each take about as much as two full lines.
+pub fn options(allowance: Allowance) -> listener.Options {
+  listener.Options {
+    shutdown_timeout: 4s,
+    files_per_connection: 0,
+    memory_per_connection: (20 << 10) + allowance * 2 * statsd.max_line_size,
+  }
 }
 
 pub fn handle_connection(edit connection: listener.Connection, clock: SteadyClock) {
@@ -23,15 +29,18 @@ pub fn handle_connection(edit connection: listener.Connection, clock: SteadyCloc
 
     // A bad line closes the connection, since the client may be speaking some other protocol.
     asked = request.parse(line) else return connection.send("ERR bad_request\n")
-    connection.send(answer(asked, clock.now()))
+    reply = answer(edit connection, asked, clock.now())
+    connection.send(reply)
   }
 }
 
 // Work on a whole history goes to another core, or increments would be dropped while it ran.
-fn answer(asked: Request, now: Moment) -> Text {
+fn answer(edit connection: listener.Connection, asked: Request, now: Moment) -> Text {
   match asked {
     :total(query) => {
       history = Shared.history(query.metric, now) else return unknown_metric
+      memory = cores.compute(() => replies.memory_for_total(history, query)) else return busy
+      connection.reserve_memory(memory)
       cores.compute(() => replies.total(history, query)) else busy
     }
     :explain(metric) => {
