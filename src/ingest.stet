@@ -1,5 +1,6 @@
 // Receives datagrams of increments. It never replies, so a forged sender can't aim it at anyone.
 import net
+import sockets { Datagrams }
 import tasks
 import server/config
 import ./collector { Shared }
@@ -7,6 +8,23 @@ import ./statsd
 import ./steady_clock { SteadyClock }
 
 const max_datagram_size = 65_536
+
+// Datagrams wait here while a fold runs. The system may grant less.
+const receive_buffer_size = 4 << 20
+
+pub fn listen(address: net.Address) -> net.Socket {
+  socket = net.listen_udp(address.host, address.port)
+  if Datagrams.set_option(socket, :receive_buffer, :number(receive_buffer_size)) is :failed(why) {
+    Log.line("couldn't enlarge the receive buffer: {why}")
+  }
+
+  socket
+}
+
+// How many datagrams the system had no room for, or none if it doesn't say.
+pub fn dropped_datagrams(socket: net.Socket) -> Int? {
+  if Datagrams.get_option(socket, :dropped) is :ok(:number(count)) { count } else { none }
+}
 
 fn record(datagram: [u8], now: Moment) {
   batch = statsd.parse_datagram(datagram)

@@ -38,7 +38,7 @@ fn Options.policy(self) -> Policy {
 fn main() {
   options = cli.read<Options>("label-guard")
   _serving = serving.begin()
-  socket = net.listen_udp(options.ingest.host, options.ingest.port)
+  socket = ingest.listen(options.ingest)
   key = arrays.map([0; 16], _ => u8(Random.below(256)))
   clock = SteadyClock()
   with Shared = Collector(options.policy(), key, clock.now()) {
@@ -47,7 +47,7 @@ fn main() {
       options.query.port,
       talk.options(options.allowance),
       port => Console.line("listening on {options.query.line_with_port(port)}"),
-      connection => talk.handle_connection(edit connection, clock),
+      connection => talk.handle_connection(edit connection, socket, clock),
       talk.send_goodbye,
       background: () => ingest.run(socket, clock),
     )

@@ -222,8 +222,14 @@ test "every line is accounted for, and a refused one changes no total" {
   with_server("--max-metrics 1", () => {
     emit("bytes:{max_count - 1}|c\nbytes:2|c\nbytes:1|c\nvisits:1|c\nbytes:1|g")
     expect total("bytes") == ["total {max_count}"]
-    expect ask("STATS")
-      == ["counted 2", "malformed 1", "too_many_metrics 1", "overflow 1", "out_of_memory 0"]
+    expect ask("STATS") == [
+      "counted 2",
+      "malformed 1",
+      "too_many_metrics 1",
+      "overflow 1",
+      "out_of_memory 0",
+      "dropped_datagrams 0",
+    ]
   })
 }
 

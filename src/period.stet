@@ -58,6 +58,10 @@ pub fn Period.admit(edit self, labels: [Label], now: Moment) -> List<Label> {
 // merges nothing. So this starts with all of them, and spares each that it can, least responsible
 // first. Two labels that run away together, such as an order and its trace, are both left.
 fn choose_culprits(series: SeriesSet, ranked: [Text], allowance: Allowance) -> List<Text> {
+  // Usually the first is enough. The loop would agree, but increments pile up while it runs.
+  first = ranked.first_items(1)
+  if series.without(first).counts.size <= allowance { return first }
+
   var culprits = copy ranked
   for name in reverse ranked {
     others = culprits.filter(culprit => culprit != name)

@@ -59,12 +59,14 @@ pub fn metrics(take summaries: List<Summary>) -> Text {
   listing(summaries.map(each => "metric {each.metric} series={each.series} removed={each.removed}"))
 }
 
-pub fn stats(lines: Stats) -> Text {
+pub fn stats(lines: Stats, dropped_datagrams: Int?) -> Text {
+  dropped = if dropped_datagrams is some(count) { "{count}" } else { "unknown" }
   listing([
     "counted {lines.counted}",
     "malformed {lines.malformed}",
     "too_many_metrics {lines.too_many_metrics}",
     "overflow {lines.overflow}",
     "out_of_memory {lines.out_of_memory}",
+    "dropped_datagrams {dropped}",
   ])
 }

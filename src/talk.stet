@@ -3,6 +3,7 @@ import cores
 import net
 import server/listener
 import ./collector { Shared }
+import ./ingest
 import ./policy { Allowance }
 import ./replies
 import ./request { Request }
@@ -22,20 +23,29 @@ pub fn options(allowance: Allowance) -> listener.Options {
   }
 }
 
-pub fn handle_connection(edit connection: listener.Connection, clock: SteadyClock) {
+pub fn handle_connection(
+  edit connection: listener.Connection,
+  increments: net.Socket,
+  clock: SteadyClock,
+) {
   loop {
     connection.mark_idle()  // A shutdown doesn't wait for a connection that is between requests.
     line = connection.read_line(max_line_size)
 
     // A bad line closes the connection, since the client may be speaking some other protocol.
     asked = request.parse(line) else return connection.send("ERR bad_request\n")
-    reply = answer(edit connection, asked, clock.now())
+    reply = answer(edit connection, asked, increments, clock.now())
     connection.send(reply)
   }
 }
 
 // Work on a whole history goes to another core, or increments would be dropped while it ran.
-fn answer(edit connection: listener.Connection, asked: Request, now: Moment) -> Text {
+fn answer(
+  edit connection: listener.Connection,
+  asked: Request,
+  increments: net.Socket,
+  now: Moment,
+) -> Text {
   match asked {
     :total(query) => {
       history = Shared.history(query.metric, now) else return unknown_metric
@@ -49,7 +59,7 @@ fn answer(edit connection: listener.Connection, asked: Request, now: Moment) -> 
     }
     :labels(metric) => replies.labels(Shared.estimates(metric, now) else return unknown_metric)
     :metrics => replies.metrics(Shared.summaries(now))
-    :stats => replies.stats(Shared.stats())
+    :stats => replies.stats(Shared.stats(), ingest.dropped_datagrams(increments))
   }
 }
 
