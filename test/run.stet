@@ -1,0 +1,123 @@
+// Runs the built server on real sockets, with the spec's million orders and the largest inputs.
+import error
+import exec
+import net
+import settings
+
+// It sends a datagram only once the one before it was read, so that the system drops none.
+type Client { udp: net.Socket, tcp: net.Conn, lines_sent: Int = 0 }
+
+fn check(is_right: Bool, what: Str) {
+  if not is_right { panic("wrong: {what}") }
+}
+
+// Returns the lines after `OK n`.
+fn Client.ask(self, request: Str) -> List<Text> {
+  @tcp.add("{request}\n".bytes)
+  var reply = List<u8>(), newlines = 0
+  loop {
+    piece = @tcp.next() else panic("the server hung up on {request}")
+    newlines += piece.count(byte => byte == '\n')
+    reply.extend(piece)
+    if newlines == 0 { continue }
+    count = reply.cut('\n').0.strip_prefix("OK ")?.to_int() else panic("{request} was refused")
+    if newlines > count { break }
+  }
+
+  text = reply.utf8_lossy()
+  text.lines()[1..].map(line => copy line)
+}
+
+fn Client.stat(self, name: Str) -> Int {
+  lines = @ask("STATS")
+  line = lines.first_where(each => each.starts_with("{name} ")) else panic("STATS has no {name}")
+  line[name.size + 1..].to_int() else panic("{name} isn't a number")
+}
+
+fn Client.send_datagram(edit self, lines: [Text]) {
+  check(Udp.write(@udp, lines.join("\n")) is :sent, "sending")
+  @lines_sent += lines.size
+  deadline = Clock.monotonic() + 30s
+  while @stat("counted") + @stat("out_of_memory") < @lines_sent {
+    check(Clock.monotonic() < deadline, "some lines were never counted")
+  }
+}
+
+fn Client.send(edit self, count: Int, line_at: fn(Int) -> Text) {
+  var lines = List<Text>(), size = 0
+  for i in 0..count {
+    line = line_at(i)
+    if size + line.size > 65_000 {
+      @send_datagram(replace(edit lines, []))
+      size = 0
+    }
+
+    size += line.size + 1
+    lines.push(line)
+  }
+
+  @send_datagram(lines)
+}
+
+fn with_server(flags: [Text], memory: Setting, scenario: fn(edit Client) fails error.Error) {
+  program = Env.get("PROGRAM") else panic("PROGRAM isn't set")
+  port = settings.port("PORT") else panic("PORT isn't set")
+  addresses: List<Text> = ["--ingest", "127.0.0.1:{port}", "--query", "127.0.0.1:{port}"]
+  start = exec.Start {
+    output: :pipe,
+    error: :inherit,
+    settings: [exec.EnvVar { name: "STET_MEMORY", value: memory }],
+  }
+
+  :started(server) = exec.start(exec.any_program(program, addresses + flags), start)
+    else panic("the server didn't start")
+  if Exec.stream(server, :output)?.next() is none { panic("the server didn't start") }
+
+  :ok(udp) = Udp.connect("127.0.0.1", port) else panic("there's no UDP socket")
+  var client = Client { udp, tcp: net.connect("127.0.0.1", port) }
+  scenario(edit client)
+  check(exec.stop(server, :term, 10s) is :exited(0), "the exit code")
+}
+
+// A million series would take hundreds of megabytes.
+fn a_million_orders(edit client: Client) {
+  client.send(100, i => "refunds:1|c|#order:{i}")
+  client.send(1_000_000, i => "orders:1|c|#region:r{i % 2},order:{i}")
+  by_region = client.ask("TOTAL orders BY region")
+  check(by_region[0] == "total 1000000", "the total")
+  check(by_region[2..] == [`value "r0" 500000`, `value "r1" 500000`, "unlabeled 0"], "the regions")
+  check(client.ask("TOTAL orders BY order")[3].starts_with("folded "), "the folded period")
+  check(client.ask("EXPLAIN orders")[0].starts_with("removed order "), "the explanation")
+  check(client.ask("TOTAL refunds BY order").size == 103, "the other metric's detail")
+
+  client.send(200_000, i => "carts:1|c|#cart_{i}")
+  check(client.ask("TOTAL carts")[0] == "total 200000", "the total under a flood of names")
+}
+
+// The largest allowance, with lines of the largest size, and with the most labels running away.
+fn the_largest_inputs(edit client: Client) {
+  client.send(10_000, i => "long:1|c|#url:{i}".pad_end(2048, 'x'))
+  check(client.ask("TOTAL long BY url").size == 10_003, "the longest values")
+
+  client.send(20_001, i => "wide:1|c|#{List.filled_by(32, n => "l{n}:{i.zero_pad(58)}").join(",")}")
+  check(client.ask("TOTAL wide")[0] == "total 20001", "the total of the widest series")
+  check(client.ask("EXPLAIN wide").size == 32, "the removal of every label")
+
+  client.send(99_998, i => "m{i}:1|c")
+  check(client.ask("METRICS").size == 100_000, "the most metrics")
+}
+
+fn too_little_memory(edit client: Client) {
+  client.send(60_000, i => "m{i % 100}:1|c|#url:{i}".pad_end(2048, 'x'))
+  check(client.stat("out_of_memory") > 0, "the refusals")
+}
+
+fn main() {
+  with_server([], "64M", client => a_million_orders(edit client))
+  with_server(
+    ["--allowance", "10000", "--max-metrics", "100000"],
+    "1G",
+    client => the_largest_inputs(edit client),
+  )
+  with_server([], "64M", client => too_little_memory(edit client))
+}
