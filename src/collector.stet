@@ -3,6 +3,7 @@ must only panic explicitly
 
 import ./metric { History, Metric }
 import ./policy { Policy }
+import ./series { max_count }
 import ./statsd { Batch, Increment }
 import ./watcher { Estimate, HashKey }
 
@@ -17,11 +18,11 @@ pub shared port Shared = Collector {
 
 // What became of every line that arrived. UDP has no reply in which to report a refusal.
 pub data Stats {
-  counted: Int = 0,
-  malformed: Int = 0,
-  too_many_metrics: Int = 0,
-  overflow: Int = 0,
-  out_of_memory: Int = 0,
+  counted: i128 = 0,
+  malformed: i128 = 0,
+  too_many_metrics: i128 = 0,
+  overflow: i128 = 0,
+  out_of_memory: i128 = 0,
 }
 
 // One metric's open period.
@@ -53,7 +54,23 @@ fn Collector.advance(edit self, now: Moment) {
   for _, edit metric in @metrics { metric.advance(@policy, now) }
 }
 
+spec fn Collector.open_total(self, name: Text) -> Int {
+  @metrics.get(name)?.open.series.total else 0
+}
+
 fn Collector.record(edit self, increment: Increment) fails Refusal {
+  // **Isolation.** An increment touches no other metric, whatever it sets off in its own.
+  claim every other: Text {
+    other == increment.metric or identical(@metrics.get(other), (old @metrics).get(other))
+  }
+
+  // It's counted exactly once, or not at all, and a known metric is only refused for its own total.
+  spec before = old @open_total(increment.metric)
+  spec has_place =
+    (old @metrics).has(increment.metric) or old @metrics.size < old @policy.max_metrics
+  claim succeeds == (has_place and before + increment.amount <= max_count)
+  claim @open_total(increment.metric) == if succeeds { before + increment.amount } else { before }
+
   if @metrics.size >= @policy.max_metrics and not @metrics.has(increment.metric) {
     fail :too_many_metrics
   }

@@ -74,6 +74,9 @@ fn choose_culprits(series: SeriesSet, ranked: [Text], allowance: Allowance) -> L
 pub fn Period.add(edit self, labels: [Label], amount: Count, watcher: Watcher, now: Moment) {
   require @series.has_room_for(amount)
 
+  // **Totals.** The total grows by exactly the amount, whether or not labels are folded.
+  claim @series.total == old @series.total + amount
+
   @series.add(labels.filter(label => not @hides(label.name)), amount)
   series_before = @series.counts.size
   if series_before <= @allowance { return }

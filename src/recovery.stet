@@ -10,7 +10,7 @@ import ./series { Label }
 import ./watcher { HashKey, hash_of }
 
 // `series` has a hash for each series that this period would have, if this one label were back.
-type Trial { series: Set<u64> = Set(), calm_periods: Size = 0 }
+type Trial { series: Set<u64> = Set(), calm_periods: i128 = 0 }
 
 // A label's trial begins with the first whole period after its removal.
 pub type Recovery { key: HashKey, trials: Map<Text, Trial> = Map() }

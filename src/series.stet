@@ -28,8 +28,12 @@ pub fn SeriesSet.add(edit self, labels: [Label], amount: Count) {
 
 // Removes these labels, and merges the series that only differed in them.
 pub fn SeriesSet.without(self, names: [Text]) -> SeriesSet {
+  claim result.total == @total
+
   var merged = SeriesSet()
   for labels, count in @counts {
+    invariant merged.total + _rest.entry_list().sum(entry => entry.value) == @total
+
     merged.add(labels.filter(label => not names.has(label.name)), count)
   }
 
