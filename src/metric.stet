@@ -32,6 +32,7 @@ pub fn Metric.new(policy: Policy, key: HashKey, now: Moment) -> Metric {
 pub fn Metric.add(edit self, labels: [Label], amount: Count, policy: Policy, now: Moment) {
   require @open.series.has_room_for(amount)
   claim @open.series.total == old @open.series.total + amount
+  claim @open.stays_exact(old @open, labels, amount)
   claim identical(@closed, old @closed)
 
   admitted = @open.admit(labels, now)

@@ -26,6 +26,13 @@ pub type Period {
   names: Set<Text> = Set(),
   pub readonly crowding: Crowding? = none,
 }
+  // **Allowance.** A period never has more series than it's allowed.
+  claim @series.counts.size <= @allowance
+
+  // **Removals.** Each one records an excess of series that it brought within the allowance.
+  claim every name, removal in @removals {
+    removal.estimate.label == name and removal.series_after <= @allowance < removal.series_before
+  }
 
 pub fn Period.new(start: Moment, length: Duration, allowance: Allowance) -> Period {
   Period { start, end: start + length, allowance }
@@ -40,7 +47,17 @@ pub fn Period.hides(self, name: Str) -> Bool {
 
 // Gives each label a place while there's room, and returns those that have one.
 pub fn Period.admit(edit self, labels: [Label], now: Moment) -> List<Label> {
-  for label in labels {
+  claim every label: Label { @hides(label.name) or result.has(label) == labels.has(label) }
+  claim every name: Text {
+    if (old self).hides(name) { @hides(name) }
+  }
+
+  for at, label in labels {
+    invariant @crowding is not none or every done in labels[..at] { @names.has(done.name) }
+    invariant if old @crowding is not none {
+      @crowding is not none and identical(@names, old @names)
+    }
+
     if @crowding is not none or @names.has(label.name) { continue }
     if @names.size < max_label_names {
       @names.add(label.name)
@@ -58,17 +75,33 @@ pub fn Period.admit(edit self, labels: [Label], now: Moment) -> List<Label> {
 // merges nothing. So this starts with all of them, and spares each that it can, least responsible
 // first. Two labels that run away together, such as an order and its trace, are both left.
 fn choose_culprits(series: SeriesSet, ranked: [Text], allowance: Allowance) -> List<Text> {
+  proved require series.only_uses(ranked)
+  claim if series.without(result) returns merged { merged.counts.size <= allowance }
+
   // Usually the first is enough. The loop would agree, but increments pile up while it runs.
   first = ranked.first_items(1)
   if series.without(first).counts.size <= allowance { return first }
 
   var culprits = copy ranked
   for name in reverse ranked {
+    invariant if series.without(culprits) returns merged { merged.counts.size <= allowance }
+
     others = culprits.filter(culprit => culprit != name)
     if series.without(others).counts.size <= allowance { culprits = others }
   }
 
   culprits
+}
+
+// A label that can still be broken down has exact counts after this increment, and one that
+// couldn't be before it still can't.
+pub spec fn Period.stays_exact(self, before: Period, labels: [Label], amount: Count) -> Bool {
+  every label: Label {
+    added = if labels.has(label) { amount } else { 0 }
+    @hides(label.name)
+      or (not before.hides(label.name)
+        and @series.count_with(label) == before.series.count_with(label) + added)
+  }
 }
 
 pub fn Period.add(edit self, labels: [Label], amount: Count, watcher: Watcher, now: Moment) {
@@ -77,7 +110,13 @@ pub fn Period.add(edit self, labels: [Label], amount: Count, watcher: Watcher, n
   // **Totals.** The total grows by exactly the amount, whether or not labels are folded.
   claim @series.total == old @series.total + amount
 
-  @series.add(labels.filter(label => not @hides(label.name)), amount)
+  claim @stays_exact(old self, labels, amount)
+
+  // Nothing is removed while there's room for another series.
+  claim if old @series.counts.size < @allowance { identical(@removals, old @removals) }
+
+  kept = labels.filter(label => not @hides(label.name))
+  @series.add(kept, amount)
   series_before = @series.counts.size
   if series_before <= @allowance { return }
 

@@ -16,11 +16,26 @@ pub type SeriesSet {
 
 pub fn SeriesSet.new() -> SeriesSet { SeriesSet {} }
 
+// What a reader would be told for one value of one label.
+pub spec fn SeriesSet.count_with(self, label: Label) -> Int {
+  @counts.entry_list().sum(entry => if entry.key.has(label) { entry.value } else { 0 })
+}
+
+// Whether these are all the names that the series' labels have.
+pub spec fn SeriesSet.only_uses(self, names: [Text]) -> Bool {
+  every labels, _ in @counts {
+    every label in labels { names.has(label.name) }
+  }
+}
+
 pub fn SeriesSet.has_room_for(self, amount: Count) -> Bool { @total + amount <= max_count }
 
 pub fn SeriesSet.add(edit self, labels: [Label], amount: Count) {
   require @has_room_for(amount)
   claim @total == old @total + amount
+  claim every label: Label {
+    @count_with(label) == (old self).count_with(label) + if labels.has(label) { amount } else { 0 }
+  }
 
   @counts.get_or_insert(labels, 0) += amount
   @total += amount
@@ -29,10 +44,25 @@ pub fn SeriesSet.add(edit self, labels: [Label], amount: Count) {
 // Removes these labels, and merges the series that only differed in them.
 pub fn SeriesSet.without(self, names: [Text]) -> SeriesSet {
   claim result.total == @total
+  claim every label: Label {
+    names.has(label.name) or result.count_with(label) == @count_with(label)
+  }
+
+  claim if @only_uses(names) { result.counts.size <= 1 }
 
   var merged = SeriesSet()
   for labels, count in @counts {
     invariant merged.total + _rest.entry_list().sum(entry => entry.value) == @total
+    invariant every label: Label {
+      names.has(label.name)
+        or merged.count_with(label)
+            + _rest.entry_list().sum(entry => if entry.key.has(label) { entry.value } else { 0 })
+          == @count_with(label)
+    }
+
+    invariant if @only_uses(names) {
+      merged.counts.size == 0 or (merged.counts.size == 1 and merged.counts.has([]))
+    }
 
     merged.add(labels.filter(label => not names.has(label.name)), count)
   }
@@ -41,6 +71,8 @@ pub fn SeriesSet.without(self, names: [Text]) -> SeriesSet {
 }
 
 pub fn SeriesSet.label_names(self) -> List<Text> {
+  claim @only_uses(result)
+
   var names = List<Text>()
   for labels, _ in @counts {
     for label in labels { names.push_unique(label.name) }

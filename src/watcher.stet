@@ -52,6 +52,8 @@ pub fn Watcher.estimate(self, label: Str) -> Estimate {
 
 // Ranks labels by how responsible they are for new series, most responsible first.
 pub fn Watcher.rank(self, labels: [Text]) -> List<Text> {
+  claim every label in labels { result.has(label) }
+
   labels.sorted_by(label => {
     estimate = @estimate(label)
     (-estimate.new_values, -estimate.values, label[..])
