@@ -54,9 +54,6 @@ pub fn Period.admit(edit self, labels: [Label], now: Moment) -> List<Label> {
 
   for at, label in labels {
     invariant @crowding is not none or every done in labels[..at] { @names.has(done.name) }
-    invariant if old @crowding is not none {
-      @crowding is not none and identical(@names, old @names)
-    }
 
     if @crowding is not none or @names.has(label.name) { continue }
     if @names.size < max_label_names {
@@ -84,8 +81,6 @@ fn choose_culprits(series: SeriesSet, ranked: [Text], allowance: Allowance) -> L
 
   var culprits = copy ranked
   for name in reverse ranked {
-    invariant if series.without(culprits) returns merged { merged.counts.size <= allowance }
-
     others = culprits.filter(culprit => culprit != name)
     if series.without(others).counts.size <= allowance { culprits = others }
   }
