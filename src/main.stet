@@ -1,7 +1,6 @@
 // label-guard --ingest HOST:PORT --query HOST:PORT
 //
 // Counts the increments that arrive over UDP, and answers readers over TCP.
-import arrays
 import cli
 import net
 import serving
@@ -12,6 +11,7 @@ import ./ingest
 import ./policy { Allowance, MetricLimit, PeriodCount, PeriodLength, Policy }
 import ./steady_clock { SteadyClock }
 import ./talk
+import ./watcher { HashKey }
 
 // Collects counters, and folds away any label that creates too many series.
 data Options is cli.Cli {
@@ -34,14 +34,20 @@ fn Options.policy(self) -> Policy {
   }
 }
 
+fn random_key() -> HashKey {
+  var key = [u8(0); 16]
+  for edit byte in key { byte = u8(Random.below(256)) }
+
+  key
+}
+
 // The exit code is 2 for a bad option, and 1 for any other failure.
 fn main() {
   options = cli.read<Options>("label-guard")
   _serving = serving.begin()
   socket = ingest.listen(options.ingest)
-  key = arrays.map([0; 16], _ => u8(Random.below(256)))
   clock = SteadyClock()
-  with Shared = Collector(options.policy(), key, clock.now()) {
+  with Shared = Collector(options.policy(), random_key(), clock.now()) {
     has_listened = listener.serve(
       options.query.host,
       options.query.port,

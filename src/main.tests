@@ -247,6 +247,14 @@ test "senders that write at once are all counted" {
   })
 }
 
+test "an option that's out of range is refused" {
+  with_server("", () => {
+    flag = each("--allowance 0", "--period 1ms", "--keep 0", "--calm 0", "--max-metrics 0")
+    result = scenarios.run_command("--ingest 127.0.0.1:1 --query 127.0.0.1:2 {flag}")
+    expect result.exit_code == 2 and result.stderr.contains(flag.cut(' ').0)
+  })
+}
+
 test "a shutdown doesn't wait for an idle reader" {
   with_server("", () => {
     expect write_bytes("reader", "TOTAL orders\n", 1s).bytes() == "ERR unknown_metric\n"
