@@ -3,7 +3,7 @@ must only panic explicitly
 
 import ./metric { History, Metric }
 import ./policy { Policy }
-import ./series { max_count }
+import ./series { Label, max_count }
 import ./statsd { Batch, Increment }
 import ./watcher { Estimate, HashKey }
 
@@ -58,6 +58,10 @@ spec fn Collector.open_total(self, name: Text) -> Int {
   @metrics.get(name)?.open.series.total else 0
 }
 
+spec fn Collector.open_count(self, name: Text, label: Label) -> Int {
+  if @metrics.get(name) is some(metric) { metric.open.series.count_with(label) } else { 0 }
+}
+
 fn Collector.record(edit self, increment: Increment) fails Refusal {
   // **Isolation.** An increment touches no other metric, whatever it sets off in its own.
   claim every other: Text {
@@ -70,6 +74,16 @@ fn Collector.record(edit self, increment: Increment) fails Refusal {
     (old @metrics).has(increment.metric) or old @metrics.size < old @policy.max_metrics
   claim succeeds == (has_place and before + increment.amount <= max_count)
   claim @open_total(increment.metric) == if succeeds { before + increment.amount } else { before }
+
+  // It's counted under its own labels, apart from those that were removed.
+  claim if succeeds {
+    every label: Label {
+      added = if increment.labels.has(label) { increment.amount } else { 0 }
+      @metrics[increment.metric].open.hides(label.name)
+        or @open_count(increment.metric, label)
+          == (old self).open_count(increment.metric, label) + added
+    }
+  }
 
   if @metrics.size >= @policy.max_metrics and not @metrics.has(increment.metric) {
     fail :too_many_metrics
