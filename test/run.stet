@@ -3,6 +3,7 @@ import error
 import exec
 import net
 import settings
+import tasks
 
 // It sends a datagram only once the one before it was read, so that the system drops none.
 type Client { udp: net.Socket, tcp: net.Conn, lines_sent: Int = 0 }
@@ -107,9 +108,57 @@ fn the_largest_inputs(edit client: Client) {
   check(client.ask("METRICS").size == 100_000, "the most metrics")
 }
 
+// Sends twice what 64 MB can hold, and returns how many lines were counted for each of 100 metrics.
+fn fill_memory(edit client: Client) -> List<Int> {
+  var counted = List.filled(100, 0)
+  refused_before = client.stat("out_of_memory")
+  for i in 0..2000 {
+    counted_before = client.stat("counted")
+    client.send(30, n => "m{i % 100}:3|c|#region:eu,url:{i}-{n}".pad_end(2048, 'x'))
+    counted[i % 100] += client.stat("counted") - counted_before
+  }
+
+  refused = client.stat("out_of_memory") - refused_before
+  check(refused > 0 and refused + counted.sum() == 60_000, "the refusals")
+  check(counted.sum() * 2048 > 24 << 20, "how much was counted before the refusals")
+  counted
+}
+
+fn check_totals(client: Client, counted: [Int]) {
+  for metric, lines in counted {
+    by_region = client.ask("TOTAL m{metric} BY region")
+    check(by_region[0] == "total {3 * lines}", "a total while memory is short")
+    check(by_region[2..] == ["value \"eu\" {3 * lines}", "unlabeled 0"], "its breakdown")
+  }
+}
+
+// Tries an increment until it's counted. A query would expire old periods too, so this makes none.
+fn wait_for_memory(edit client: Client) {
+  counted_before = client.stat("counted")
+  deadline = Clock.monotonic() + 60s
+  while client.stat("counted") == counted_before {
+    check(Clock.monotonic() < deadline, "counting never resumed")
+    _ = tasks.sleep(100ms)
+    client.send_datagram(["probe:1|c"])
+  }
+}
+
 fn too_little_memory(edit client: Client) {
-  client.send(60_000, i => "m{i % 100}:1|c|#url:{i}".pad_end(2048, 'x'))
-  check(client.stat("out_of_memory") > 0, "the refusals")
+  counted = fill_memory(edit client)
+  check_totals(client, counted)
+
+  wait_for_memory(edit client)
+  check(client.ask("TOTAL probe")[0] == "total 1", "the total once counting resumed")
+
+  // When all of the flood has expired, there's room for another.
+  deadline = Clock.monotonic() + 60s
+  while client.ask("METRICS").size > 1 {
+    check(Clock.monotonic() < deadline, "the flood never expired")
+    _ = tasks.sleep(100ms)
+  }
+
+  counted_again = fill_memory(edit client)
+  check_totals(client, counted_again)
 }
 
 fn main() {
@@ -119,5 +168,5 @@ fn main() {
     "1G",
     client => the_largest_inputs(edit client),
   )
-  with_server([], "64M", client => too_little_memory(edit client))
+  with_server(["--period", "1s", "--keep", "20"], "64M", client => too_little_memory(edit client))
 }
