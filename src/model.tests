@@ -1,0 +1,184 @@
+// A slow, plain collector, written from README.md and NOTES.md. It keeps every increment whole, and
+// works out each reply's lines from those. It calls none of the real collector's code.
+import ./policy { Policy }
+import ./statsd { Increment }
+
+data Removal { label: Text, at: Moment, reason: Text, restored: Moment? = none }
+
+data Period {
+  start: Moment,
+  end: Moment,
+  places: List<Text> = [],
+  sent: List<Increment> = [],
+  crowded_line: Text? = none,
+}
+
+// It has all of its periods and removals, even those that are too old to show.
+type Metric { policy: Policy, periods: List<Period>, removals: List<Removal> = [] }
+
+pub type Model { policy: Policy, now: Moment, metrics: Map<Text, Metric> = Map() }
+
+pub fn Model.new(policy: Policy, now: Moment) -> Model { Model { policy, now } }
+
+fn value_in(increment: Increment, name: Str) -> Text? {
+  (try increment.labels.first_where(label => label.name == name)).value
+}
+
+fn Period.total(self) -> Int { @sent.sum(one => one.amount) }
+
+fn Period.values(self, name: Text) -> Set<Text> {
+  if @places.has(name) { Set.of(@sent.filter_map(one => value_in(one, name))) } else { Set() }
+}
+
+fn Period.names_seen(self) -> List<Text> {
+  @places.filter(name => @sent.any(one => value_in(one, name) is not none))
+}
+
+fn Period.count_series(self, removed: [Text]) -> Int {
+  shown = Set.of(@places.filter(name => not removed.has(name)))
+  Set.of(@sent.map(one => one.labels.filter(label => shown.has(label.name)))).size
+}
+
+fn Metric.open(self) -> edit Period { @periods[@periods.size - 1] }
+
+// The labels that were removed before `by`, and weren't back when the period began.
+fn Metric.removed(self, period: Period, by: Moment) -> List<Text> {
+  @removals
+    .filter(removal => removal.at < by and (removal.restored else period.end) > period.start)
+    .map(removal => removal.label)
+}
+
+// The latest closed period that had any labels, or else an empty one.
+fn Metric.previous(self) -> Period {
+  @periods[..@periods.size - 1].last_where(period => not period.names_seen().is_empty())
+    else Period { start: @open().start, end: @open().start }
+}
+
+fn Metric.give_places(edit self, increment: Increment, now: Moment) {
+  edit period = @open()
+  for label in increment.labels {
+    if period.places.size < 32 { period.places.push_unique(label.name) }
+    if not period.places.has(label.name) and period.crowded_line is none {
+      period.crowded_line = "crowded {label.name} at={now} limit=32 until={period.end}"
+    }
+  }
+}
+
+fn Metric.fold(edit self, now: Moment) {
+  period = @open()
+  removed = @removed(period, period.end)
+  series = period.count_series(removed)
+  if series <= @policy.allowance { return }
+
+  previous = @previous()
+  suspects = period.names_seen()
+    .filter(name => not removed.has(name))
+    .map(name => {
+      values = period.values(name)
+      (values.difference(previous.values(name)).size, values.size, copy name)
+    })
+    .sorted_by(((new, values, name)) => (-new, -values, name[..]))
+
+  // The least suspect labels that fit together are kept.
+  var gone = removed + suspects.map(suspect => suspect.2)
+  for (_, _, name) in reverse suspects {
+    fewer = gone.filter(other => other != name)
+    if period.count_series(fewer) <= @policy.allowance { gone = fewer }
+  }
+
+  sizes = "series={series} allowance={@policy.allowance} merged={period.count_series(gone)}"
+  for (new, values, label) in suspects {
+    reason = "values={values} new={new} {sizes}"
+    if gone.has(label) { @removals.push(Removal { label, at: now, reason }) }
+  }
+}
+
+// How many series the period would have had with this label back, and no fold.
+fn Metric.series_with(self, period: Period, name: Str) -> Int {
+  period.count_series(@removed(period, period.start).filter(other => other != name))
+}
+
+fn Metric.is_ready(self, removal: Removal) -> Bool {
+  removal.restored is none and @periods.last_items(@policy.calm).all(period => {
+    removal.at < period.start and @series_with(period, removal.label) <= @policy.allowance
+  })
+}
+
+fn Metric.close_period(edit self) {
+  period = @open()
+  ready = @removals.filter(removal => @is_ready(removal))
+  first = ready.min_by(removal => (@series_with(period, removal.label), removal.label[..]))
+  for edit removal in @removals {
+    if removal == first { removal.restored = period.end }
+  }
+
+  var next = Period { start: period.end, end: period.end + @policy.period }
+  seen_before = @previous().names_seen()
+  regulars = period.names_seen().filter(name => seen_before.has(name))
+  next.places = Set.of(@removed(next, next.start) + regulars).keys()
+  @periods.push(next)
+}
+
+fn Metric.kept(self) -> [Period] { @periods.last_items(@policy.keep) }
+
+pub fn Model.wait_until(edit self, now: Moment) {
+  @now = now
+  for _, edit metric in @metrics {
+    while metric.open().end <= now { metric.close_period() }
+  }
+
+  @metrics.retain((_, metric) => metric.kept().any(period => not period.sent.is_empty()))
+}
+
+pub fn Model.record(edit self, increment: Increment) {
+  if not @metrics.has(increment.metric) and @metrics.size == @policy.max_metrics { return }
+  start = @now.round_down(@policy.period)
+  fresh = Metric { policy: @policy, periods: [Period { start, end: start + @policy.period }] }
+  edit metric = @metrics.get_or_insert(increment.metric, fresh)
+  metric.give_places(increment, @now)
+  metric.open().sent.push(increment)
+  metric.fold(@now)
+}
+
+// The lines for `TOTAL metric BY name`. Values are taken to need no escapes.
+pub fn Model.total_by(self, metric_name: Str, name: Text) -> List<Text>? {
+  metric = try @metrics.get(metric_name)
+  var by_value = Map<Text, Int>(), unlabeled = 0, folded = List<Text>()
+  for period in metric.kept() {
+    is_crowded_out = period.crowded_line is not none and not period.places.has(name)
+    is_hidden = is_crowded_out or metric.removed(period, period.end).has(name)
+    for one in period.sent {
+      if is_hidden {
+        folded.push_unique("folded {period.start} {period.end} {period.total()}")
+      } else if value_in(one, name) is some(value) {
+        by_value.get_or_insert(value, 0) += one.amount
+      } else {
+        unlabeled += one.amount
+      }
+    }
+  }
+
+  var lines: List<Text> = [
+    "total {metric.kept().sum(period => period.total())}",
+    "span {metric.kept()[0].start} {metric.open().end}",
+  ]
+  for entry in by_value.entry_list().sorted_by(entry => (-entry.value, entry.key[..])) {
+    lines.push("value \"{entry.key}\" {entry.value}")
+  }
+
+  lines.push("unlabeled {unlabeled}")
+  lines + folded
+}
+
+// The lines for `EXPLAIN metric`.
+pub fn Model.explain(self, metric_name: Str) -> List<Text>? {
+  metric = try @metrics.get(metric_name)
+  var lines = List<Text>()
+  for removal in metric.removals {
+    if removal.restored is some(moment) and moment <= metric.kept()[0].start { continue }
+    restored = if removal.restored is some(moment) { "{moment}" } else { "no" }
+    lines.push("removed {removal.label} at={removal.at} {removal.reason} restored={restored}")
+  }
+
+  lines + metric.kept().filter_map(period => period.crowded_line)
+}

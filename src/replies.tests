@@ -1,0 +1,117 @@
+// Compares what a reader is told with what the model says, word for word, under many policies.
+import random
+import ./collector { Collector }
+import ./model { Model }
+import ./policy { Policy }
+import ./statsd
+
+type Few = Int where 1 <= it <= 4
+type Small = Int where 0 <= it <= 4
+type Name = orders | refunds
+data Choices { allowance: Few, minutes: Few, keep: Few, calm: Few, max_metrics: Few }
+
+type Step =
+  | send(Name, values: [Small; 3], amount: Small)  // A label with the value 0 is left out.
+  | flood_values(Name, kind: Small)
+  | flood_names(Name, kind: Small)
+  | pause(half_periods: Small)
+
+type Steps = List<Step> where it.size <= 24
+
+fn Choices.policy(self) -> Policy {
+  Policy {
+    allowance: 2 * @allowance - 1,
+    period: 1m * @minutes,
+    keep: [1, 2, 4, 9][@keep - 1],
+    calm: @calm,
+    max_metrics: @max_metrics,
+  }
+}
+
+fn Step.lines(self) -> List<Text> {
+  match self {
+    :send(metric, values, amount) => {
+      labels = List.filled_by(3, i => if values[i] == 0 { "" } else { "l{i}:{values[i]}" })
+      ["{metric.name}:{amount}|c|#{labels.join(",")}"]
+    }
+
+    // One label runs away, alone or with a second.
+    :flood_values(metric, kind) => {
+      List.filled_by(8, i => "{metric.name}:1|c|#l{kind % 3}:{i},l{kind / 2}:{i}")
+    }
+
+    // From 29 to 33 names, which arrive before the usual labels or after them.
+    :flood_names(metric, kind) => {
+      prefix = if kind % 2 == 0 { "a" } else { "z" }
+      ["{metric.name}:1|c|#l0:1,{List.filled_by(28 + kind, i => "{prefix}{i}").join(",")}"]
+    }
+    :pause(_) => []
+  }
+}
+
+fn framed(lines: [Text]) -> Text { "OK {lines.size}\n" + lines.map(line => "{line}\n").join("") }
+
+// Compares the replies after each step, and returns the lines that EXPLAIN gave along the way.
+fn compare(policy: Policy, steps: [Step]) -> Set<Text> {
+  var now = Moment.from_seconds(1_800_000_000), explained = Set<Text>()
+  var real = Collector(policy, [1; 16], now), plain = Model(policy, now)
+  for step in steps {
+    if step is :pause(half_periods) {
+      now += policy.period * half_periods / 2
+      plain.wait_until(now)
+    } else {
+      batch = statsd.parse_datagram(step.lines().join("\n"))
+      expect batch.malformed == 0
+      real.record_batch(batch, now)
+      for increment in batch.increments { plain.record(increment) }
+    }
+
+    // A query closes periods, so this asks a copy, and leaves them for the next datagram to close.
+    var asked = copy real
+    for metric in Name.all {
+      history = asked.history(metric.name, now)
+      explanation_lines = plain.explain(metric.name)
+      expect history.map(kept => explain(kept)) == explanation_lines.map(lines => framed(lines))
+      explained.extend(explanation_lines else [])
+      for name in ["l0", "l1", "l2", "a9"] {
+        expect history.map(kept => total(kept, TotalQuery { metric: metric.name, by: name }))
+          == plain.total_by(metric.name, name).map(lines => framed(lines))
+      }
+    }
+  }
+
+  explained
+}
+
+test "breakdowns and explanations agree with the model" (choices: Choices, steps: Steps) {
+  set_time_limit(120s)
+  _ = compare(choices.policy(), steps)
+}
+
+fn draw_step(edit rng: random.Rng) -> Step {
+  small = Small(rng.below(5))
+  match rng.below(12) {
+    0 => :flood_names(:orders, small)
+    1 => :flood_values(:orders, small)
+    2..=6 => :send(:orders, [Small(rng.below(3)), Small(rng.below(3)), Small(rng.below(2))], small)
+    else => :pause(small)
+  }
+}
+
+// Generated histories are short, and seldom get as far as a label's return after several periods.
+test "long histories agree with the model, and meet crowding, removals and restorings" {
+  set_time_limit(120s)
+  policy = Policy {
+    allowance: each(1, 3),
+    period: 1m,
+    keep: 6,
+    calm: each(1, 2, 4),
+    max_metrics: 1,
+  }
+
+  var rng = random.new(1)
+  explained = compare(policy, List.filled_by(200, _ => draw_step(edit rng)))
+  for sign in ["crowded ", "restored=no", "restored=2027"] {
+    expect explained.any(line => line.contains(sign))
+  }
+}
