@@ -12,6 +12,7 @@ pub shared port Shared = Collector {
   refuse_batch,
   history,
   estimates,
+  name_sizes,
   summaries,
   stats,
 }
@@ -127,6 +128,8 @@ pub fn Collector.estimates(edit self, metric: Str, now: Moment) -> List<Estimate
   @advance(now)
   (try @metrics.get(metric)).estimates()
 }
+
+pub fn Collector.name_sizes(self) -> List<Size> { @metrics.map((name, _) => name.size) }
 
 pub fn Collector.summaries(edit self, now: Moment) -> List<Summary> {
   @advance(now)

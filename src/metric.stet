@@ -7,12 +7,14 @@ import ./recovery { Recovery }
 import ./series { Count, Label }
 import ./watcher { Estimate, HashKey, Watcher }
 
-// A metric's periods, oldest first. The closed ones are shared with the metric, and not copied.
+// A metric's periods, oldest first. They're shared with the metric, and not copied.
 pub type History = List<Frozen<Period>>
 
 pub type Metric {
   closed: Deque<Frozen<Period>> = Deque(),
-  pub readonly open: Period,
+
+  // An increment only copies this if a reader still holds it.
+  pub readonly open: Frozen<Period>,
   watcher: Watcher,
   recovery: Recovery,
 
@@ -22,7 +24,7 @@ pub type Metric {
 
 pub fn Metric.new(policy: Policy, key: HashKey, now: Moment) -> Metric {
   Metric {
-    open: Period(now.round_down(policy.period), policy.period, policy.allowance),
+    open: Frozen.of(Period(now.round_down(policy.period), policy.period, policy.allowance)),
     watcher: Watcher(key),
     recovery: Recovery(key),
     expires: now,
@@ -32,29 +34,32 @@ pub fn Metric.new(policy: Policy, key: HashKey, now: Moment) -> Metric {
 pub fn Metric.add(edit self, labels: [Label], amount: Count, policy: Policy, now: Moment) {
   require @open.series.has_room_for(amount)
   claim @open.series.total == old @open.series.total + amount
-  claim @open.stays_exact(old @open, labels, amount)
+  claim @open.stays_exact(old @open.value, labels, amount)
   claim identical(@closed, old @closed)
 
-  admitted = @open.admit(labels, now)
-  @watcher.observe(admitted)
-  @recovery.observe(admitted, @open)
-  @open.add(admitted, amount, @watcher, now)
+  @open.edit_value(open => {
+    admitted = open.admit(labels, now)
+    @watcher.observe(admitted)
+    @recovery.observe(admitted, open)
+    open.add(admitted, amount, @watcher, now)
+  })
+
   @expires = @open.start + policy.period * policy.keep
 }
 
 // Closes every period that has ended.
 pub fn Metric.advance(edit self, policy: Policy, now: Moment) {
   while @open.end <= now {
-    next = @open.next(@recovery.end_period(@open, policy.calm), @watcher.regulars())
+    next = @open.next(@recovery.end_period(@open.value, policy.calm), @watcher.regulars())
     @watcher.end_period()
-    @closed.push_back(Frozen.of(replace(edit @open, next)))
+    @closed.push_back(replace(edit @open, Frozen.of(next)))
     if @closed.size >= policy.keep { @closed.pop_front() }
   }
 }
 
 pub fn Metric.history(self) -> History {
   var periods = @closed.map(period => copy period)
-  periods.push(Frozen.of(@open))
+  periods.push(@open)
   periods
 }
 

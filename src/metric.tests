@@ -100,3 +100,12 @@ test "a period has room for exactly its limit of names, and the next begins afre
 
   expect orders.history().map(kept => kept.crowding is not none) == [false, true, false, false]
 }
+
+test "a reader's history doesn't change under it" {
+  var orders = new_metric()
+  orders.add([], 5, small, orders.open.start)
+  held = orders.history()
+  _ = orders.run_period(11, i => "order:{i}")
+  expect held.map(kept => (kept.series.total, kept.removals.size)) == [(5, 0)]
+  expect orders.history()[0].series.total == 16
+}

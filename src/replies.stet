@@ -15,14 +15,22 @@ fn listing(lines: [Text]) -> Text {
   reply
 }
 
-// Roughly the most memory that `total` needs. Each value is held in a few places on its way out.
+// A line's text is held in a few places on its way out.
+fn memory_for_line(text_size: Int) -> Int { 128 + 4 * text_size }
+
+// The most that JSON can make of a value. An escape takes up to six bytes.
+fn quoted_size(value: Str) -> Int {
+  value.size + 5 * value.bytes.count(byte => byte < ' ' or byte is '"' | '\\')
+}
+
+// Roughly the most memory that `total` needs.
 pub fn memory_for_total(history: History, query: TotalQuery) -> Int {
   name = query.by else return 0
   var bytes = 0
   for period in history {
     if not query.covers(period.value) { continue }
     for labels, _ in period.series.counts {
-      if value_of(labels, name) is some(value) { bytes += 128 + 4 * value.size }
+      if value_of(labels, name) is some(value) { bytes += memory_for_line(quoted_size(value)) }
     }
   }
 
@@ -53,6 +61,11 @@ pub fn labels(estimates: [Estimate]) -> Text {
 }
 
 pub fn explain(history: History) -> Text { listing(explanation.explain(history)) }
+
+// Roughly the most memory that `metrics` and its summaries need.
+pub fn memory_for_metrics(name_sizes: [Size]) -> Int {
+  name_sizes.sum(size => 64 + size + memory_for_line(size))
+}
 
 pub fn metrics(take summaries: List<Summary>) -> Text {
   summaries.sort_by(each => each.metric[..])

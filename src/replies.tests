@@ -115,3 +115,16 @@ test "long histories agree with the model, and meet crowding, removals and resto
     expect explained.any(line => line.contains(sign))
   }
 }
+
+test "the memory that's reserved for a reply covers a few copies of it, even with escapes" {
+  policy = Policy { allowance: 9, period: 1m, keep: 1, calm: 1, max_metrics: 1 }
+  var real = Collector(policy, [1; 16], Moment.epoch())
+  name = "m".repeat(statsd.max_name_size)
+  line = concat(["{name}:1|c|#url:", List.filled(1000, each(u8(1), '"', '\\', 'x'))])
+  real.record_batch(statsd.parse_datagram(line), Moment.epoch())
+
+  history = real.history(name, Moment.epoch()) else []
+  query = TotalQuery { metric: name, by: "url" }
+  expect memory_for_total(history, query) >= 3 * total(history, query).size
+  expect memory_for_metrics(real.name_sizes()) >= 4 * metrics(real.summaries(Moment.epoch())).size
+}

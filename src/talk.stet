@@ -14,7 +14,7 @@ const max_line_size = 1024
 const busy = "ERR busy\n"
 const unknown_metric = "ERR unknown_metric\n"
 
-// A query holds a copy of one open period, whose series each take about as much as two full lines.
+// A query can make one open period be copied. Each series takes about as much as two full lines.
 pub fn options(allowance: Allowance) -> listener.Options {
   listener.Options {
     shutdown_timeout: 4s,
@@ -58,7 +58,10 @@ fn answer(
       cores.compute(() => replies.explain(history)) else busy
     }
     :labels(metric) => replies.labels(Shared.estimates(metric, now) else return unknown_metric)
-    :metrics => replies.metrics(Shared.summaries(now))
+    :metrics => {
+      connection.reserve_memory(replies.memory_for_metrics(Shared.name_sizes()))
+      replies.metrics(Shared.summaries(now))
+    }
     :stats => replies.stats(Shared.stats(), ingest.dropped_datagrams(increments))
   }
 }

@@ -161,6 +161,14 @@ fn too_little_memory(edit client: Client) {
   check_totals(client, counted_again)
 }
 
+// The open period takes half of the memory, so a query has no room to copy it.
+fn a_large_open_period(edit client: Client) {
+  padding = List.filled_by(31, n => "l{n}:".pad_end(62, 'x')).join(",")
+  client.send(10_000, i => "wide:1|c|#url:{i},{padding}")
+  check(client.ask("TOTAL wide")[0] == "total 10000", "the total of a large open period")
+  check(client.ask("EXPLAIN wide").is_empty(), "the explanation of a large open period")
+}
+
 fn main() {
   with_server([], "64M", client => a_million_orders(edit client))
   with_server(
@@ -168,5 +176,6 @@ fn main() {
     "1G",
     client => the_largest_inputs(edit client),
   )
+  with_server(["--allowance", "10000"], "64M", client => a_large_open_period(edit client))
   with_server(["--period", "1s", "--keep", "20"], "64M", client => too_little_memory(edit client))
 }
