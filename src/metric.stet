@@ -4,7 +4,7 @@ must only panic explicitly
 import ./period { Period }
 import ./policy { Policy }
 import ./recovery { Recovery }
-import ./series { Count, Label }
+import ./series { Count, Label, is_unambiguous }
 import ./watcher { Estimate, HashKey, Watcher }
 
 // A metric's periods, oldest first. They're shared with the metric, and not copied.
@@ -33,6 +33,7 @@ pub fn Metric.new(policy: Policy, key: HashKey, now: Moment) -> Metric {
 
 pub fn Metric.add(edit self, labels: [Label], amount: Count, policy: Policy, now: Moment) {
   require @open.series.has_room_for(amount)
+  proved require is_unambiguous(labels)
   claim @open.series.total == old @open.series.total + amount
   claim @open.stays_exact(old @open.value, labels, amount)
   claim identical(@closed, old @closed)

@@ -2,7 +2,7 @@
 must not panic
 
 import ./policy { Allowance }
-import ./series { Count, Label, SeriesSet }
+import ./series { Count, Label, SeriesSet, is_unambiguous }
 import ./watcher { Estimate, Watcher }
 
 pub const max_label_names = 32
@@ -48,6 +48,7 @@ pub fn Period.hides(self, name: Str) -> Bool {
 // Gives each label a place while there's room, and returns those that have one.
 pub fn Period.admit(edit self, labels: [Label], now: Moment) -> List<Label> {
   claim every label: Label { @hides(label.name) or result.has(label) == labels.has(label) }
+  claim every label in result { labels.has(label) }
   claim every name: Text {
     if (old self).hides(name) { @hides(name) }
   }
@@ -101,6 +102,7 @@ pub spec fn Period.stays_exact(self, before: Period, labels: [Label], amount: Co
 
 pub fn Period.add(edit self, labels: [Label], amount: Count, watcher: Watcher, now: Moment) {
   require @series.has_room_for(amount)
+  proved require is_unambiguous(labels)
 
   // **Totals.** The total grows by exactly the amount, whether or not labels are folded.
   claim @series.total == old @series.total + amount

@@ -7,18 +7,35 @@ pub const max_count = 1_000_000_000_000_000
 pub type Count = Int where 0 <= it <= max_count
 pub data Label { name: Text, value: Text }
 
+// No name has two values, so a breakdown has just one place for these labels.
+pub spec fn is_unambiguous(labels: [Label]) -> Bool {
+  every one in labels {
+    every other in labels { one.name != other.name or one == other }
+  }
+}
+
 // Labels are sorted by name, so that equal sets of them are the same key.
 pub type SeriesSet {
   pub readonly counts: Map<List<Label>, Count> = Map(),
   pub readonly total: Count = 0,
 }
   claim @total == @counts.values().sum()
+  claim every labels, _ in @counts { is_unambiguous(labels) }
 
 pub fn SeriesSet.new() -> SeriesSet { SeriesSet {} }
 
 // What a reader would be told for one value of one label.
 pub spec fn SeriesSet.count_with(self, label: Label) -> Int {
   @counts.entry_list().sum(entry => if entry.key.has(label) { entry.value } else { 0 })
+}
+
+// What a reader would be told is `unlabeled`.
+pub spec fn SeriesSet.count_lacking(self, name: Str) -> Int {
+  @counts.entry_list().sum(entry => if lacks(entry.key, name) { entry.value } else { 0 })
+}
+
+pub spec fn lacks(labels: [Label], name: Str) -> Bool {
+  every label in labels { label.name != name }
 }
 
 // Whether these are all the names that the series' labels have.
@@ -32,6 +49,7 @@ pub fn SeriesSet.has_room_for(self, amount: Count) -> Bool { @total + amount <= 
 
 pub fn SeriesSet.add(edit self, labels: [Label], amount: Count) {
   require @has_room_for(amount)
+  proved require is_unambiguous(labels)
   claim @total == old @total + amount
   claim every label: Label {
     @count_with(label) == (old self).count_with(label) + if labels.has(label) { amount } else { 0 }
@@ -82,5 +100,12 @@ pub fn SeriesSet.label_names(self) -> List<Text> {
 }
 
 pub fn value_of(labels: [Label], name: Str) -> Str? {
+  claim (result is none) == lacks(labels, name)
+  claim every label: Label {
+    if label.name == name and is_unambiguous(labels) {
+      labels.has(label) == (result == label.value)
+    }
+  }
+
   (try labels.first_where(label => label.name == name)).value
 }

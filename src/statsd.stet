@@ -2,12 +2,17 @@
 // `orders:1|c|#region:eu,plan:free`.
 must not panic
 
-import ./series { Count, Label }
+import ./series { Count, Label, is_unambiguous }
 
 pub const max_line_size = 2048
 pub const max_name_size = 200
 
-pub data Increment { metric: Text, labels: List<Label>, amount: Count }
+pub type Increment {
+  pub readonly metric: Text,
+  pub readonly labels: List<Label>,
+  pub readonly amount: Count,
+}
+  claim is_unambiguous(@labels)
 
 // The lines of one datagram.
 pub data Batch { increments: List<Increment>, malformed: Size }
@@ -32,6 +37,8 @@ fn parse_label(text: Str) -> Label? {
 // Returns the labels sorted by name. A name with two values is refused, since a breakdown by it
 // would count the increment twice.
 fn parse_labels(text: Str) -> List<Label>? {
+  claim if result is some(parsed) { is_unambiguous(parsed) }
+
   var labels = List<Label>()
   for part in text.split(',') {
     if not part.is_empty() { labels.push(try parse_label(part)) }
