@@ -36,6 +36,7 @@ pub fn Metric.add(edit self, labels: [Label], amount: Count, policy: Policy, now
   proved require is_unambiguous(labels)
   claim @open.series.total == old @open.series.total + amount
   claim @open.stays_exact(old @open.value, labels, amount)
+  claim @open.hid_only_with_cause(old @open.value, labels)
   claim identical(@closed, old @closed)
 
   @open.edit_value(open => {

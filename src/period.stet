@@ -2,7 +2,9 @@
 must not panic
 
 import ./policy { Allowance }
-import ./series { Count, Label, SeriesSet, is_unambiguous }
+import ./series {
+  Count, Label, SeriesSet, count_series, is_unambiguous, removing_only_merges, stripped,
+}
 import ./watcher { Estimate, Watcher }
 
 pub const max_label_names = 32
@@ -34,6 +36,10 @@ pub type Period {
     removal.estimate.label == name and removal.series_after <= @allowance < removal.series_before
   }
 
+  // **Crowding.** A period has 32 places for names, and is only crowded once they're all taken.
+  claim @names.size <= 32
+  claim if @crowding is some(first) { @names.size == 32 and not @names.has(first.label) }
+
 pub fn Period.new(start: Moment, length: Duration, allowance: Allowance) -> Period {
   Period { start, end: start + length, allowance }
 }
@@ -45,16 +51,37 @@ pub fn Period.hides(self, name: Str) -> Bool {
   @removals.has(name) or (@crowding is not none and not @names.has(name))
 }
 
+spec fn placed(labels: [Label], names: Set<Text>) -> [Label] {
+  labels.filter(label => names.has(label.name))
+}
+
+pub spec fn Period.has_places_for(self, labels: [Label]) -> Bool {
+  every label in labels { @names.has(label.name) }
+}
+
+// Only these labels have taken places, none has been lost, and if the period has become crowded,
+// it names one of them.
+spec fn Period.placed_only(self, before: Period, labels: [Label]) -> Bool {
+  (every name in before.names { @names.has(name) })
+    and (every name in @names {
+      before.names.has(name) or labels.any(label => label.name == name)
+    })
+    and (@crowding == before.crowding
+      or (before.crowding is none and labels.any(label => label.name == @crowding?.label)))
+}
+
 // Gives each label a place while there's room, and returns those that have one.
 pub fn Period.admit(edit self, labels: [Label], now: Moment) -> List<Label> {
   claim every label: Label { @hides(label.name) or result.has(label) == labels.has(label) }
-  claim every label in result { labels.has(label) }
+  claim result == placed(labels, @names)
+  claim @placed_only(old self, labels)
   claim every name: Text {
     if (old self).hides(name) { @hides(name) }
   }
 
   for at, label in labels {
     invariant @crowding is not none or every done in labels[..at] { @names.has(done.name) }
+    invariant @placed_only(old self, labels)
 
     if @crowding is not none or @names.has(label.name) { continue }
     if @names.size < max_label_names {
@@ -67,26 +94,76 @@ pub fn Period.admit(edit self, labels: [Label], now: Moment) -> List<Label> {
   labels.filter(label => @names.has(label.name))
 }
 
+spec fn all_but(names: [Text], spared: Text) -> [Text] { names.filter(name => name != spared) }
+
 // Chooses which labels to remove, from all that the series have, ranked most responsible first.
 //
 // Removing them one by one until the series fit would take innocent labels too, whenever a removal
 // merges nothing. So this starts with all of them, and spares each that it can, least responsible
 // first. Two labels that run away together, such as an order and its trace, are both left.
 fn choose_culprits(series: SeriesSet, ranked: [Text], allowance: Allowance) -> List<Text> {
-  proved require series.only_uses(ranked)
+  proved require series.only_uses(ranked) and series.counts.size > allowance
   claim if series.without(result) returns merged { merged.counts.size <= allowance }
+
+  // None of them could be spared, and if the most responsible is enough, it goes alone.
+  claim every name in result {
+    count_series(series.counts.keys(), all_but(result, name)) > allowance
+  }
+
+  claim if count_series(series.counts.keys(), ranked.first_items(1)) <= allowance {
+    result == ranked.first_items(1)
+  }
+
+  spec keys = series.counts.keys()
+  proof series.count_unchanged()
 
   // Usually the first is enough. The loop would agree, but increments pile up while it runs.
   first = ranked.first_items(1)
   if series.without(first).counts.size <= allowance { return first }
 
   var culprits = copy ranked
-  for name in reverse ranked {
+  for at, name in reverse ranked {
+    invariant every culprit in culprits { ranked.has(culprit) }
+    invariant every tried in ranked[at..] {
+      not culprits.has(tried) or count_series(keys, all_but(culprits, tried)) > allowance
+    }
+
     others = culprits.filter(culprit => culprit != name)
+    prove every tried in ranked {
+      count_series(keys, all_but(culprits, tried)) <= count_series(keys, all_but(others, tried))
+    } by {
+      removing_only_merges(keys, all_but(culprits, tried), keys, all_but(others, tried))
+    }
+
     if series.without(others).counts.size <= allowance { culprits = others }
   }
 
   culprits
+}
+
+fn note_removals(
+  edit removals: Map<Text, Removal>,
+  culprits: [Text],
+  watcher: Watcher,
+  at: Moment,
+  series_before: Size,
+  series_after: Size,
+) {
+  claim every name: Text {
+    removals.has(name) == (culprits.has(name) or (old removals).has(name))
+  }
+
+  claim every name, removal in removals {
+    (old removals).get(name) == removal
+      or (removal.estimate.label == name
+        and removal.at == at
+        and removal.series_before == series_before
+        and removal.series_after == series_after)
+  }
+
+  for name in culprits {
+    removals[name] = Removal { estimate: watcher.estimate(name), at, series_before, series_after }
+  }
 }
 
 // A label that can still be broken down has exact counts after this increment, and one that
@@ -100,33 +177,50 @@ pub spec fn Period.stays_exact(self, before: Period, labels: [Label], amount: Co
   }
 }
 
+// Each label that this increment removed had to go: with it back, there would be too many series.
+spec fn Period.removed_no_more_than_needed(self, before: Period, labels: [Label]) -> Bool {
+  keys = before.series.counts.keys() + [stripped(labels, before.removals.keys())]
+  removed = @removals.keys().filter(name => not before.removals.has(name))
+  every name in removed { count_series(keys, all_but(removed, name)) > @allowance }
+}
+
+// What an increment may do to a period's detail: it hides a label only for one of the two reasons.
+pub spec fn Period.hid_only_with_cause(self, before: Period, labels: [Label]) -> Bool {
+  @placed_only(before, labels) and @removed_no_more_than_needed(before, placed(labels, @names))
+}
+
 pub fn Period.add(edit self, labels: [Label], amount: Count, watcher: Watcher, now: Moment) {
   require @series.has_room_for(amount)
   proved require is_unambiguous(labels)
+  proved require @has_places_for(labels)
 
   // **Totals.** The total grows by exactly the amount, whether or not labels are folded.
   claim @series.total == old @series.total + amount
 
   claim @stays_exact(old self, labels, amount)
+  claim @removed_no_more_than_needed(old self, labels)
 
   // Nothing is removed while there's room for another series.
   claim if old @series.counts.size < @allowance { identical(@removals, old @removals) }
 
   kept = labels.filter(label => not @hides(label.name))
+  prove kept == stripped(labels, @removals.keys())
   @series.add(kept, amount)
   series_before = @series.counts.size
   if series_before <= @allowance { return }
 
   culprits = choose_culprits(@series, watcher.rank(@series.label_names()), @allowance)
+  spec stored = @series.counts.keys()
   @series = @series.without(culprits)
-  for name in culprits {
-    estimate = watcher.estimate(name)
-    @removals[name] = Removal {
-      estimate,
-      at: now,
-      series_before,
-      series_after: @series.counts.size,
-    }
+  note_removals(edit @removals, culprits, watcher, now, series_before, @series.counts.size)
+
+  spec sent = (old @series).counts.keys() + [kept]
+  spec removed = @removals.keys().filter(name => not (old @removals).has(name))
+  prove every key in stored { sent.has(key) }
+  prove every name in removed { culprits.has(name) }
+  prove every name in removed { count_series(sent, all_but(removed, name)) > @allowance } by {
+    prove count_series(stored, all_but(culprits, name)) > @allowance
+    removing_only_merges(stored, all_but(culprits, name), sent, all_but(removed, name))
   }
 }
 

@@ -38,6 +38,49 @@ pub spec fn lacks(labels: [Label], name: Str) -> Bool {
   every label in labels { label.name != name }
 }
 
+pub spec fn stripped(labels: [Label], removed: [Text]) -> [Label] {
+  labels.filter(label => not removed.has(label.name))
+}
+
+// How many series these sets of labels make, once some names are removed.
+pub spec fn count_series(keys: [List<Label>], removed: [Text]) -> Int {
+  opaque
+  SpecSet.of(keys.map(labels => stripped(labels, removed))).size()
+}
+
+proof fn stripping_twice(labels: [Label], fewer: [Text], more: [Text]) {
+  require every name in fewer { more.has(name) }
+  claim stripped(stripped(labels, fewer), more) == stripped(labels, more)
+
+  if labels.size > 0 { stripping_twice(labels[..labels.size - 1], fewer, more) }
+}
+
+// Removing more names, from fewer sets of labels, never makes more series.
+pub proof fn removing_only_merges(
+  subset: [List<Label>],
+  more: [Text],
+  whole: [List<Label>],
+  fewer: [Text],
+) {
+  require every labels in subset { whole.has(labels) }
+  require every name in fewer { more.has(name) }
+  claim count_series(subset, more) <= count_series(whole, fewer)
+
+  fine = SpecSet.of(whole.map(labels => stripped(labels, fewer))).keys()
+  coarse = SpecSet.of(subset.map(labels => stripped(labels, more))).keys()
+  merged = fine.map(labels => stripped(labels, more))
+  prove every labels in whole { merged.has(stripped(labels, more)) } by {
+    stripping_twice(labels, fewer, more)
+    prove fine.has(stripped(labels, fewer))
+  }
+
+  pigeonhole(coarse, labels => labels, merged)
+}
+
+pub proof fn SeriesSet.count_unchanged(self) {
+  claim count_series(@counts.keys(), []) == @counts.size
+}
+
 // Whether these are all the names that the series' labels have.
 pub spec fn SeriesSet.only_uses(self, names: [Text]) -> Bool {
   every labels, _ in @counts {
@@ -51,6 +94,10 @@ pub fn SeriesSet.add(edit self, labels: [Label], amount: Count) {
   require @has_room_for(amount)
   proved require is_unambiguous(labels)
   claim @total == old @total + amount
+  claim every key: List<Label> {
+    @counts.has(key) == (key == labels or (old @counts).has(key))
+  }
+
   claim every label: Label {
     @count_with(label) == (old self).count_with(label) + if labels.has(label) { amount } else { 0 }
   }
@@ -67,6 +114,7 @@ pub fn SeriesSet.without(self, names: [Text]) -> SeriesSet {
   }
 
   claim if @only_uses(names) { result.counts.size <= 1 }
+  claim result.counts.size == count_series(@counts.keys(), names)
 
   var merged = SeriesSet()
   for labels, count in @counts {
@@ -82,9 +130,17 @@ pub fn SeriesSet.without(self, names: [Text]) -> SeriesSet {
       merged.counts.size == 0 or (merged.counts.size == 1 and merged.counts.has([]))
     }
 
+    invariant every key, _ in @counts { _rest.has(key) or merged.counts.has(stripped(key, names)) }
+    invariant every key, _ in merged.counts {
+      any source, _ in @counts { key == stripped(source, names) }
+    }
+
     merged.add(labels.filter(label => not names.has(label.name)), count)
   }
 
+  spec expected = SpecSet.of(@counts.keys().map(labels => stripped(labels, names))).keys()
+  proof pigeonhole(expected, labels => labels, merged.counts.keys())
+  proof pigeonhole(merged.counts.keys(), labels => labels, expected)
   merged
 }
 
