@@ -12,9 +12,9 @@ fn minute(n: Int) -> Moment { Moment.epoch() + 1m * n }
 fn explain_orders(keep: policy.PeriodCount, counts: [Int]) -> List<Text> {
   var orders = Metric(keeping(keep), [1; 16], minute(0))
   for index, count in counts {
-    orders.advance(keeping(keep), minute(index))
+    orders.advance(minute(index))
     for i in 0..count {
-      orders.add([Label { name: "order", value: "{index}-{i}" }], 1, keeping(keep), minute(index))
+      orders.add([Label { name: "order", value: "{index}-{i}" }], 1, minute(index))
     }
   }
 

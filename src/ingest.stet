@@ -5,7 +5,7 @@ import tasks
 import server/config
 import ./collector { Shared }
 import ./statsd
-import ./steady_clock { SteadyClock }
+import ./steady_clock { ClockTime, SteadyClock }
 
 const max_datagram_size = 65_536
 
@@ -26,7 +26,7 @@ pub fn dropped_datagrams(socket: net.Socket) -> Int? {
   if Datagrams.get_option(socket, :dropped) is :ok(:number(count)) { count } else { none }
 }
 
-fn record(datagram: [u8], now: Moment) {
+fn record(datagram: [u8], now: ClockTime) {
   batch = statsd.parse_datagram(datagram)
   if config.has_memory_for_growth() {
     Shared.record_batch(batch, now)

@@ -1,16 +1,20 @@
 // One metric's recent periods.
 must only panic explicitly
 
+part lemmas/metric
+
 import ./period { Period }
 import ./policy { Policy }
 import ./recovery { Recovery }
 import ./series { Count, Label, is_unambiguous }
+import ./steady_clock { ClockTime, max_seconds }
 import ./watcher { Estimate, HashKey, Watcher }
 
 // A metric's periods, oldest first. They're shared with the metric, and not copied.
 pub type History = List<Frozen<Period>>
 
 pub type Metric {
+  pub readonly policy: Policy,
   closed: Deque<Frozen<Period>> = Deque(),
 
   // An increment only copies this if a reader still holds it.
@@ -21,9 +25,44 @@ pub type Metric {
   // When the latest period with an increment will be too old to keep.
   pub readonly expires: Moment,
 }
+  // **Periods.** At most `keep` are kept. They follow one another, as the operator laid them out.
+  claim @closed.size < @policy.keep
+  claim is_laid_out(@open.value, @policy) and @open.start.seconds() <= max_seconds
+  claim @open.start.micros().floor_mod(@policy.period.micros()) == 0
+  claim every index, period in @closed.items() {
+    is_laid_out(period.value, @policy)
+      and period.start.micros() + @policy.period.micros() * (@closed.size - index)
+        == @open.start.micros()
+  }
 
-pub fn Metric.new(policy: Policy, key: HashKey, now: Moment) -> Metric {
+  // The metric doesn't expire before any period that has a count.
+  claim every period in @closed.items() + [@open] {
+    period.is_empty() or not is_kept(period.value, @policy, @expires)
+  }
+
+spec fn is_laid_out(period: Period, policy: Policy) -> Bool {
+  period.allowance == policy.allowance and period.end - period.start == policy.period
+}
+
+spec fn is_kept(period: Period, policy: Policy, now: Moment) -> Bool {
+  now.micros() < period.start.micros() + policy.period.micros() * policy.keep
+}
+
+// The periods that aren't too old yet.
+pub spec fn still_kept(periods: [Frozen<Period>], policy: Policy, now: Moment) -> [Frozen<Period>] {
+  periods.filter(period => is_kept(period.value, policy, now))
+}
+
+// The periods that had any increment.
+pub spec fn active(periods: [Frozen<Period>]) -> [Frozen<Period>] {
+  periods.filter(period => period.series.counts.size > 0)
+}
+
+pub spec fn Metric.periods(self) -> [Frozen<Period>] { @closed.items() + [@open] }
+
+pub fn Metric.new(policy: Policy, key: HashKey, now: ClockTime) -> Metric {
   Metric {
+    policy,
     open: Frozen.of(Period(now.round_down(policy.period), policy.period, policy.allowance)),
     watcher: Watcher(key),
     recovery: Recovery(key),
@@ -31,7 +70,7 @@ pub fn Metric.new(policy: Policy, key: HashKey, now: Moment) -> Metric {
   }
 }
 
-pub fn Metric.add(edit self, labels: [Label], amount: Count, policy: Policy, now: Moment) {
+pub fn Metric.add(edit self, labels: [Label], amount: Count, now: ClockTime) {
   require @open.series.has_room_for(amount)
   proved require is_unambiguous(labels)
   claim @open.series.total == old @open.series.total + amount
@@ -46,20 +85,54 @@ pub fn Metric.add(edit self, labels: [Label], amount: Count, policy: Policy, now
     open.add(admitted, amount, @watcher, now)
   })
 
-  @expires = @open.start + policy.period * policy.keep
+  @expires = @open.start + @policy.retention()
+}
+
+fn Metric.close_period(edit self) {
+  proved require @open.end.seconds() <= max_seconds
+  claim @open.start == old @open.end and @open.is_empty()
+  claim identical(@closed.items(), (old self).periods().last_items(@policy.keep - 1))
+
+  next = @open.next(@recovery.end_period(@open.value, @policy.calm), @watcher.regulars())
+  @watcher.end_period()
+  @closed.push_back(replace(edit @open, Frozen.of(next)))
+  if @closed.size >= @policy.keep { @closed.pop_front() }
+}
+
+// Time has dropped the periods that are too old, and changed nothing in the rest.
+pub spec fn Metric.is_what_remains_of(self, before: Metric, now: Moment) -> Bool {
+  @policy == before.policy
+    and @open.start == max(before.open.start, now.round_down(@policy.period))
+    and identical(active(@periods()), still_kept(active(before.periods()), @policy, now))
 }
 
 // Closes every period that has ended.
-pub fn Metric.advance(edit self, policy: Policy, now: Moment) {
+pub fn Metric.advance(edit self, now: ClockTime) {
+  claim @is_what_remains_of(old self, now)
+  claim terminates
+
   while @open.end <= now {
-    next = @open.next(@recovery.end_period(@open.value, policy.calm), @watcher.regulars())
-    @watcher.end_period()
-    @closed.push_back(replace(edit @open, Frozen.of(next)))
-    if @closed.size >= policy.keep { @closed.pop_front() }
+    decreases now.micros() - @open.start.micros()
+    invariant old @open.start <= @open.start <= max(old @open.start, now)
+    invariant identical(
+      still_kept(active(@periods()), @policy, now),
+      still_kept(active((old self).periods()), @policy, now),
+    )
+
+    spec before = @periods()
+    @close_period()
+    prove if before.size == @policy.keep { not is_kept(before[0].value, @policy, now) }
+    prove identical(@periods(), before[if before.size == @policy.keep { 1 } else { 0 }..] + [@open])
+    proof sliding_loses_nothing(before, @open, @policy, now)
   }
+
+  proof @none_is_too_old(now)
+  proof rounds_to_start(@open.start, @policy.period, now)
 }
 
 pub fn Metric.history(self) -> History {
+  claim identical(result, @periods())
+
   var periods = @closed.map(period => copy period)
   periods.push(@open)
   periods

@@ -9,10 +9,10 @@ fn new_metric() -> Metric { Metric(small, [1; 16], Moment.epoch()) }
 fn Metric.run_period(edit self, count: Int, labels: fn(Int) -> Text) -> List<Text> {
   for i in 0..count {
     increment = statsd.parse_datagram("m:1|c|#{labels(i)}").increments[0]
-    @add(increment.labels, 1, small, @open.start)
+    @add(increment.labels, 1, @open.start)
   }
 
-  @advance(small, @open.end)
+  @advance(@open.end)
   @open.removals.keys().sorted()
 }
 
@@ -103,7 +103,7 @@ test "a period has room for exactly its limit of names, and the next begins afre
 
 test "a reader's history doesn't change under it" {
   var orders = new_metric()
-  orders.add([], 5, small, orders.open.start)
+  orders.add([], 5, orders.open.start)
   held = orders.history()
   _ = orders.run_period(11, i => "order:{i}")
   expect held.map(kept => (kept.series.total, kept.removals.size)) == [(5, 0)]

@@ -12,3 +12,6 @@ pub data Policy {
   calm: PeriodCount,  // For how many periods in a row a removed label has to fit.
   max_metrics: MetricLimit,
 }
+
+// For how long a period is kept, from its start.
+pub fn Policy.retention(self) -> Duration { @period * @keep }

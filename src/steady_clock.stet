@@ -1,3 +1,8 @@
+pub const max_seconds = 475_000_000_000
+
+// Within 15,000 years of 1970, where adding periods to a Moment is exact and never clamped.
+pub type ClockTime = Moment where -max_seconds <= it.seconds() <= max_seconds
+
 // Tells the date at startup plus the time since, so that setting the system's clock can't reopen a
 // period or expire the history.
 pub type SteadyClock { date_at_start: Moment, started: MonotonicTime }
@@ -6,4 +11,6 @@ pub fn SteadyClock.new() -> SteadyClock {
   SteadyClock { date_at_start: Clock.now(), started: Clock.monotonic() }
 }
 
-pub fn SteadyClock.now(self) -> Moment { @date_at_start + (Clock.monotonic() - @started) }
+pub fn SteadyClock.now(self) -> ClockTime {
+  ClockTime.of(@date_at_start + (Clock.monotonic() - @started)) else panic("the date is absurd")
+}

@@ -8,7 +8,7 @@ import ./policy { Allowance }
 import ./replies
 import ./request { Request }
 import ./statsd
-import ./steady_clock { SteadyClock }
+import ./steady_clock { ClockTime, SteadyClock }
 
 const max_line_size = 1024
 const busy = "ERR busy\n"
@@ -44,7 +44,7 @@ fn answer(
   edit connection: listener.Connection,
   asked: Request,
   increments: net.Socket,
-  now: Moment,
+  now: ClockTime,
 ) -> Text {
   match asked {
     :total(query) => {

@@ -1,0 +1,38 @@
+// Facts that the proofs about a metric's periods use.
+part of metric
+
+// An empty period can be added, and one that's too old dropped.
+proof fn sliding_loses_nothing(
+  periods: [Frozen<Period>],
+  next: Frozen<Period>,
+  policy: Policy,
+  now: Moment,
+) {
+  require periods.size > 0 and next.is_empty()
+
+  spec kept = still_kept(active(periods), policy, now)
+  claim identical(still_kept(active(periods + [next]), policy, now), kept)
+  claim is_kept(periods[0].value, policy, now)
+    or identical(still_kept(active(periods[1..] + [next]), policy, now), kept)
+}
+
+proof fn rounds_to_start(start: Moment, length: policy.PeriodLength, now: ClockTime) {
+  require start.micros().floor_mod(length.micros()) == 0
+  claim if start <= now { start <= now.round_down(length) }
+  claim if now - start < length { now.round_down(length) <= start }
+}
+
+pub proof fn Metric.none_is_too_old(self, now: Moment) {
+  require now < @open.end
+  claim identical(still_kept(active(@periods()), @policy, now), active(@periods()))
+
+  prove every period in @periods() { is_kept(period.value, @policy, now) }
+  prove every period in active(@periods()) { is_kept(period.value, @policy, now) }
+}
+
+pub proof fn Metric.all_are_too_old(self, now: Moment) {
+  require @expires <= now
+  claim still_kept(active(@periods()), @policy, now).size == 0
+
+  prove every period in active(@periods()) { not is_kept(period.value, @policy, now) }
+}
