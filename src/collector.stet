@@ -1,6 +1,8 @@
 // Every metric that the server knows. It's edited in place, where a panic would end the process.
 must only panic explicitly
 
+part collector_rules
+
 import ./metric { History, Metric, active, still_kept }
 import ./period { Period }
 import ./policy { Policy }
@@ -50,16 +52,6 @@ pub fn Collector.new(policy: Policy, key: HashKey, now: ClockTime) -> Collector 
   Collector { policy, key, now }
 }
 
-// The kept periods in which this metric had any increment.
-spec fn Collector.active_periods(self, name: Text) -> [Frozen<Period>] {
-  if @metrics.get(name) is some(metric) { active(metric.periods()) } else { [] }
-}
-
-// What's left of those at a later time.
-spec fn Collector.left_at(self, name: Text, now: Moment) -> [Frozen<Period>] {
-  still_kept(@active_periods(name), @policy, now)
-}
-
 fn advance_each(edit metrics: Map<Text, Metric>, now: ClockTime) {
   claim every name: Text { metrics.has(name) == (old metrics).has(name) }
   claim every name, metric in metrics {
@@ -72,10 +64,7 @@ fn advance_each(edit metrics: Map<Text, Metric>, now: ClockTime) {
 // Every call that uses the metrics begins with this, so periods end without a timer.
 fn Collector.advance(edit self, now: ClockTime) {
   // **Expiry.** Time drops just the periods that are too old, and leaves the rest as they were.
-  claim every name: Text {
-    identical(@active_periods(name), (old self).left_at(name, now))
-  }
-
+  claim @has_only_aged(old self, now)
   claim @now == max(old @now, now)
 
   is_new_period = now.round_down(@policy.period) > @now
@@ -97,14 +86,6 @@ fn Collector.advance(edit self, now: ClockTime) {
   // Forgetting comes first, so that no metric has to step through more periods than it keeps.
   @metrics.retain((_, metric) => now < metric.expires)
   advance_each(edit @metrics, now)
-}
-
-spec fn Collector.open_total(self, name: Text) -> Int {
-  @metrics.get(name)?.open.series.total else 0
-}
-
-spec fn Collector.open_count(self, name: Text, label: Label) -> Int {
-  if @metrics.get(name) is some(metric) { metric.open.series.count_with(label) } else { 0 }
 }
 
 fn Collector.record(edit self, increment: Increment) fails Refusal {
@@ -130,6 +111,16 @@ fn Collector.record(edit self, increment: Increment) fails Refusal {
     }
   }
 
+  // What becomes of its metric depends on nothing else in the collector.
+  claim if has_place {
+    (old self).metric_or_new(increment.metric) is some(metric)
+      and identical(@metrics.get(increment.metric), after_one(metric, increment, @now))
+  } else {
+    identical(@metrics, old @metrics)
+  }
+
+  claim @metrics.size >= old @metrics.size
+
   if @metrics.size >= @policy.max_metrics and not @metrics.has(increment.metric) {
     fail :too_many_metrics
   }
@@ -139,10 +130,14 @@ fn Collector.record(edit self, increment: Increment) fails Refusal {
   metric.add(increment.labels, increment.amount, @now)
 }
 
-pub fn Collector.record_batch(edit self, batch: Batch, now: ClockTime) {
-  @advance(now)
-  @lines.malformed += batch.malformed
-  for increment in batch.increments {
+fn Collector.record_each(edit self, increments: [Increment]) {
+  claim every name: Text { @has_recorded(old self, name, increments) }
+  claim @lines.sum() == old @lines.sum() + increments.size
+
+  for at, increment in increments {
+    invariant every name: Text { @has_recorded(old self, name, increments[..at]) }
+    invariant @lines.sum() == old @lines.sum() + at
+
     @record(increment) catch refusal {
       match refusal {
         :too_many_metrics => @lines.too_many_metrics += 1
@@ -156,8 +151,24 @@ pub fn Collector.record_batch(edit self, batch: Batch, now: ClockTime) {
   }
 }
 
+pub fn Collector.record_batch(edit self, batch: Batch, now: ClockTime) {
+  // **Datagrams.** Each metric ends up just as if it had been alone, with only its own lines.
+  claim (old self).advanced(now) is some(before)
+    and every name: Text { @has_recorded(before, name, batch.increments) }
+
+  // STATS has each line once.
+  claim @lines.sum() == old @lines.sum() + batch.increments.size + batch.malformed
+
+  @advance(now)
+  @record_each(batch.increments)
+  @lines.malformed += batch.malformed
+}
+
 // For a batch that there's no memory for. Old periods still expire, which is what frees some.
 pub fn Collector.refuse_batch(edit self, batch: Batch, now: ClockTime) {
+  claim @has_only_aged(old self, now)
+  claim @lines.sum() == old @lines.sum() + batch.increments.size + batch.malformed
+
   @advance(now)
   @lines.malformed += batch.malformed
   @lines.out_of_memory += batch.increments.size
@@ -166,12 +177,15 @@ pub fn Collector.refuse_batch(edit self, batch: Batch, now: ClockTime) {
 pub fn Collector.history(edit self, metric: Str, now: ClockTime) -> History? {
   // **History.** A reader gets each period with an increment, once and whole, unless it's too old.
   claim identical(active(result else []), (old self).left_at(metric, now))
+  claim @has_only_aged(old self, now)
 
   @advance(now)
   (try @metrics.get(metric)).history()
 }
 
 pub fn Collector.estimates(edit self, metric: Str, now: ClockTime) -> List<Estimate>? {
+  claim @has_only_aged(old self, now)
+
   @advance(now)
   (try @metrics.get(metric)).estimates()
 }
@@ -179,6 +193,8 @@ pub fn Collector.estimates(edit self, metric: Str, now: ClockTime) -> List<Estim
 pub fn Collector.name_sizes(self) -> List<Size> { @metrics.map((name, _) => name.size) }
 
 pub fn Collector.summaries(edit self, now: ClockTime) -> List<Summary> {
+  claim @has_only_aged(old self, now)
+
   @advance(now)
   @metrics.map((name, metric) => Summary {
     metric: name,

@@ -15,7 +15,7 @@ pub type History = List<Frozen<Period>>
 
 pub type Metric {
   pub readonly policy: Policy,
-  closed: Deque<Frozen<Period>> = Deque(),
+  pub readonly closed: Deque<Frozen<Period>> = Deque(),
 
   // An increment only copies this if a reader still holds it.
   pub readonly open: Frozen<Period>,

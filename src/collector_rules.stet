@@ -1,0 +1,118 @@
+// The terms that the collector's claims use. None of this is run.
+part of collector
+
+spec fn Collector.open_total(self, name: Text) -> Int {
+  @metrics.get(name)?.open.series.total else 0
+}
+
+spec fn Collector.open_count(self, name: Text, label: Label) -> Int {
+  if @metrics.get(name) is some(metric) { metric.open.series.count_with(label) } else { 0 }
+}
+
+// The kept periods in which this metric had any increment.
+spec fn Collector.active_periods(self, name: Text) -> [Frozen<Period>] {
+  if @metrics.get(name) is some(metric) { active(metric.periods()) } else { [] }
+}
+
+// What's left of those at a later time.
+spec fn Collector.left_at(self, name: Text, now: Moment) -> [Frozen<Period>] {
+  still_kept(@active_periods(name), @policy, now)
+}
+
+spec fn Collector.has_only_aged(self, before: Collector, now: Moment) -> Bool {
+  every name: Text { identical(@active_periods(name), before.left_at(name, now)) }
+}
+
+spec fn Stats.sum(self) -> Int {
+  @counted + @malformed + @too_many_metrics + @overflow + @out_of_memory
+}
+
+// A claim can't make a call that edits, so these work on copies. They're optional because, to a
+// proof, that's none if the call doesn't return.
+fn Collector.advanced(self, now: ClockTime) -> Collector? {
+  var later = copy self
+  later.advance(now)
+  later
+}
+
+fn Collector.metric_or_new(self, name: Text) -> Metric? {
+  @metrics.get(name) else Metric(@policy, @key, @now)
+}
+
+fn after_one(metric: Metric, increment: Increment, now: ClockTime) -> Metric? {
+  var later = copy metric
+  if later.open.series.has_room_for(increment.amount) {
+    later.add(increment.labels, increment.amount, now)
+  }
+
+  later
+}
+
+// What a metric would be if it were alone, and were given just the increments that have its name.
+spec fn alone(metric: Metric, name: Text, increments: [Increment], now: ClockTime) -> Metric? {
+  last = increments.last() else return metric
+  earlier = try alone(metric, name, increments[..increments.size - 1], now)
+  if last.metric == name { after_one(earlier, last, now) } else { earlier }
+}
+
+// The metric is as it would be alone. It's only missing if it wasn't sent, or is new and has no
+// place.
+spec fn Collector.has_recorded(
+  self,
+  before: Collector,
+  name: Text,
+  increments: [Increment],
+) -> Bool {
+  if @metrics.has(name) {
+    before.metric_or_new(name) is some(metric)
+      and identical(@metrics.get(name), alone(metric, name, increments, before.now))
+  } else {
+    not before.metrics.has(name)
+      and (@metrics.size >= @policy.max_metrics or every one in increments { one.metric != name })
+  }
+}
+
+proof fn others_are_ignored(metric: Metric, name: Text, increments: [Increment], now: ClockTime) {
+  about alone(metric, name, increments, now)
+  claim if every one in increments { one.metric != name } {
+    identical(alone(metric, name, increments, now), some(metric))
+  }
+
+  if increments.size > 0 {
+    others_are_ignored(metric, name, increments[..increments.size - 1], now)
+  }
+}
+
+// A metric's increments, apart from each that would take its period's total over 10^15.
+spec fn accepted(total: Int, name: Text, increments: [Increment]) -> [Increment] {
+  last = increments.last() else return []
+  earlier = accepted(total, name, increments[..increments.size - 1])
+  fits = total + earlier.sum(one => one.amount) + last.amount <= 1_000_000_000_000_000
+  if last.metric == name and fits { earlier + [last] } else { earlier }
+}
+
+// **Datagram totals.** Whatever they fold, a metric's increments add exactly their amounts to its
+// open period, and to each label that it still shows. Its closed periods don't change.
+pub proof fn increments_add_up(
+  before: Metric,
+  after: Metric,
+  name: Text,
+  increments: [Increment],
+  now: ClockTime,
+  label: Label,
+) {
+  require identical(alone(before, name, increments, now), some(after))
+
+  spec counted = accepted(before.open.series.total, name, increments)
+  claim after.open.series.total == before.open.series.total + counted.sum(one => one.amount)
+  claim after.open.hides(label.name)
+    or after.open.series.count_with(label)
+      == before.open.series.count_with(label)
+        + counted.sum(one => if one.labels.has(label) { one.amount } else { 0 })
+  claim identical(after.closed, before.closed) and after.open.start == before.open.start
+
+  if increments.size > 0
+      and alone(before, name, increments[..increments.size - 1], now) is some(earlier) {
+    increments_add_up(before, earlier, name, increments[..increments.size - 1], now, label)
+  }
+}
