@@ -55,7 +55,9 @@ pub fn Collector.new(policy: Policy, key: HashKey, now: ClockTime) -> Collector 
 fn advance_each(edit metrics: Map<Text, Metric>, now: ClockTime) {
   claim every name: Text { metrics.has(name) == (old metrics).has(name) }
   claim every name, metric in metrics {
-    (old metrics).get(name) is some(before) and metric.is_what_remains_of(before, now)
+    (old metrics).get(name) is some(before)
+      and metric.is_what_remains_of(before, now)
+      and metric.has_recovered(before)
   }
 
   for _, edit metric in metrics { metric.advance(now) }
@@ -66,6 +68,11 @@ fn Collector.advance(edit self, now: ClockTime) {
   // **Expiry.** Time drops just the periods that are too old, and leaves the rest as they were.
   claim @has_only_aged(old self, now)
   claim @now == max(old @now, now)
+
+  // **Restoring.** Each calm period that ends takes a removed label nearer to coming back.
+  claim every name, metric in @metrics {
+    (old @metrics).get(name) is some(before) and metric.has_recovered(before)
+  }
 
   is_new_period = now.round_down(@policy.period) > @now
   @now = max(@now, now)

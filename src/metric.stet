@@ -40,6 +40,8 @@ pub type Metric {
     period.is_empty() or not is_kept(period.value, @policy, @expires)
   }
 
+  claim @recovery.is_for(@open.value)
+
 spec fn is_laid_out(period: Period, policy: Policy) -> Bool {
   period.allowance == policy.allowance and period.end - period.start == policy.period
 }
@@ -60,12 +62,32 @@ pub spec fn active(periods: [Frozen<Period>]) -> [Frozen<Period>] {
 
 pub spec fn Metric.periods(self) -> [Frozen<Period>] { @closed.items() + [@open] }
 
+// The most periods that have to end before a removed label is back, if they're calm. That's its own
+// wait, and one for each other label that could go first.
+pub spec fn Metric.longest_wait(self, name: Text) -> Int {
+  claim 0 <= result <= @policy.calm + @open.removals.size
+  claim (result > 0) == @open.removals.has(name)
+
+  if not @open.removals.has(name) { return 0 }
+  @recovery.periods_to_go(name, @policy.calm) + @open.removals.size - 1
+}
+
+// If a label was calm, it's back, or its wait is shorter by all of the periods that have ended.
+pub spec fn Metric.has_recovered(self, before: Metric) -> Bool {
+  every name: Text {
+    waited = @policy.period.micros() * (before.longest_wait(name) - @longest_wait(name))
+    if before.recovery.is_calm(name) and @open.removals.has(name) {
+      waited >= @open.start.micros() - before.open.start.micros()
+    }
+  }
+}
+
 pub fn Metric.new(policy: Policy, key: HashKey, now: ClockTime) -> Metric {
   Metric {
     policy,
     open: Frozen.of(Period(now.round_down(policy.period), policy.period, policy.allowance)),
     watcher: Watcher(key),
-    recovery: Recovery(key),
+    recovery: Recovery(key, policy.allowance),
     expires: now,
   }
 }
@@ -77,6 +99,11 @@ pub fn Metric.add(edit self, labels: [Label], amount: Count, now: ClockTime) {
   claim @open.stays_exact(old @open.value, labels, amount)
   claim @open.hid_only_with_cause(old @open.value, labels)
   claim identical(@closed, old @closed)
+
+  // Only a fold makes a label wait longer.
+  claim if identical(@open.removals, old @open.removals) {
+    every name: Text { @longest_wait(name) == (old self).longest_wait(name) }
+  }
 
   @open.edit_value(open => {
     admitted = open.admit(labels, now)
@@ -92,6 +119,15 @@ fn Metric.close_period(edit self) {
   proved require @open.end.seconds() <= max_seconds
   claim @open.start == old @open.end and @open.is_empty()
   claim identical(@closed.items(), (old self).periods().last_items(@policy.keep - 1))
+
+  // A new period hides nothing new, and a calm one shortens the wait.
+  claim every name: Text {
+    @recovery.is_calm(name) and (not @open.hides(name) or (old @open).removals.has(name))
+  }
+
+  claim every name, _ in @open.removals {
+    not (old @recovery).is_calm(name) or @longest_wait(name) < (old self).longest_wait(name)
+  }
 
   next = @open.next(@recovery.end_period(@open.value, @policy.calm), @watcher.regulars())
   @watcher.end_period()
@@ -109,11 +145,14 @@ pub spec fn Metric.is_what_remains_of(self, before: Metric, now: Moment) -> Bool
 // Closes every period that has ended.
 pub fn Metric.advance(edit self, now: ClockTime) {
   claim @is_what_remains_of(old self, now)
+  claim @has_recovered(old self)
   claim terminates
 
   while @open.end <= now {
     decreases now.micros() - @open.start.micros()
     invariant old @open.start <= @open.start <= max(old @open.start, now)
+    invariant @has_recovered(old self)
+    invariant every name: Text { @recovery.is_calm(name) or not (old @recovery).is_calm(name) }
     invariant identical(
       still_kept(active(@periods()), @policy, now),
       still_kept(active((old self).periods()), @policy, now),

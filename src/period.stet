@@ -227,6 +227,13 @@ pub fn Period.add(edit self, labels: [Label], amount: Count, watcher: Watcher, n
 // The empty period that follows, in which the same labels are removed, apart from `restored`. Those
 // and the `regulars` keep their places, so that a flood of new names can't take them.
 pub fn Period.next(self, restored: Str?, regulars: [Text]) -> Period {
+  claim every name: Text {
+    result.hides(name) == (@removals.has(name) and name != restored)
+  }
+
+  claim result.removals.size
+    == @removals.size - if restored is some(name) and @removals.has(name) { 1 } else { 0 }
+
   removals = @removals.filter((name, _) => name != restored)
   names = Set.of(@names.keys().filter(name => removals.has(name) or regulars.has(name)))
   Period { start: @end, end: @end + (@end - @start), allowance: @allowance, removals, names }
