@@ -1,6 +1,10 @@
 // A metric's total, split by the values of one label.
+must not panic
+
+import ./metric { History }
 import ./period { Period }
-import ./series { Count, Label, lacks, value_of }
+import ./policy { max_periods }
+import ./series { Count, Label, lacks, max_count, value_of }
 
 // A period that can't be broken down, because the label was removed from it.
 pub data Gap { start: Moment, end: Moment, total: Count }
@@ -38,9 +42,19 @@ spec fn counted_lacking(periods: [Frozen<Period>], name: Str) -> Int {
   periods.sum(each => if is_gap(each.value, name) { 0 } else { each.series.count_lacking(name) })
 }
 
-pub fn total_of(periods: [Frozen<Period>]) -> Int { periods.sum(period => period.series.total) }
+pub fn total_of(periods: History) -> Int { periods.sum(period => period.series.total) }
+
+// No count is over the limit. This is what shows that none overflows.
+spec fn Breakdown.is_within(self, limit: Int) -> Bool {
+  @unlabeled <= limit and every _, count in @by_value { 0 <= count <= limit }
+}
 
 fn Breakdown.add_period(edit self, period: Period, name: Str) {
+  proved require @is_within(max_periods * max_count)
+  claim every limit: Int {
+    if limit >= 0 and (old self).is_within(limit) { @is_within(limit + period.series.total) }
+  }
+
   claim @sum() == old @sum() + period.series.total
   claim @gaps == if is_gap(period, name) { old @gaps + [gap_for(period)] } else { old @gaps }
   claim @unlabeled
@@ -68,6 +82,11 @@ fn Breakdown.add_period(edit self, period: Period, name: Str) {
           == (old self).count_of(label.value) + period.series.count_with(label)
     }
 
+    invariant every limit: Int {
+      done = period.series.total - _rest.entry_list().sum(entry => entry.value)
+      if limit >= 0 and (old self).is_within(limit) { done >= 0 and @is_within(limit + done) }
+    }
+
     if value_of(labels, name) is some(value) {
       @by_value.get_or_insert(value, 0) += count
     } else {
@@ -76,7 +95,7 @@ fn Breakdown.add_period(edit self, period: Period, name: Str) {
   }
 }
 
-pub fn break_down(periods: [Frozen<Period>], name: Str) -> Breakdown {
+pub fn break_down(periods: History, name: Str) -> Breakdown {
   // **Breakdowns.** The values, the unlabeled count and the gaps add up to the total.
   claim result.sum() == total_of(periods)
 
@@ -89,10 +108,12 @@ pub fn break_down(periods: [Frozen<Period>], name: Str) -> Breakdown {
   }
 
   claim result.unlabeled == counted_lacking(periods, name)
+  claim result.is_within(periods.size * max_count)
 
   var breakdown = Breakdown {}
   for at, period in periods {
     invariant breakdown.sum() == periods[..at].sum(each => each.series.total)
+    invariant breakdown.is_within(at * max_count)
     invariant breakdown.gaps == gaps_in(periods[..at], name)
     invariant breakdown.unlabeled == counted_lacking(periods[..at], name)
     invariant every label: Label {

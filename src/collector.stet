@@ -5,10 +5,9 @@ part collector_rules
 
 import ./metric { History, Metric, active, still_kept }
 import ./period { Period }
-import ./policy { Policy }
+import ./policy { ClockTime, Policy }
 import ./series { Label, max_count }
 import ./statsd { Batch, Increment }
-import ./steady_clock { ClockTime }
 import ./watcher { Estimate, HashKey }
 
 pub shared port Shared = Collector {

@@ -1,4 +1,6 @@
 // Tells the story of every removal that affects a period that's still kept.
+must not panic
+
 import ./metric { History }
 import ./period { Period, Removal, max_label_names }
 

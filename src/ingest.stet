@@ -1,11 +1,14 @@
 // Receives datagrams of increments. It never replies, so a forged sender can't aim it at anyone.
+must only panic explicitly
+
 import net
 import sockets { Datagrams }
 import tasks
 import server/config
 import ./collector { Shared }
+import ./policy { ClockTime }
 import ./statsd
-import ./steady_clock { ClockTime, SteadyClock }
+import ./steady_clock { SteadyClock }
 
 const max_datagram_size = 65_536
 

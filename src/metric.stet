@@ -1,17 +1,16 @@
 // One metric's recent periods.
-must only panic explicitly
+must not panic
 
 part lemmas/metric
 
 import ./period { Period }
-import ./policy { Policy }
+import ./policy { ClockTime, Policy, max_periods, max_seconds }
 import ./recovery { Recovery }
 import ./series { Count, Label, is_unambiguous }
-import ./steady_clock { ClockTime, max_seconds }
 import ./watcher { Estimate, HashKey, Watcher }
 
 // A metric's periods, oldest first. They're shared with the metric, and not copied.
-pub type History = List<Frozen<Period>>
+pub type History = List<Frozen<Period>> where it.size <= max_periods
 
 pub type Metric {
   pub readonly policy: Policy,

@@ -1,8 +1,10 @@
-// The operator's choices, which are the same for every metric.
+// The operator's choices, which are the same for every metric, and the times that they apply to.
+
+pub const max_periods = 1440
 
 pub type Allowance = Int where 1 <= it <= 10_000
 pub type PeriodLength = Duration where 1s <= it <= 24h, "has to be from 1s to 24h"
-pub type PeriodCount = Int where 1 <= it <= 1440
+pub type PeriodCount = Int where 1 <= it <= max_periods
 pub type MetricLimit = Int where 1 <= it <= 100_000
 
 pub data Policy {
@@ -15,3 +17,8 @@ pub data Policy {
 
 // For how long a period is kept, from its start.
 pub fn Policy.retention(self) -> Duration { @period * @keep }
+
+pub const max_seconds = 475_000_000_000
+
+// Within 15,000 years of 1970, where adding periods to a Moment is exact and never clamped.
+pub type ClockTime = Moment where -max_seconds <= it.seconds() <= max_seconds

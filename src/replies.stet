@@ -1,4 +1,6 @@
 // The wording of replies. A successful one is `OK n`, followed by n lines.
+must only panic explicitly
+
 import json
 import ./breakdown { break_down, total_of }
 import ./collector { Stats, Summary }
@@ -16,21 +18,25 @@ fn listing(lines: [Text]) -> Text {
 }
 
 // A line's text is held in a few places on its way out.
-fn memory_for_line(text_size: Int) -> Int { 128 + 4 * text_size }
+inline fn memory_for_line(text_size: Int) -> Int { 128 + 4 * text_size }
 
 // The most that JSON can make of a value. An escape takes up to six bytes.
 fn quoted_size(value: Str) -> Int {
   value.size + 5 * value.bytes.count(byte => byte < ' ' or byte is '"' | '\\')
 }
 
-// Roughly the most memory that `total` needs.
+// Roughly the most memory that `total` needs. An estimate too large for an Int is refused anyway.
 pub fn memory_for_total(history: History, query: TotalQuery) -> Int {
+  claim never panics
+
   name = query.by else return 0
   var bytes = 0
   for period in history {
     if not query.covers(period.value) { continue }
     for labels, _ in period.series.counts {
-      if value_of(labels, name) is some(value) { bytes += memory_for_line(quoted_size(value)) }
+      if value_of(labels, name) is some(value) {
+        bytes = bytes.saturating_add(memory_for_line(quoted_size(value)))
+      }
     }
   }
 
@@ -38,6 +44,8 @@ pub fn memory_for_total(history: History, query: TotalQuery) -> Int {
 }
 
 pub fn total(history: History, query: TotalQuery) -> Text {
+  claim never panics
+
   periods = history.filter(period => query.covers(period.value))
   var lines: List<Text> = ["total {total_of(periods)}"]
   if periods.first() is some(first) and periods.last() is some(last) {
@@ -57,22 +65,39 @@ pub fn total(history: History, query: TotalQuery) -> Text {
 }
 
 pub fn labels(estimates: [Estimate]) -> Text {
+  claim never panics
+
   listing(estimates.map(each => "label {each.label} values={each.values} new={each.new_values}"))
 }
 
-pub fn explain(history: History) -> Text { listing(explanation.explain(history)) }
+pub fn explain(history: History) -> Text {
+  claim never panics
+
+  listing(explanation.explain(history))
+}
 
 // Roughly the most memory that `metrics` and its summaries need.
 pub fn memory_for_metrics(name_sizes: [Size]) -> Int {
-  name_sizes.sum(size => 64 + size + memory_for_line(size))
+  claim never panics
+
+  var bytes = 0
+  for size in name_sizes {
+    bytes = bytes.saturating_add(64 + size + memory_for_line(size))
+  }
+
+  bytes
 }
 
 pub fn metrics(take summaries: List<Summary>) -> Text {
+  claim never panics
+
   summaries.sort_by(each => each.metric[..])
   listing(summaries.map(each => "metric {each.metric} series={each.series} removed={each.removed}"))
 }
 
 pub fn stats(lines: Stats, dropped_datagrams: Int?) -> Text {
+  claim never panics
+
   dropped = if dropped_datagrams is some(count) { "{count}" } else { "unknown" }
   listing([
     "counted {lines.counted}",

@@ -128,3 +128,18 @@ test "the memory that's reserved for a reply covers a few copies of it, even wit
   expect memory_for_total(history, query) >= 3 * total(history, query).size
   expect memory_for_metrics(real.name_sizes()) >= 4 * metrics(real.summaries(Moment.epoch())).size
 }
+
+test "the largest count in each of the most periods adds up" {
+  policy = Policy { allowance: 1, period: 1s, keep: 1440, calm: 1, max_metrics: 1 }
+  var real = Collector(policy, [1; 16], Moment.epoch())
+  batch = statsd.parse_datagram("bytes:1000000000000000|c|#disk:a")
+  for second in 0..=1440 { real.record_batch(batch, Moment.from_seconds(second)) }
+
+  history = real.history("bytes", Moment.from_seconds(1440)) else []
+  expect total(history, TotalQuery { metric: "bytes", by: "disk" }) == framed([
+    "total 1440000000000000000",
+    "span 1970-01-01T00:00:01.000Z 1970-01-01T00:24:01.000Z",
+    `value "a" 1440000000000000000`,
+    "unlabeled 0",
+  ])
+}

@@ -1,7 +1,4 @@
-pub const max_seconds = 475_000_000_000
-
-// Within 15,000 years of 1970, where adding periods to a Moment is exact and never clamped.
-pub type ClockTime = Moment where -max_seconds <= it.seconds() <= max_seconds
+import ./policy { ClockTime }
 
 // Tells the date at startup plus the time since, so that setting the system's clock can't reopen a
 // period or expire the history.

@@ -1,14 +1,16 @@
 // Handles one reader's connection: it reads each line, parses it, and sends the reply.
+must only panic explicitly
+
 import cores
 import net
 import server/listener
 import ./collector { Shared }
 import ./ingest
-import ./policy { Allowance }
+import ./policy { Allowance, ClockTime }
 import ./replies
 import ./request { Request }
 import ./statsd
-import ./steady_clock { ClockTime, SteadyClock }
+import ./steady_clock { SteadyClock }
 
 const max_line_size = 1024
 const busy = "ERR busy\n"
