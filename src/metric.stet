@@ -39,6 +39,7 @@ pub type Metric {
     period.is_empty() or not is_kept(period.value, @policy, @expires)
   }
 
+  // Only a removed label is on trial.
   claim @recovery.is_for(@open.value)
 
 spec fn is_laid_out(period: Period, policy: Policy) -> Bool {
@@ -82,6 +83,9 @@ pub spec fn Metric.has_recovered(self, before: Metric) -> Bool {
 }
 
 pub fn Metric.new(policy: Policy, key: HashKey, now: ClockTime) -> Metric {
+  claim active(result.periods()).size == 0
+  claim every name: Text { not result.open.hides(name) }
+
   Metric {
     policy,
     open: Frozen.of(Period(now.round_down(policy.period), policy.period, policy.allowance)),

@@ -234,6 +234,12 @@ pub fn Period.next(self, restored: Str?, regulars: [Text]) -> Period {
   claim result.removals.size
     == @removals.size - if restored is some(name) and @removals.has(name) { 1 } else { 0 }
 
+  // Every other place is free again.
+  claim every name: Text {
+    result.names.has(name)
+      == (@names.has(name) and (result.removals.has(name) or regulars.has(name)))
+  }
+
   removals = @removals.filter((name, _) => name != restored)
   names = Set.of(@names.keys().filter(name => removals.has(name) or regulars.has(name)))
   Period { start: @end, end: @end + (@end - @start), allowance: @allowance, removals, names }
