@@ -9,8 +9,9 @@ fn watched(allowance: Allowance) -> Watched {
 
 fn Watched.add(edit self, labels: Str) {
   increment = statsd.parse_datagram("m:1|c|#{labels}").increments[0]
-  @watcher.observe(increment.labels)
-  @period.add(increment.labels, 1, @watcher, @period.start)
+  admitted = @period.admit(increment.labels, @period.start)
+  @watcher.observe(admitted)
+  @period.add(admitted, 1, @watcher, @period.start)
 }
 
 fn Watched.end_period(edit self) {
