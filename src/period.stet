@@ -189,7 +189,13 @@ pub spec fn Period.hid_only_with_cause(self, before: Period, labels: [Label]) ->
   @placed_only(before, labels) and @removed_no_more_than_needed(before, placed(labels, @names))
 }
 
-pub fn Period.add(edit self, labels: [Label], amount: Count, watcher: Watcher, now: Moment) {
+pub fn Period.add(
+  edit self,
+  take labels: List<Label>,
+  amount: Count,
+  watcher: Watcher,
+  now: Moment,
+) {
   require @series.has_room_for(amount)
   proved require is_unambiguous(labels)
   proved require @has_places_for(labels)
@@ -197,14 +203,16 @@ pub fn Period.add(edit self, labels: [Label], amount: Count, watcher: Watcher, n
   // **Totals.** The total grows by exactly the amount, whether or not labels are folded.
   claim @series.total == old @series.total + amount
 
-  claim @stays_exact(old self, labels, amount)
-  claim @removed_no_more_than_needed(old self, labels)
+  claim @stays_exact(old self, old labels, amount)
+  claim @removed_no_more_than_needed(old self, old labels)
 
   // Nothing is removed while there's room for another series.
   claim if old @series.counts.size < @allowance { identical(@removals, old @removals) }
 
-  kept = labels.filter(label => not @hides(label.name))
-  prove kept == stripped(labels, @removals.keys())
+  // These all have places, so only a removal hides one.
+  prove every label in labels { @hides(label.name) == @removals.keys().has(label.name) }
+  kept = labels.into_filtered(label => not @hides(label.name))
+  prove kept == stripped(old labels, @removals.keys())
   @series.add(kept, amount)
   series_before = @series.counts.size
   if series_before <= @allowance { return }
