@@ -103,7 +103,7 @@ spec fn all_but(names: [Text], spared: Text) -> [Text] { names.filter(name => na
 // first. Two labels that run away together, such as an order and its trace, are both left.
 fn choose_culprits(series: SeriesSet, ranked: [Text], allowance: Allowance) -> List<Text> {
   proved require series.only_uses(ranked) and series.counts.size > allowance
-  claim if series.without(result) returns merged { merged.counts.size <= allowance }
+  claim count_series(series.counts.keys(), result) <= allowance
 
   // None of them could be spared, and if the most responsible is enough, it goes alone.
   claim every name in result {
@@ -119,10 +119,12 @@ fn choose_culprits(series: SeriesSet, ranked: [Text], allowance: Allowance) -> L
 
   // Usually the first is enough. The loop would agree, but increments pile up while it runs.
   first = ranked.first_items(1)
-  if series.without(first).counts.size <= allowance { return first }
+  if series.size_without(first) <= allowance { return first }
 
+  proof series.all_merge_into_one(ranked)
   var culprits = copy ranked
   for at, name in reverse ranked {
+    invariant count_series(keys, culprits) <= allowance
     invariant every culprit in culprits { ranked.has(culprit) }
     invariant every tried in ranked[at..] {
       not culprits.has(tried) or count_series(keys, all_but(culprits, tried)) > allowance
@@ -135,7 +137,7 @@ fn choose_culprits(series: SeriesSet, ranked: [Text], allowance: Allowance) -> L
       removing_only_merges(keys, all_but(culprits, tried), keys, all_but(others, tried))
     }
 
-    if series.without(others).counts.size <= allowance { culprits = others }
+    if series.size_without(others) <= allowance { culprits = others }
   }
 
   culprits
@@ -219,7 +221,7 @@ pub fn Period.add(
 
   culprits = choose_culprits(@series, watcher.rank(@series.label_names()), @allowance)
   spec stored = @series.counts.keys()
-  @series = @series.without(culprits)
+  @series = replace(edit @series, SeriesSet()).without(culprits)
   note_removals(edit @removals, culprits, watcher, now, series_before, @series.counts.size)
 
   spec sent = (old @series).counts.keys() + [kept]

@@ -88,6 +88,15 @@ pub spec fn SeriesSet.only_uses(self, names: [Text]) -> Bool {
   }
 }
 
+pub proof fn SeriesSet.all_merge_into_one(self, names: [Text]) {
+  require @only_uses(names)
+  claim count_series(@counts.keys(), names) <= 1
+
+  merged = SpecSet.of(@counts.keys().map(labels => stripped(labels, names))).keys()
+  prove every labels in merged { labels.size == 0 }
+  prove if merged.size > 1 { merged[0] == merged[1] }
+}
+
 pub fn SeriesSet.has_room_for(self, amount: Count) -> Bool { @total + amount <= max_count }
 
 pub fn SeriesSet.add(edit self, labels: [Label], amount: Count) {
@@ -106,39 +115,62 @@ pub fn SeriesSet.add(edit self, labels: [Label], amount: Count) {
   @total += amount
 }
 
-// Removes these labels, and merges the series that only differed in them.
-pub fn SeriesSet.without(self, names: [Text]) -> SeriesSet {
-  claim result.total == @total
-  claim every label: Label {
-    names.has(label.name) or result.count_with(label) == @count_with(label)
-  }
+// How many series `without` would leave. It only borrows the labels, which may fill much of memory.
+pub fn SeriesSet.size_without(self, names: [Text]) -> Size {
+  claim result == count_series(@counts.keys(), names)
 
-  claim if @only_uses(names) { result.counts.size <= 1 }
-  claim result.counts.size == count_series(@counts.keys(), names)
-
-  var merged = SeriesSet()
-  for labels, count in @counts {
-    invariant merged.total + _rest.entry_list().sum(entry => entry.value) == @total
-    invariant every label: Label {
-      names.has(label.name)
-        or merged.count_with(label)
-            + _rest.entry_list().sum(entry => if entry.key.has(label) { entry.value } else { 0 })
-          == @count_with(label)
-    }
-
-    invariant if @only_uses(names) {
-      merged.counts.size == 0 or (merged.counts.size == 1 and merged.counts.has([]))
-    }
-
-    invariant every key, _ in @counts { _rest.has(key) or merged.counts.has(stripped(key, names)) }
-    invariant every key, _ in merged.counts {
+  var merged = Set<List<read Label>>()
+  for labels, _ in @counts {
+    invariant every key, _ in @counts { _rest.has(key) or merged.has(stripped(key, names)) }
+    invariant every key in merged {
       any source, _ in @counts { key == stripped(source, names) }
     }
 
-    merged.add(labels.filter(label => not names.has(label.name)), count)
+    var kept = List<read Label>()
+    for at, label in labels {
+      invariant kept == stripped(labels[..at], names)
+
+      if not names.has(label.name) { kept.push(label) }
+    }
+
+    merged.add(kept)
   }
 
   spec expected = SpecSet.of(@counts.keys().map(labels => stripped(labels, names))).keys()
+  proof pigeonhole(expected, labels => labels, merged.keys())
+  proof pigeonhole(merged.keys(), labels => labels, expected)
+  merged.size
+}
+
+// Removes these labels, and merges the series that only differed in them. Each series is freed once
+// it's merged, so the labels are never held twice.
+pub fn SeriesSet.without(take self, names: [Text]) -> SeriesSet {
+  claim result.total == old @total
+  claim every label: Label {
+    names.has(label.name) or result.count_with(label) == (old self).count_with(label)
+  }
+
+  claim result.counts.size == count_series((old @counts).keys(), names)
+
+  spec entries = @counts.entry_list()
+  var merged = SeriesSet()
+  for at, (labels, count) in take (take @counts).into_list() {
+    invariant merged.total == entries[..at].sum(entry => entry.value)
+    invariant every label: Label {
+      names.has(label.name)
+        or merged.count_with(label)
+          == entries[..at].sum(entry => if entry.key.has(label) { entry.value } else { 0 })
+    }
+
+    invariant every entry in entries[..at] { merged.counts.has(stripped(entry.key, names)) }
+    invariant every key, _ in merged.counts {
+      any source in entries { key == stripped(source.key, names) }
+    }
+
+    merged.add(labels.into_filtered(label => not names.has(label.name)), count)
+  }
+
+  spec expected = SpecSet.of((old @counts).keys().map(labels => stripped(labels, names))).keys()
   proof pigeonhole(expected, labels => labels, merged.counts.keys())
   proof pigeonhole(merged.counts.keys(), labels => labels, expected)
   merged

@@ -161,12 +161,16 @@ fn too_little_memory(edit client: Client) {
   check_totals(client, counted_again)
 }
 
-// The open period takes half of the memory, so a query has no room to copy it.
+// The open period takes half of the memory, so neither a query nor a fold has room to copy it.
 fn a_large_open_period(edit client: Client) {
-  padding = List.filled_by(31, n => "l{n}:".pad_end(62, 'x')).join(",")
-  client.send(10_000, i => "wide:1|c|#url:{i},{padding}")
+  padding = List.filled_by(30, n => "l{n}:".pad_end(64, 'x')).join(",")
+  client.send(10_000, i => "wide:1|c|#trace:{i},url:{i},{padding}")
   check(client.ask("TOTAL wide")[0] == "total 10000", "the total of a large open period")
   check(client.ask("EXPLAIN wide").is_empty(), "the explanation of a large open period")
+
+  client.send(1, _ => "wide:1|c|#trace:last,url:last,{padding}")
+  check(client.ask("TOTAL wide")[0] == "total 10001", "the total after a large fold")
+  check(client.ask("EXPLAIN wide").size == 2, "the removals of a large fold")
 }
 
 fn main() {
