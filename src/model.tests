@@ -140,11 +140,20 @@ pub fn Model.record(edit self, increment: Increment) {
   metric.fold(@now)
 }
 
-// The lines for `TOTAL metric BY name`. Values are taken to need no escapes.
-pub fn Model.total_by(self, metric_name: Str, name: Text) -> List<Text>? {
+// The lines for `TOTAL metric BY name FROM from TO to`. Values are taken to need no escapes.
+pub fn Model.total_by(
+  self,
+  metric_name: Str,
+  name: Text,
+  from: Moment?,
+  to: Moment?,
+) -> List<Text>? {
   metric = try @metrics.get(metric_name)
+  periods = metric.kept()
+    .filter(period => not (from is some(first) and period.end <= first))
+    .filter(period => not (to is some(last) and last <= period.start))
   var by_value = Map<Text, Int>(), unlabeled = 0, folded = List<Text>()
-  for period in metric.kept() {
+  for period in periods {
     is_crowded_out = period.crowded_line is not none and not period.places.has(name)
     is_hidden = is_crowded_out or metric.removed(period, period.end).has(name)
     for one in period.sent {
@@ -158,10 +167,11 @@ pub fn Model.total_by(self, metric_name: Str, name: Text) -> List<Text>? {
     }
   }
 
-  var lines: List<Text> = [
-    "total {metric.kept().sum(period => period.total())}",
-    "span {metric.kept()[0].start} {metric.open().end}",
-  ]
+  var lines: List<Text> = ["total {periods.sum(period => period.total())}"]
+  if not periods.is_empty() {
+    lines.push("span {periods[0].start} {periods[periods.size - 1].end}")
+  }
+
   for entry in by_value.entry_list().sorted_by(entry => (-entry.value, entry.key[..])) {
     lines.push("value \"{entry.key}\" {entry.value}")
   }

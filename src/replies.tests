@@ -51,6 +51,11 @@ fn Step.lines(self) -> List<Text> {
 
 fn framed(lines: [Text]) -> Text { "OK {lines.size}\n" + lines.map(line => "{line}\n").join("") }
 
+// Time moves by half periods, so each end is sometimes inside a period and sometimes between two.
+fn ranges_before(now: Moment, period: Duration) -> List<(Moment?, Moment?)> {
+  [(none, none), (now - period, none), (none, now - period), (now - period * 2, now)]
+}
+
 // Compares the replies after each step, and returns the lines that EXPLAIN gave along the way.
 fn compare(policy: Policy, steps: [Step]) -> Set<Text> {
   var now = Moment.from_seconds(1_800_000_000), explained = Set<Text>()
@@ -74,8 +79,11 @@ fn compare(policy: Policy, steps: [Step]) -> Set<Text> {
       expect history.map(kept => explain(kept)) == explanation_lines.map(lines => framed(lines))
       explained.extend(explanation_lines else [])
       for name in ["l0", "l1", "l2", "a9"] {
-        expect history.map(kept => total(kept, TotalQuery { metric: metric.name, by: name }))
-          == plain.total_by(metric.name, name).map(lines => framed(lines))
+        for (from, to) in ranges_before(now, policy.period) {
+          query = TotalQuery { metric: metric.name, by: name, from, to }
+          expect history.map(kept => total(kept, query))
+            == plain.total_by(metric.name, name, from, to).map(lines => framed(lines))
+        }
       }
     }
   }

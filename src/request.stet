@@ -13,13 +13,31 @@ pub type Request =
   | metrics
   | stats
 
+// FROM is inside the range, and TO is outside it.
+spec fn TotalQuery.includes(self, moment: Moment) -> Bool {
+  (@from else moment) <= moment and (@to is none or moment < (@to else moment))
+}
+
+spec fn TotalQuery.is_in_order(self) -> Bool {
+  if @from is some(from) and @to is some(to) { from < to } else { true }
+}
+
 // A period is never split, so it counts in full if any of it is in the range.
 pub fn TotalQuery.covers(self, period: Period) -> Bool {
+  // **Ranges.** It's covered just if it has a moment in common with the range.
+  claim if @is_in_order() and period.start < period.end {
+    result == any moment: Moment { period.start <= moment < period.end and @includes(moment) }
+  }
+
+  spec first = max(period.start, @from else period.start)
+  prove if @is_in_order() and period.start < (@to else period.end) { @includes(first) }
   (@from else period.start) < period.end and period.start < (@to else period.end)
 }
 
 // The clauses may come in any order, but only once each.
 fn parse_total(metric: Str, clauses: [Str]) -> TotalQuery? {
+  claim if result is some(parsed) { parsed.is_in_order() }
+
   var query = TotalQuery { metric }
   for clause in clauses.chunks(2) {
     match clause {
