@@ -103,6 +103,9 @@ pub fn Metric.add(edit self, labels: [Label], amount: Count, now: ClockTime) {
   claim @open.hid_only_with_cause(old @open.value, labels)
   claim identical(@closed, old @closed)
 
+  // Whether a period is calm is judged by the series that were really sent.
+  claim @recovery.has_observed(old @recovery, @open.placed(labels), old @open.value)
+
   // Only a fold makes a label wait longer.
   claim if identical(@open.removals, old @open.removals) {
     every name: Text { @longest_wait(name) == (old self).longest_wait(name) }
@@ -110,6 +113,13 @@ pub fn Metric.add(edit self, labels: [Label], amount: Count, now: ClockTime) {
 
   @open.edit_value(open => {
     admitted = open.admit(labels, now)
+    spec before = old @open.value
+    proof filter_same(
+      admitted,
+      label => not open.hides(label.name),
+      label => not before.hides(label.name),
+    )
+
     @watcher.observe(admitted)
     @recovery.observe(admitted, open)
     open.add(admitted, amount, @watcher, now)

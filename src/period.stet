@@ -51,8 +51,9 @@ pub fn Period.hides(self, name: Str) -> Bool {
   @removals.has(name) or (@crowding is not none and not @names.has(name))
 }
 
-spec fn placed(labels: [Label], names: Set<Text>) -> [Label] {
-  labels.filter(label => names.has(label.name))
+// Those of the labels that have a place.
+pub spec fn Period.placed(self, labels: [Label]) -> [Label] {
+  labels.filter(label => @names.has(label.name))
 }
 
 pub spec fn Period.has_places_for(self, labels: [Label]) -> Bool {
@@ -73,7 +74,7 @@ spec fn Period.placed_only(self, before: Period, labels: [Label]) -> Bool {
 // Gives each label a place while there's room, and returns those that have one.
 pub fn Period.admit(edit self, labels: [Label], now: Moment) -> List<Label> {
   claim every label: Label { @hides(label.name) or result.has(label) == labels.has(label) }
-  claim result == placed(labels, @names)
+  claim result == @placed(labels)
   claim @placed_only(old self, labels)
   claim every name: Text {
     if (old self).hides(name) { @hides(name) }
@@ -188,7 +189,7 @@ spec fn Period.removed_no_more_than_needed(self, before: Period, labels: [Label]
 
 // What an increment may do to a period's detail: it hides a label only for one of the two reasons.
 pub spec fn Period.hid_only_with_cause(self, before: Period, labels: [Label]) -> Bool {
-  @placed_only(before, labels) and @removed_no_more_than_needed(before, placed(labels, @names))
+  @placed_only(before, labels) and @removed_no_more_than_needed(before, @placed(labels))
 }
 
 pub fn Period.add(
