@@ -125,7 +125,6 @@ fn choose_culprits(series: SeriesSet, ranked: [Text], allowance: Allowance) -> L
   proof series.all_merge_into_one(ranked)
   var culprits = copy ranked
   for at, name in reverse ranked {
-    invariant count_series(keys, culprits) <= allowance
     invariant every culprit in culprits { ranked.has(culprit) }
     invariant every tried in ranked[at..] {
       not culprits.has(tried) or count_series(keys, all_but(culprits, tried)) > allowance
@@ -215,7 +214,6 @@ pub fn Period.add(
   // These all have places, so only a removal hides one.
   prove every label in labels { @hides(label.name) == @removals.keys().has(label.name) }
   kept = labels.into_filtered(label => not @hides(label.name))
-  prove kept == stripped(old labels, @removals.keys())
   @series.add(kept, amount)
   series_before = @series.counts.size
   if series_before <= @allowance { return }

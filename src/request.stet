@@ -29,8 +29,6 @@ pub fn TotalQuery.covers(self, period: Period) -> Bool {
     result == any moment: Moment { period.start <= moment < period.end and @includes(moment) }
   }
 
-  spec first = max(period.start, @from else period.start)
-  prove if @is_in_order() and period.start < (@to else period.end) { @includes(first) }
   (@from else period.start) < period.end and period.start < (@to else period.end)
 }
 

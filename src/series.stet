@@ -93,7 +93,6 @@ pub proof fn SeriesSet.all_merge_into_one(self, names: [Text]) {
   claim count_series(@counts.keys(), names) <= 1
 
   merged = SpecSet.of(@counts.keys().map(labels => stripped(labels, names))).keys()
-  prove every labels in merged { labels.size == 0 }
   prove if merged.size > 1 { merged[0] == merged[1] }
 }
 
