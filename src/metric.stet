@@ -134,9 +134,8 @@ fn Metric.close_period(edit self) {
   claim identical(@closed.items(), (old self).periods().last_items(@policy.keep - 1))
 
   // A new period hides nothing new, and a calm one shortens the wait.
-  claim every name: Text {
-    @recovery.is_calm(name) and (not @open.hides(name) or (old @open).removals.has(name))
-  }
+  claim every name: Text { not @open.hides(name) or (old @open).removals.has(name) }
+  claim @recovery.is_fresh()
 
   claim every name, _ in @open.removals {
     not (old @recovery).is_calm(name) or @longest_wait(name) < (old self).longest_wait(name)
@@ -159,13 +158,14 @@ pub spec fn Metric.is_what_remains_of(self, before: Metric, now: Moment) -> Bool
 pub fn Metric.advance(edit self, now: ClockTime) {
   claim @is_what_remains_of(old self, now)
   claim @has_recovered(old self)
+  claim if now < old @open.end { identical(self, old self) } else { @recovery.is_fresh() }
   claim terminates
 
   while @open.end <= now {
     decreases now.micros() - @open.start.micros()
     invariant old @open.start <= @open.start <= max(old @open.start, now)
     invariant @has_recovered(old self)
-    invariant every name: Text { @recovery.is_calm(name) or not (old @recovery).is_calm(name) }
+    invariant identical(self, old self) or (old @open.end <= now and @recovery.is_fresh())
     invariant identical(
       still_kept(active(@periods()), @policy, now),
       still_kept(active((old self).periods()), @policy, now),

@@ -101,7 +101,7 @@ pub fn Recovery.end_period(edit self, period: Period, calm_needed: PeriodCount) 
     @trials.has(name) == (period.removals.has(name) and name != result)
   }
 
-  claim every name: Text { @is_calm(name) }
+  claim @is_fresh()
 
   // A calm period brings a label nearer, or if it's ready, brings some label back.
   claim every name, _ in period.removals {

@@ -26,6 +26,11 @@ pub spec fn Recovery.is_calm(self, name: Text) -> Bool {
   if @trials.get(name) is some(trial) { trial.unfolded.size <= @allowance } else { true }
 }
 
+// No series of an earlier period is held against a label.
+pub spec fn Recovery.is_fresh(self) -> Bool {
+  every _, trial in @trials { trial.unfolded.size == 0 }
+}
+
 spec fn Recovery.has_run_over(self, name: Text) -> Bool {
   @trials.get(name) is some(trial) and trial.series.size > @allowance
 }
