@@ -18,6 +18,7 @@
 
 ## Other rules that a user would notice
 - A line is `malformed` if it isn't a counter, has a sample rate or another extra field, or gives one label two values. The other lines of its datagram still count.
+- A request of more than 1,024 bytes is a `bad_request`.
 - The order of labels doesn't matter, and a bare label such as `#canary` has the empty value.
 - A metric can count up to 10^15 in one period. An increment that would take it further is refused as `overflow`.
 - An increment belongs to the period in which it's read. Periods start at multiples of their length since 1970, in UTC. Setting the system's clock while the server runs doesn't move them.
