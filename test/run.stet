@@ -173,6 +173,17 @@ fn a_large_open_period(edit client: Client) {
   check(client.ask("EXPLAIN wide").size == 2, "the removals of a large fold")
 }
 
+// Each datagram has a line for every metric, so all of their sketches grow in the same one.
+fn metrics_that_grow_in_step(edit client: Client) {
+  for value in 0..600 {
+    labels = List.filled_by(32, n => "{n.to_radix(32, 1)}:{value}").join(",")
+    client.send(270, metric => "m{metric}:1|c|#{labels}")
+  }
+
+  check(client.stat("out_of_memory") > 0, "the refusals of metrics that grow in step")
+  check(client.ask("METRICS").size == 270, "the metrics that grew in step")
+}
+
 fn main() {
   with_server([], "64M", client => a_million_orders(edit client))
   with_server(
@@ -182,4 +193,9 @@ fn main() {
   )
   with_server(["--allowance", "10000"], "64M", client => a_large_open_period(edit client))
   with_server(["--period", "1s", "--keep", "20"], "64M", client => too_little_memory(edit client))
+  with_server(
+    ["--allowance", "1", "--period", "24h"],
+    "64M",
+    client => metrics_that_grow_in_step(edit client),
+  )
 }
