@@ -30,6 +30,13 @@ pub fn dropped_datagrams(socket: net.Socket) -> Int? {
 }
 
 fn record(datagram: [u8], now: ClockTime) {
+  // **Memory.** Only a few increments are recorded for each time that there's found to be room.
+  claim before Shared.record_batch(recorded, _) {
+    recorded.increments.size <= 4
+      and last config.has_memory_for_growth returned true
+      and Shared.record_batch.calls.size < config.has_memory_for_growth.calls.size
+  }
+
   batch = statsd.parse_datagram(datagram)
   if config.has_memory_for_growth() {
     Shared.record_batch(batch, now)
