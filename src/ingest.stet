@@ -15,6 +15,10 @@ const max_datagram_size = 65_536
 // Datagrams wait here while a fold runs. The system may grant less.
 const receive_buffer_size = 4 << 20
 
+// One short line can double all of a metric's sketches, so a whole datagram could double the
+// memory.
+const increments_per_check = 4
+
 pub fn listen(address: net.Address) -> net.Socket {
   socket = net.listen_udp(address.host, address.port)
   if Datagrams.set_option(socket, :receive_buffer, :number(receive_buffer_size)) is :failed(why) {
@@ -37,11 +41,12 @@ fn record(datagram: [u8], now: ClockTime) {
       and Shared.record_batch.calls.size < config.has_memory_for_growth.calls.size
   }
 
-  batch = statsd.parse_datagram(datagram)
-  if config.has_memory_for_growth() {
-    Shared.record_batch(batch, now)
-  } else {
-    Shared.refuse_batch(batch, now)
+  for batch in statsd.parse_datagram(datagram).split(increments_per_check) {
+    if config.has_memory_for_growth() {
+      Shared.record_batch(batch, now)
+    } else {
+      Shared.refuse_batch(batch, now)
+    }
   }
 }
 

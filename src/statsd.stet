@@ -14,8 +14,35 @@ pub type Increment {
 }
   claim is_unambiguous(@labels)
 
-// The lines of one datagram.
+// Lines that arrived together.
 pub data Batch { increments: List<Increment>, malformed: Size }
+
+pub fn Batch.split(take self, max_size: Int) -> List<Batch> {
+  require max_size >= 1
+  claim every batch in result { batch.increments.size <= max_size }
+
+  // No line is lost, repeated or moved.
+  claim result.flat_map(batch => batch.increments) == old @increments
+  claim result.sum(batch => batch.malformed) == old @malformed
+
+  var batches = List<Batch>(), next = Batch { increments: [], malformed: @malformed }
+  for at, increment in take @increments {
+    invariant next.increments.size <= max_size
+    invariant every batch in batches { batch.increments.size <= max_size }
+    invariant batches.flat_map(batch => batch.increments) + next.increments
+      == (old @increments)[..at]
+    invariant batches.sum(batch => batch.malformed) + next.malformed == old @malformed
+
+    if next.increments.size == max_size {
+      batches.push(replace(edit next, Batch { increments: [], malformed: 0 }))
+    }
+
+    next.increments.push(increment)
+  }
+
+  batches.push(next)
+  batches
+}
 
 // A name has no spaces, so that a reader can write it as one word of a query.
 const name_bytes = ascii_set_where(c => c is '!'..='~' and c is not ':' | '|' | ',' | '#')
