@@ -184,6 +184,16 @@ fn metrics_that_grow_in_step(edit client: Client) {
   check(client.ask("METRICS").size == 270, "the metrics that grew in step")
 }
 
+// Each metric is sent once, as when the order number is in its name, and then only time passes.
+fn metrics_that_fall_silent(edit client: Client) {
+  client.send(100_000, i => "order_{i}:1|c")
+  check(client.stat("out_of_memory") > 0, "the refusals of metrics that fall silent")
+  for _ in 0..4 {
+    _ = tasks.sleep(1s)
+    check(client.ask("TOTAL order_0")[0] == "total 1", "the total of a silent metric")
+  }
+}
+
 fn main() {
   with_server([], "64M", client => a_million_orders(edit client))
   with_server(
@@ -197,5 +207,10 @@ fn main() {
     ["--allowance", "1", "--period", "24h"],
     "64M",
     client => metrics_that_grow_in_step(edit client),
+  )
+  with_server(
+    ["--period", "1s", "--max-metrics", "100000"],
+    "64M",
+    client => metrics_that_fall_silent(edit client),
   )
 }
