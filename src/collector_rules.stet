@@ -19,8 +19,13 @@ spec fn Collector.left_at(self, name: Text, now: Moment) -> [Frozen<Period>] {
   still_kept(@active_periods(name), @policy, now)
 }
 
+// The periods that are too old have gone, and nothing was added, since there may be no memory for
+// it.
 spec fn Collector.has_only_aged(self, before: Collector, now: Moment) -> Bool {
-  every name: Text { identical(@active_periods(name), before.left_at(name, now)) }
+  (every name: Text { identical(@active_periods(name), before.left_at(name, now)) })
+    and every name, metric in @metrics {
+      before.metrics.get(name) is some(earlier) and metric.is_part_of(earlier)
+    }
 }
 
 spec fn Stats.sum(self) -> Int {

@@ -154,6 +154,14 @@ pub spec fn Metric.is_what_remains_of(self, before: Metric, now: Moment) -> Bool
     and identical(active(@periods()), still_kept(active(before.periods()), @policy, now))
 }
 
+// It has nothing that it didn't have before, so it takes no more memory.
+pub spec fn Metric.is_part_of(self, before: Metric) -> Bool {
+  identical(@closed.items(), before.closed.items().last_items(@closed.size))
+    and identical(@open, before.open)
+    and identical(@watcher, before.watcher)
+    and identical(@recovery, before.recovery)
+}
+
 // Closes every period that has ended.
 pub fn Metric.advance(edit self, now: ClockTime) {
   claim @is_what_remains_of(old self, now)
