@@ -39,10 +39,9 @@ pub type Collector {
   metrics: Map<Text, Metric> = Map(),
   lines: Stats = Stats {},
 }
-  // Every metric follows the operator's policy, and its open period is the present one.
-  claim every _, metric in @metrics {
-    metric.policy == @policy and metric.open.start == @now.round_down(@policy.period)
-  }
+  // Every metric follows the operator's policy. A silent one's open period is in the past.
+  claim every _, metric in @metrics { metric.policy == @policy and metric.open.start <= @now }
+  claim every _, metric in @metrics { metric.keeps_all(@now) }
 
 // Why an increment wasn't counted.
 type Refusal = too_many_metrics | overflow
@@ -51,47 +50,46 @@ pub fn Collector.new(policy: Policy, key: HashKey, now: ClockTime) -> Collector 
   Collector { policy, key, now }
 }
 
-fn advance_each(edit metrics: Map<Text, Metric>, now: ClockTime) {
+fn drop_old_periods(edit metrics: Map<Text, Metric>, now: ClockTime) {
+  proved require every _, metric in metrics { now < metric.expires() }
   claim every name: Text { metrics.has(name) == (old metrics).has(name) }
   claim every name, metric in metrics {
     (old metrics).get(name) is some(before)
-      and metric.is_what_remains_of(before, now)
-      and metric.has_recovered(before)
+      and metric.is_part_of(before)
+      and metric.has_dropped_the_old(before, now)
   }
 
-  for _, edit metric in metrics { metric.advance(now) }
+  for _, edit metric in metrics { metric.drop_old_periods(now) }
 }
 
-// Every call that uses the metrics begins with this, so periods end without a timer.
+// Every call that uses the metrics begins with this, so periods expire without a timer. A metric
+// only gets its new periods with its next increment, since memory has been checked by then.
 fn Collector.advance(edit self, now: ClockTime) {
   // **Expiry.** Time drops just the periods that are too old, and leaves the rest as they were.
   claim @has_only_aged(old self, now)
   claim @now == max(old @now, now)
 
-  // **Restoring.** Each calm period that ends takes a removed label nearer to coming back.
-  claim every name, metric in @metrics {
-    (old @metrics).get(name) is some(before) and metric.has_recovered(before)
-  }
-
   is_new_period = now.round_down(@policy.period) > @now
   @now = max(@now, now)
   if not is_new_period {
-    prove every _, metric in @metrics { metric.is_what_remains_of(metric, now) } by {
-      metric.none_is_too_old(now)
+    prove every _, metric in @metrics {
+      metric.keeps_all(now)
+        and identical(still_kept(active(metric.periods()), @policy, now), active(metric.periods()))
+    } by {
+      metric.none_expires_within_a_period(old @now, now)
     }
 
     return
   }
 
   prove every name, metric in @metrics {
-    if metric.expires <= now { (old self).left_at(name, now).size == 0 }
+    if metric.expires() <= now { (old self).left_at(name, now).size == 0 }
   } by {
     metric.all_are_too_old(now)
   }
 
-  // Forgetting comes first, so that no metric has to step through more periods than it keeps.
-  @metrics.retain((_, metric) => now < metric.expires)
-  advance_each(edit @metrics, now)
+  @metrics.retain((_, metric) => now < metric.expires())
+  drop_old_periods(edit @metrics, now)
 }
 
 fn Collector.record(edit self, increment: Increment) fails Refusal {
@@ -119,7 +117,8 @@ fn Collector.record(edit self, increment: Increment) fails Refusal {
 
   // What becomes of its metric depends on nothing else in the collector.
   claim if has_place {
-    (old self).metric_or_new(increment.metric) is some(metric)
+    @is_current(increment.metric)
+      and (old self).metric_or_new(increment.metric) is some(metric)
       and identical(@metrics.get(increment.metric), after_one(metric, increment, @now))
   } else {
     identical(@metrics, old @metrics)
@@ -132,6 +131,7 @@ fn Collector.record(edit self, increment: Increment) fails Refusal {
   }
 
   edit metric = @metrics.get_or_insert_by(increment.metric, () => Metric(@policy, @key, @now))
+  metric.advance(@now)
   if not metric.open.series.has_room_for(increment.amount) { fail :overflow }
   metric.add(increment.labels, increment.amount, @now)
 }
@@ -183,17 +183,18 @@ pub fn Collector.refuse_batch(edit self, batch: Batch, now: ClockTime) {
 pub fn Collector.history(edit self, metric: Str, now: ClockTime) -> History? {
   // **History.** A reader gets each period with an increment, once and whole, unless it's too old.
   claim identical(active(result else []), (old self).left_at(metric, now))
+  claim if result is some(periods) { periods.last()?.start == @now.round_down(@policy.period) }
   claim @has_only_aged(old self, now)
 
   @advance(now)
-  (try @metrics.get(metric)).history()
+  (try @metrics.get(metric)).history_at(@now)
 }
 
 pub fn Collector.estimates(edit self, metric: Str, now: ClockTime) -> List<Estimate>? {
   claim @has_only_aged(old self, now)
 
   @advance(now)
-  (try @metrics.get(metric)).estimates()
+  (try @metrics.get(metric)).estimates(@now)
 }
 
 pub fn Collector.name_sizes(self) -> List<Size> { @metrics.map((name, _) => name.size) }
@@ -204,8 +205,8 @@ pub fn Collector.summaries(edit self, now: ClockTime) -> List<Summary> {
   @advance(now)
   @metrics.map((name, metric) => Summary {
     metric: name,
-    series: metric.open.series.counts.size,
-    removed: metric.open.removals.size,
+    series: metric.series_count(@now),
+    removed: metric.removed_count(@now),
   })
 }
 

@@ -1,12 +1,16 @@
 // The terms that the collector's claims use. None of this is run.
 part of collector
 
+spec fn Collector.is_current(self, name: Text) -> Bool {
+  @metrics.get(name) is some(metric) and @now < metric.open.end
+}
+
 spec fn Collector.open_total(self, name: Text) -> Int {
-  @metrics.get(name)?.open.series.total else 0
+  if @is_current(name) { @metrics[name].open.series.total } else { 0 }
 }
 
 spec fn Collector.open_count(self, name: Text, label: Label) -> Int {
-  if @metrics.get(name) is some(metric) { metric.open.series.count_with(label) } else { 0 }
+  if @is_current(name) { @metrics[name].open.series.count_with(label) } else { 0 }
 }
 
 // The kept periods in which this metric had any increment.
@@ -40,8 +44,11 @@ fn Collector.advanced(self, now: ClockTime) -> Collector? {
   later
 }
 
+// The metric that an increment would be added to, whose open period is the present one.
 fn Collector.metric_or_new(self, name: Text) -> Metric? {
-  @metrics.get(name) else Metric(@policy, @key, @now)
+  var metric = @metrics.get(name) else Metric(@policy, @key, @now)
+  metric.advance(@now)
+  metric
 }
 
 fn after_one(metric: Metric, increment: Increment, now: ClockTime) -> Metric? {
@@ -60,20 +67,22 @@ spec fn alone(metric: Metric, name: Text, increments: [Increment], now: ClockTim
   if last.metric == name { after_one(earlier, last, now) } else { earlier }
 }
 
-// The metric is as it would be alone. It's only missing if it wasn't sent, or is new and has no
-// place.
+// A metric that wasn't sent is untouched. Any other is as it would be alone, unless it's new and
+// has no place.
 spec fn Collector.has_recorded(
   self,
   before: Collector,
   name: Text,
   increments: [Increment],
 ) -> Bool {
-  if @metrics.has(name) {
-    before.metric_or_new(name) is some(metric)
+  if every one in increments { one.metric != name } {
+    identical(@metrics.get(name), before.metrics.get(name))
+  } else if @metrics.has(name) {
+    @is_current(name)
+      and before.metric_or_new(name) is some(metric)
       and identical(@metrics.get(name), alone(metric, name, increments, before.now))
   } else {
-    not before.metrics.has(name)
-      and (@metrics.size >= @policy.max_metrics or every one in increments { one.metric != name })
+    not before.metrics.has(name) and @metrics.size >= @policy.max_metrics
   }
 }
 

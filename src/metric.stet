@@ -20,9 +20,6 @@ pub type Metric {
   pub readonly open: Frozen<Period>,
   watcher: Watcher,
   recovery: Recovery,
-
-  // When the latest period with an increment will be too old to keep.
-  pub readonly expires: Moment,
 }
   // **Periods.** At most `keep` are kept. They follow one another, as the operator laid them out.
   claim @closed.size < @policy.keep
@@ -32,11 +29,6 @@ pub type Metric {
     is_laid_out(period.value, @policy)
       and period.start.micros() + @policy.period.micros() * (@closed.size - index)
         == @open.start.micros()
-  }
-
-  // The metric doesn't expire before any period that has a count.
-  claim every period in @closed.items() + [@open] {
-    period.is_empty() or not is_kept(period.value, @policy, @expires)
   }
 
   // Only a removed label is on trial.
@@ -61,6 +53,10 @@ pub spec fn active(periods: [Frozen<Period>]) -> [Frozen<Period>] {
 }
 
 pub spec fn Metric.periods(self) -> [Frozen<Period>] { @closed.items() + [@open] }
+
+pub spec fn Metric.keeps_all(self, now: Moment) -> Bool {
+  every period in @periods() { is_kept(period.value, @policy, now) }
+}
 
 // The most periods that have to end before a removed label is back, if they're calm. That's its own
 // wait, and one for each other label that could go first.
@@ -91,7 +87,6 @@ pub fn Metric.new(policy: Policy, key: HashKey, now: ClockTime) -> Metric {
     open: Frozen.of(Period(now.round_down(policy.period), policy.period, policy.allowance)),
     watcher: Watcher(key),
     recovery: Recovery(key, policy.allowance),
-    expires: now,
   }
 }
 
@@ -124,8 +119,6 @@ pub fn Metric.add(edit self, labels: [Label], amount: Count, now: ClockTime) {
     @recovery.observe(admitted, open)
     open.add(admitted, amount, @watcher, now)
   })
-
-  @expires = @open.start + @policy.retention()
 }
 
 fn Metric.close_period(edit self) {
@@ -157,23 +150,56 @@ pub spec fn Metric.is_what_remains_of(self, before: Metric, now: Moment) -> Bool
 // It has nothing that it didn't have before, so it takes no more memory.
 pub spec fn Metric.is_part_of(self, before: Metric) -> Bool {
   identical(@closed.items(), before.closed.items().last_items(@closed.size))
+    and @policy == before.policy
     and identical(@open, before.open)
     and identical(@watcher, before.watcher)
     and identical(@recovery, before.recovery)
 }
 
+// When all of its periods will be too old to keep, unless it has another increment.
+pub fn Metric.expires(self) -> Moment { @open.start + @policy.retention() }
+
+pub spec fn Metric.has_dropped_the_old(self, before: Metric, now: Moment) -> Bool {
+  @keeps_all(now)
+    and identical(active(@periods()), still_kept(active(before.periods()), @policy, now))
+}
+
+pub fn Metric.drop_old_periods(edit self, now: ClockTime) {
+  proved require now < @expires()
+  claim @has_dropped_the_old(old self, now)
+  claim @is_part_of(old self)
+
+  while @closed.first() is some(oldest) and oldest.start + @policy.retention() <= now {
+    invariant @is_part_of(old self)
+    invariant identical(
+      still_kept(active(@periods()), @policy, now),
+      still_kept(active((old self).periods()), @policy, now),
+    )
+
+    spec before = @periods()
+    @closed.pop_front()
+    prove not is_kept(before[0].value, @policy, now)
+    prove identical(before, [before[0]] + @periods())
+  }
+
+  prove @keeps_all(now)
+  prove every period in active(@periods()) { is_kept(period.value, @policy, now) }
+}
+
+spec fn Metric.is_fresh(self) -> Bool { @open.is_empty() and @recovery.is_fresh() }
+
 // Closes every period that has ended.
 pub fn Metric.advance(edit self, now: ClockTime) {
   claim @is_what_remains_of(old self, now)
   claim @has_recovered(old self)
-  claim if now < old @open.end { identical(self, old self) } else { @recovery.is_fresh() }
+  claim if now < old @open.end { identical(self, old self) } else { @is_fresh() }
   claim terminates
 
   while @open.end <= now {
     decreases now.micros() - @open.start.micros()
     invariant old @open.start <= @open.start <= max(old @open.start, now)
     invariant @has_recovered(old self)
-    invariant identical(self, old self) or (old @open.end <= now and @recovery.is_fresh())
+    invariant identical(self, old self) or (old @open.end <= now and @is_fresh())
     invariant identical(
       still_kept(active(@periods()), @policy, now),
       still_kept(active((old self).periods()), @policy, now),
@@ -198,4 +224,34 @@ pub fn Metric.history(self) -> History {
   periods
 }
 
-pub fn Metric.estimates(self) -> List<Estimate> { @watcher.estimates() }
+// If the metric has fallen silent, this includes the empty periods since, which it doesn't store.
+pub fn Metric.history_at(self, now: ClockTime) -> History {
+  proved require @keeps_all(now) and @open.start <= now
+  claim identical(active(result), active(@periods()))
+  claim result.last()?.start == now.round_down(@policy.period)
+
+  proof rounds_to_start(@open.start, @policy.period, now)
+  if now < @open.end { return @history() }
+  prove every period in active(@periods()) { is_kept(period.value, @policy, now) }
+  prove identical(still_kept(active(@periods()), @policy, now), active(@periods()))
+  var later = copy self
+  later.advance(now)
+  later.history()
+}
+
+pub fn Metric.estimates(self, now: ClockTime) -> List<Estimate> {
+  if now < @open.end { @watcher.estimates() } else { [] }
+}
+
+pub fn Metric.series_count(self, now: ClockTime) -> Size {
+  if now < @open.end { @open.series.counts.size } else { 0 }
+}
+
+// METRICS asks this of every metric, so it closes no more periods than it has to.
+pub fn Metric.removed_count(self, now: ClockTime) -> Size {
+  if now < @open.end or @open.removals.is_empty() { return @open.removals.size }
+  var later = copy self
+  while later.open.end <= now and not later.open.removals.is_empty() { later.close_period() }
+
+  later.open.removals.size
+}

@@ -64,20 +64,25 @@ fn Metric.give_places(edit self, increment: Increment, now: Moment) {
   }
 }
 
+// The new values, the values and the name of each label in the open period, most suspect first.
+fn Metric.ranked(self) -> List<(Int, Int, Text)> {
+  previous = @previous()
+  @open()
+    .names_seen()
+    .map(name => {
+      values = @open().values(name)
+      (values.difference(previous.values(name)).size, values.size, copy name)
+    })
+    .sorted_by(((new, values, name)) => (-new, -values, name[..]))
+}
+
 fn Metric.fold(edit self, now: Moment) {
   period = @open()
   removed = @removed(period, period.end)
   series = period.count_series(removed)
   if series <= @policy.allowance { return }
 
-  previous = @previous()
-  suspects = period.names_seen()
-    .filter(name => not removed.has(name))
-    .map(name => {
-      values = period.values(name)
-      (values.difference(previous.values(name)).size, values.size, copy name)
-    })
-    .sorted_by(((new, values, name)) => (-new, -values, name[..]))
+  suspects = @ranked().filter(suspect => not removed.has(suspect.2))
 
   // The least suspect labels that fit together are kept.
   var gone = removed + suspects.map(suspect => suspect.2)
@@ -191,4 +196,19 @@ pub fn Model.explain(self, metric_name: Str) -> List<Text>? {
   }
 
   lines + metric.kept().filter_map(period => period.crowded_line)
+}
+
+// The lines for `LABELS metric`.
+pub fn Model.labels(self, metric_name: Str) -> List<Text>? {
+  metric = try @metrics.get(metric_name)
+  metric.ranked().map(((new, values, name)) => "label {name} values={values} new={new}")
+}
+
+// The lines for `METRICS`.
+pub fn Model.list_metrics(self) -> List<Text> {
+  @metrics.keys().sorted().map(name => {
+    period = @metrics[name].open()
+    removed = @metrics[name].removed(period, period.end)
+    "metric {name} series={period.count_series(removed)} removed={removed.size}"
+  })
 }

@@ -71,9 +71,12 @@ fn compare(policy: Policy, steps: [Step]) -> Set<Text> {
       for increment in batch.increments { plain.record(increment) }
     }
 
-    // A query closes periods, so this asks a copy, and leaves them for the next datagram to close.
+    // A query drops old periods, so this asks a copy, and leaves them for the next datagram.
     var asked = copy real
+    expect metrics(asked.summaries(now)) == framed(plain.list_metrics())
     for metric in Name.all {
+      expect asked.estimates(metric.name, now).map(found => labels(found))
+        == plain.labels(metric.name).map(lines => framed(lines))
       history = asked.history(metric.name, now)
       explanation_lines = plain.explain(metric.name)
       expect history.map(kept => explain(kept)) == explanation_lines.map(lines => framed(lines))

@@ -31,8 +31,32 @@ pub proof fn Metric.none_is_too_old(self, now: Moment) {
 }
 
 pub proof fn Metric.all_are_too_old(self, now: Moment) {
-  require @expires <= now
+  require @expires() <= now
   claim still_kept(active(@periods()), @policy, now).size == 0
 
   prove every period in active(@periods()) { not is_kept(period.value, @policy, now) }
+}
+
+// A period only gets too old as another begins.
+pub proof fn Metric.none_expires_within_a_period(self, earlier: ClockTime, now: ClockTime) {
+  require @keeps_all(earlier) and now.round_down(@policy.period) <= earlier
+  claim @keeps_all(now)
+  claim identical(still_kept(active(@periods()), @policy, now), active(@periods()))
+
+  spec length = @policy.period.micros()
+  prove every index, period in @periods() { is_kept(period.value, @policy, now) } by {
+    prove is_kept(period.value, @policy, earlier)
+    prove period.start.micros() + length * @policy.keep
+      == @open.start.micros() + length * (@policy.keep + index - @closed.size)
+    rounds_past(@open.start, @policy.keep + index - @closed.size, @policy.period, now)
+  }
+
+  prove every period in active(@periods()) { is_kept(period.value, @policy, now) }
+}
+
+proof fn rounds_past(start: Moment, count: Int, length: policy.PeriodLength, now: ClockTime) {
+  require start.micros().floor_mod(length.micros()) == 0
+
+  spec boundary = start.micros() + length.micros() * count
+  claim if boundary <= now.micros() { boundary <= now.round_down(length).micros() }
 }
