@@ -170,6 +170,17 @@ test "detail returns after things calm down, and only the folded periods stay fo
   })
 }
 
+test "a busy metric keeps its removals and its place, even if only one period is kept" {
+  with_server("--allowance 5 --keep 1 --max-metrics 1", () => {
+    _ = next_period()
+    emit_orders(0, 50)
+    second = next_period()
+    emit("refunds:1|c")
+    emit_orders(50, 52)
+    expect total("orders BY order") == ["total 2", "unlabeled 0", "folded {second} {second + 1m} 2"]
+  })
+}
+
 test "a reader is told why each label was removed" {
   with_server("--allowance 40", () => {
     start = next_period()
