@@ -69,6 +69,11 @@ fn Collector.advance(edit self, now: ClockTime) {
   claim @has_only_aged(old self, now)
   claim @now == max(old @now, now)
 
+  // A metric isn't forgotten until it has been silent for a whole period.
+  claim every name, metric in old @metrics {
+    if now < metric.open.end + @policy.period { @metrics.has(name) }
+  }
+
   is_new_period = now.round_down(@policy.period) > @now
   @now = max(@now, now)
   if not is_new_period {
