@@ -23,7 +23,7 @@
 - A metric can count up to 10^15 in one period. An increment that would take it further is refused as `overflow`.
 - An increment belongs to the period in which it's read. Periods start at multiples of their length since 1970, in UTC. Setting the system's clock while the server runs doesn't move them.
 - FROM and TO take in the whole of each period that the range overlaps. TO itself is outside the range, and has to be after FROM.
-- A metric with no increments in any kept period is forgotten, along with its removals.
+- A metric with no increments in any kept period is forgotten, along with its removals, but only once it has been silent for a whole period.
 - A period with no increments counts as calm, and is never listed as `folded`. When values are judged new, periods without any labels are skipped.
 - If labels tie on new values, the one with more values is blamed, and then the first by name. Of those that are ready to come back, the one that makes the fewest series goes first.
 - A removal is explained for as long as any period that it affects is kept.

@@ -41,7 +41,7 @@ pub type Collector {
 }
   // Every metric follows the operator's policy. A silent one's open period is in the past.
   claim every _, metric in @metrics { metric.policy == @policy and metric.open.start <= @now }
-  claim every _, metric in @metrics { metric.keeps_all(@now) }
+  claim every _, metric in @metrics { metric.is_trimmed(@now) }
 
 // Why an increment wasn't counted.
 type Refusal = too_many_metrics | overflow
@@ -56,7 +56,8 @@ fn drop_old_periods(edit metrics: Map<Text, Metric>, now: ClockTime) {
   claim every name, metric in metrics {
     (old metrics).get(name) is some(before)
       and metric.is_part_of(before)
-      and metric.has_dropped_the_old(before, now)
+      and metric.is_trimmed(now)
+      and identical(metric.left_at(now), before.left_at(now))
   }
 
   for _, edit metric in metrics { metric.drop_old_periods(now) }
@@ -67,7 +68,6 @@ fn drop_old_periods(edit metrics: Map<Text, Metric>, now: ClockTime) {
 fn Collector.advance(edit self, now: ClockTime) {
   // **Expiry.** Time drops just the periods that are too old, and leaves the rest as they were.
   claim @has_only_aged(old self, now)
-  claim @now == max(old @now, now)
 
   // A metric isn't forgotten until it has been silent for a whole period.
   claim every name, metric in old @metrics {
@@ -77,10 +77,7 @@ fn Collector.advance(edit self, now: ClockTime) {
   is_new_period = now.round_down(@policy.period) > @now
   @now = max(@now, now)
   if not is_new_period {
-    prove every _, metric in @metrics {
-      metric.keeps_all(now)
-        and identical(still_kept(active(metric.periods()), @policy, now), active(metric.periods()))
-    } by {
+    prove every _, metric in @metrics { metric.is_trimmed(now) } by {
       metric.none_expires_within_a_period(old @now, now)
     }
 
@@ -187,7 +184,7 @@ pub fn Collector.refuse_batch(edit self, batch: Batch, now: ClockTime) {
 
 pub fn Collector.history(edit self, metric: Str, now: ClockTime) -> History? {
   // **History.** A reader gets each period with an increment, once and whole, unless it's too old.
-  claim identical(active(result else []), (old self).left_at(metric, now))
+  claim identical(active(result else []), (old self).left_at(metric, max(old @now, now)))
   claim if result is some(periods) { periods.last()?.start == @now.round_down(@policy.period) }
   claim @has_only_aged(old self, now)
 

@@ -13,20 +13,14 @@ spec fn Collector.open_count(self, name: Text, label: Label) -> Int {
   if @is_current(name) { @metrics[name].open.series.count_with(label) } else { 0 }
 }
 
-// The kept periods in which this metric had any increment.
-spec fn Collector.active_periods(self, name: Text) -> [Frozen<Period>] {
-  if @metrics.get(name) is some(metric) { active(metric.periods()) } else { [] }
-}
-
-// What's left of those at a later time.
 spec fn Collector.left_at(self, name: Text, now: Moment) -> [Frozen<Period>] {
-  still_kept(@active_periods(name), @policy, now)
+  if @metrics.get(name) is some(metric) { metric.left_at(now) } else { [] }
 }
 
-// The periods that are too old have gone, and nothing was added, since there may be no memory for
-// it.
+// Only periods that are too old have gone. Nothing was added, as there may be no memory for it.
 spec fn Collector.has_only_aged(self, before: Collector, now: Moment) -> Bool {
-  (every name: Text { identical(@active_periods(name), before.left_at(name, now)) })
+  @now == max(before.now, now)
+    and (every name: Text { identical(@left_at(name, @now), before.left_at(name, @now)) })
     and every name, metric in @metrics {
       before.metrics.get(name) is some(earlier) and metric.is_part_of(earlier)
     }

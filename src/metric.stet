@@ -54,8 +54,14 @@ pub spec fn active(periods: [Frozen<Period>]) -> [Frozen<Period>] {
 
 pub spec fn Metric.periods(self) -> [Frozen<Period>] { @closed.items() + [@open] }
 
-pub spec fn Metric.keeps_all(self, now: Moment) -> Bool {
-  every period in @periods() { is_kept(period.value, @policy, now) }
+// The periods with an increment that aren't too old yet.
+pub spec fn Metric.left_at(self, now: Moment) -> [Frozen<Period>] {
+  still_kept(active(@periods()), @policy, now)
+}
+
+// Neither the metric nor any of its closed periods is due to be freed.
+pub spec fn Metric.is_trimmed(self, now: Moment) -> Bool {
+  now < @expires() and every period in @closed.items() { is_kept(period.value, @policy, now) }
 }
 
 // The most periods that have to end before a removed label is back, if they're calm. That's its own
@@ -144,7 +150,7 @@ fn Metric.close_period(edit self) {
 pub spec fn Metric.is_what_remains_of(self, before: Metric, now: Moment) -> Bool {
   @policy == before.policy
     and @open.start == max(before.open.start, now.round_down(@policy.period))
-    and identical(active(@periods()), still_kept(active(before.periods()), @policy, now))
+    and identical(active(@periods()), before.left_at(now))
 }
 
 // It has nothing that it didn't have before, so it takes no more memory.
@@ -156,34 +162,24 @@ pub spec fn Metric.is_part_of(self, before: Metric) -> Bool {
     and identical(@recovery, before.recovery)
 }
 
-// When all of its periods will be too old to keep, unless it has another increment.
-pub fn Metric.expires(self) -> Moment { @open.start + @policy.retention() }
-
-pub spec fn Metric.has_dropped_the_old(self, before: Metric, now: Moment) -> Bool {
-  @keeps_all(now)
-    and identical(active(@periods()), still_kept(active(before.periods()), @policy, now))
-}
+// When it's forgotten, unless it has another increment. By then its periods are all too old, and it
+// has been silent for a whole one.
+pub fn Metric.expires(self) -> Moment { @open.start + @policy.period * max(@policy.keep, 2) }
 
 pub fn Metric.drop_old_periods(edit self, now: ClockTime) {
   proved require now < @expires()
-  claim @has_dropped_the_old(old self, now)
+  claim @is_trimmed(now) and identical(@left_at(now), (old self).left_at(now))
   claim @is_part_of(old self)
 
   while @closed.first() is some(oldest) and oldest.start + @policy.retention() <= now {
     invariant @is_part_of(old self)
-    invariant identical(
-      still_kept(active(@periods()), @policy, now),
-      still_kept(active((old self).periods()), @policy, now),
-    )
+    invariant identical(@left_at(now), (old self).left_at(now))
 
     spec before = @periods()
     @closed.pop_front()
     prove not is_kept(before[0].value, @policy, now)
     prove identical(before, [before[0]] + @periods())
   }
-
-  prove @keeps_all(now)
-  prove every period in active(@periods()) { is_kept(period.value, @policy, now) }
 }
 
 spec fn Metric.is_fresh(self) -> Bool { @open.is_empty() and @recovery.is_fresh() }
@@ -200,10 +196,7 @@ pub fn Metric.advance(edit self, now: ClockTime) {
     invariant old @open.start <= @open.start <= max(old @open.start, now)
     invariant @has_recovered(old self)
     invariant identical(self, old self) or (old @open.end <= now and @is_fresh())
-    invariant identical(
-      still_kept(active(@periods()), @policy, now),
-      still_kept(active((old self).periods()), @policy, now),
-    )
+    invariant identical(@left_at(now), (old self).left_at(now))
 
     spec before = @periods()
     @close_period()
@@ -226,14 +219,16 @@ pub fn Metric.history(self) -> History {
 
 // If the metric has fallen silent, this includes the empty periods since, which it doesn't store.
 pub fn Metric.history_at(self, now: ClockTime) -> History {
-  proved require @keeps_all(now) and @open.start <= now
-  claim identical(active(result), active(@periods()))
+  proved require @open.start <= now
+  claim identical(active(result), @left_at(now))
   claim result.last()?.start == now.round_down(@policy.period)
 
-  proof rounds_to_start(@open.start, @policy.period, now)
-  if now < @open.end { return @history() }
-  prove every period in active(@periods()) { is_kept(period.value, @policy, now) }
-  prove identical(still_kept(active(@periods()), @policy, now), active(@periods()))
+  if now < @open.end {
+    proof @none_is_too_old(now)
+    proof rounds_to_start(@open.start, @policy.period, now)
+    return @history()
+  }
+
   var later = copy self
   later.advance(now)
   later.history()

@@ -132,7 +132,9 @@ pub fn Model.wait_until(edit self, now: Moment) {
     while metric.open().end <= now { metric.close_period() }
   }
 
-  @metrics.retain((_, metric) => metric.kept().any(period => not period.sent.is_empty()))
+  @metrics.retain((_, metric) => {
+    (metric.kept() + metric.periods.last_items(2)).any(period => not period.sent.is_empty())
+  })
 }
 
 pub fn Model.record(edit self, increment: Increment) {

@@ -24,7 +24,7 @@ proof fn rounds_to_start(start: Moment, length: policy.PeriodLength, now: ClockT
 
 pub proof fn Metric.none_is_too_old(self, now: Moment) {
   require now < @open.end
-  claim identical(still_kept(active(@periods()), @policy, now), active(@periods()))
+  claim identical(@left_at(now), active(@periods()))
 
   prove every period in @periods() { is_kept(period.value, @policy, now) }
   prove every period in active(@periods()) { is_kept(period.value, @policy, now) }
@@ -32,26 +32,24 @@ pub proof fn Metric.none_is_too_old(self, now: Moment) {
 
 pub proof fn Metric.all_are_too_old(self, now: Moment) {
   require @expires() <= now
-  claim still_kept(active(@periods()), @policy, now).size == 0
+  claim @left_at(now).size == 0
 
   prove every period in active(@periods()) { not is_kept(period.value, @policy, now) }
 }
 
 // A period only gets too old as another begins.
 pub proof fn Metric.none_expires_within_a_period(self, earlier: ClockTime, now: ClockTime) {
-  require @keeps_all(earlier) and now.round_down(@policy.period) <= earlier
-  claim @keeps_all(now)
-  claim identical(still_kept(active(@periods()), @policy, now), active(@periods()))
+  require @is_trimmed(earlier) and now.round_down(@policy.period) <= earlier
+  claim @is_trimmed(now)
 
+  rounds_past(@open.start, max(@policy.keep, 2), @policy.period, now)
   spec length = @policy.period.micros()
-  prove every index, period in @periods() { is_kept(period.value, @policy, now) } by {
+  prove every index, period in @closed.items() { is_kept(period.value, @policy, now) } by {
     prove is_kept(period.value, @policy, earlier)
     prove period.start.micros() + length * @policy.keep
       == @open.start.micros() + length * (@policy.keep + index - @closed.size)
     rounds_past(@open.start, @policy.keep + index - @closed.size, @policy.period, now)
   }
-
-  prove every period in active(@periods()) { is_kept(period.value, @policy, now) }
 }
 
 proof fn rounds_past(start: Moment, count: Int, length: policy.PeriodLength, now: ClockTime) {
