@@ -194,6 +194,12 @@ fn metrics_that_fall_silent(edit client: Client) {
   }
 }
 
+fn a_value_that_many_series_share(edit client: Client) {
+  url = "x".repeat(2000)
+  client.send(10_000, i => "visits:1|c|#host:{i},url:{url}")
+  check(client.ask("TOTAL visits BY url")[2] == "value \"{url}\" 10000", "a shared value's count")
+}
+
 fn main() {
   with_server([], "64M", client => a_million_orders(edit client))
   with_server(
@@ -212,5 +218,10 @@ fn main() {
     ["--period", "1s", "--max-metrics", "100000"],
     "64M",
     client => metrics_that_fall_silent(edit client),
+  )
+  with_server(
+    ["--allowance", "10000"],
+    "64M",
+    client => a_value_that_many_series_share(edit client),
   )
 }
