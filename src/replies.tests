@@ -56,6 +56,13 @@ fn ranges_before(now: Moment, period: Duration) -> List<(Moment?, Moment?)> {
   [(none, none), (now - period, none), (none, now - period), (now - period * 2, now)]
 }
 
+// Too little would let a reply overrun the memory, and too much would refuse one that fits.
+fn expect_fair_reservation(history: History, query: TotalQuery) {
+  reply = total(history, query)
+  sizes = reply.lines().filter(line => line.starts_with("value ")).map(line => line.size)
+  expect 3 * sizes.sum() <= memory_for_total(history, query) <= sizes.sum(size => 128 + 4 * size)
+}
+
 // Compares the replies after each step, and returns the lines that EXPLAIN gave along the way.
 fn compare(policy: Policy, steps: [Step]) -> Set<Text> {
   var now = Moment.from_seconds(1_800_000_000), explained = Set<Text>()
@@ -86,6 +93,7 @@ fn compare(policy: Policy, steps: [Step]) -> Set<Text> {
           query = TotalQuery { metric: metric.name, by: name, from, to }
           expect history.map(kept => total(kept, query))
             == plain.total_by(metric.name, name, from, to).map(lines => framed(lines))
+          expect_fair_reservation(history else [], query)
         }
       }
     }
