@@ -25,18 +25,24 @@ fn quoted_size(value: Str) -> Int {
   value.size + 5 * value.bytes.count(byte => byte < ' ' or byte is '"' | '\\')
 }
 
+// Nothing is reserved for the estimate itself, so past this it may count a value again.
+pub const max_remembered_values = 16_384
+
 // Roughly the most memory that `total` needs. An estimate too large for an Int is refused anyway.
 pub fn memory_for_total(history: History, query: TotalQuery) -> Int {
   claim never panics
 
   name = query.by else return 0
-  var bytes = 0
+  var bytes = 0, seen = Set<Str>()
   for period in history {
     if not query.covers(period.value) { continue }
     for labels, _ in period.series.counts {
-      if value_of(labels, name) is some(value) {
+      value = value_of(labels, name) else continue
+      if seen.add(value) {
         bytes = bytes.saturating_add(memory_for_line(quoted_size(value)))
       }
+
+      if seen.size == max_remembered_values { seen.clear() }
     }
   }
 

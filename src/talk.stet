@@ -21,7 +21,9 @@ pub fn options(allowance: Allowance) -> listener.Options {
   listener.Options {
     shutdown_timeout: 4s,
     files_per_connection: 0,
-    memory_per_connection: (20 << 10) + allowance * 2 * statsd.max_line_size,
+    memory_per_connection: (20 << 10)
+      + replies.max_remembered_values * 48
+      + allowance * 2 * statsd.max_line_size,
   }
 }
 
