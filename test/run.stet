@@ -15,6 +15,10 @@ fn check(is_right: Bool, what: Str) {
 // Returns the lines after `OK n`.
 fn Client.ask(self, request: Str) -> List<Text> {
   @tcp.add("{request}\n".bytes)
+  @read_reply(request)
+}
+
+fn Client.read_reply(self, request: Str) -> List<Text> {
   var reply = List<u8>(), newlines = 0
   loop {
     piece = @tcp.next() else panic("the server hung up on {request}")
@@ -167,6 +171,15 @@ fn a_large_open_period(edit client: Client) {
   client.send(10_000, i => "wide:1|c|#trace:{i},url:{i},{padding}")
   check(client.ask("TOTAL wide")[0] == "total 10000", "the total of a large open period")
   check(client.ask("EXPLAIN wide").is_empty(), "the explanation of a large open period")
+
+  request = "TOTAL wide BY region"
+  for _ in 0..20 {
+    client.tcp.add("{request}\n".bytes)
+    _ = tasks.sleep(1ms)
+    check(Udp.write(client.udp, "wide:0|c|#trace:0,url:0,{padding}") is :sent, "sending")
+    client.lines_sent += 1
+    check(client.read_reply(request)[2] == "unlabeled 10000", "a breakdown while increments arrive")
+  }
 
   client.send(1, _ => "wide:1|c|#trace:last,url:last,{padding}")
   check(client.ask("TOTAL wide")[0] == "total 10001", "the total after a large fold")
