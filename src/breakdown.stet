@@ -72,8 +72,8 @@ fn Breakdown.add_period(edit self, period: Period, name: Str) {
   for labels, count in period.series.counts {
     invariant @sum() + _rest.entry_list().sum(entry => entry.value)
       == old @sum() + period.series.total
-    invariant @unlabeled
-        + _rest.entry_list().sum(entry => if lacks(entry.key, name) { entry.value } else { 0 })
+    invariant @unlabeled + _rest.entry_list()
+        .sum(entry => if lacks(entry.key.value, name) { entry.value } else { 0 })
       == old @unlabeled + period.series.count_lacking(name)
     invariant every label: Label {
       label.name != name
@@ -87,7 +87,7 @@ fn Breakdown.add_period(edit self, period: Period, name: Str) {
       if limit >= 0 and (old self).is_within(limit) { done >= 0 and @is_within(limit + done) }
     }
 
-    if value_of(labels, name) is some(value) {
+    if value_of(labels.value, name) is some(value) {
       @by_value.get_or_insert(value, 0) += count
     } else {
       @unlabeled += count

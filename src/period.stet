@@ -181,7 +181,7 @@ pub spec fn Period.stays_exact(self, before: Period, labels: [Label], amount: Co
 
 // Each label that this increment removed had to go: with it back, there would be too many series.
 spec fn Period.removed_no_more_than_needed(self, before: Period, labels: [Label]) -> Bool {
-  keys = before.series.counts.keys() + [stripped(labels, before.removals.keys())]
+  keys = before.series.counts.keys() + [Frozen.of(stripped(labels, before.removals.keys()))]
   removed = @removals.keys().filter(name => not before.removals.has(name))
   every name in removed { count_series(keys, all_but(removed, name)) > @allowance }
 }
@@ -223,7 +223,7 @@ pub fn Period.add(
   @series = replace(edit @series, SeriesSet()).without(culprits)
   note_removals(edit @removals, culprits, watcher, now, series_before, @series.counts.size)
 
-  spec sent = (old @series).counts.keys() + [kept]
+  spec sent = (old @series).counts.keys() + [Frozen.of(kept)]
   spec removed = @removals.keys().filter(name => not (old @removals).has(name))
   prove every key in stored { sent.has(key) }
   prove every name in removed { culprits.has(name) }

@@ -38,7 +38,7 @@ test "a removed label stays out of later increments and periods" {
   expect orders.period.series.counts.values() == [50, 50]
   orders.end_period()
   orders.add("order:1")
-  expect orders.period.hides("order") and orders.period.series.counts.keys() == [[]]
+  expect orders.period.hides("order") and orders.period.series.counts.keys() == [Frozen.of([])]
 }
 
 test "a steady label with more values isn't blamed for a new one" {

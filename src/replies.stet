@@ -37,7 +37,7 @@ pub fn memory_for_total(history: History, query: TotalQuery) -> Int {
   for period in history {
     if not query.covers(period.value) { continue }
     for labels, _ in period.series.counts {
-      value = value_of(labels, name) else continue
+      value = value_of(labels.value, name) else continue
       if seen.add(value) {
         bytes = bytes.saturating_add(memory_for_line(quoted_size(value)))
       }

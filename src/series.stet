@@ -14,13 +14,16 @@ pub spec fn is_unambiguous(labels: [Label]) -> Bool {
   }
 }
 
-// Labels are sorted by name, so that equal sets of them are the same key.
+// A series' labels are sorted by name, so that equal sets of them are the same key. They're shared,
+// because an increment that arrives during a query copies the period.
+pub type SeriesKey = Frozen<List<Label>>
+
 pub type SeriesSet {
-  pub readonly counts: Map<List<Label>, Count> = Map(),
+  pub readonly counts: Map<SeriesKey, Count> = Map(),
   pub readonly total: Count = 0,
 }
   claim @total == @counts.values().sum()
-  claim every labels, _ in @counts { is_unambiguous(labels) }
+  claim every labels, _ in @counts { is_unambiguous(labels.value) }
 
 pub fn SeriesSet.new() -> SeriesSet { SeriesSet {} }
 
@@ -31,7 +34,7 @@ pub spec fn SeriesSet.count_with(self, label: Label) -> Int {
 
 // What a reader would be told is `unlabeled`.
 pub spec fn SeriesSet.count_lacking(self, name: Str) -> Int {
-  @counts.entry_list().sum(entry => if lacks(entry.key, name) { entry.value } else { 0 })
+  @counts.entry_list().sum(entry => if lacks(entry.key.value, name) { entry.value } else { 0 })
 }
 
 pub spec fn lacks(labels: [Label], name: Str) -> Bool {
@@ -43,9 +46,9 @@ pub spec fn stripped(labels: [Label], removed: [Text]) -> [Label] {
 }
 
 // How many series these sets of labels make, once some names are removed.
-pub spec fn count_series(keys: [List<Label>], removed: [Text]) -> Int {
+pub spec fn count_series(keys: [SeriesKey], removed: [Text]) -> Int {
   opaque
-  SpecSet.of(keys.map(labels => stripped(labels, removed))).size()
+  SpecSet.of(keys.map(labels => stripped(labels.value, removed))).size()
 }
 
 proof fn stripping_twice(labels: [Label], fewer: [Text], more: [Text]) {
@@ -57,21 +60,21 @@ proof fn stripping_twice(labels: [Label], fewer: [Text], more: [Text]) {
 
 // Removing more names, from fewer sets of labels, never makes more series.
 pub proof fn removing_only_merges(
-  subset: [List<Label>],
+  subset: [SeriesKey],
   more: [Text],
-  whole: [List<Label>],
+  whole: [SeriesKey],
   fewer: [Text],
 ) {
   require every labels in subset { whole.has(labels) }
   require every name in fewer { more.has(name) }
   claim count_series(subset, more) <= count_series(whole, fewer)
 
-  fine = SpecSet.of(whole.map(labels => stripped(labels, fewer))).keys()
-  coarse = SpecSet.of(subset.map(labels => stripped(labels, more))).keys()
+  fine = SpecSet.of(whole.map(labels => stripped(labels.value, fewer))).keys()
+  coarse = SpecSet.of(subset.map(labels => stripped(labels.value, more))).keys()
   merged = fine.map(labels => stripped(labels, more))
-  prove every labels in whole { merged.has(stripped(labels, more)) } by {
-    stripping_twice(labels, fewer, more)
-    prove fine.has(stripped(labels, fewer))
+  prove every labels in whole { merged.has(stripped(labels.value, more)) } by {
+    stripping_twice(labels.value, fewer, more)
+    prove fine.has(stripped(labels.value, fewer))
   }
 
   pigeonhole(coarse, labels => labels, merged)
@@ -92,7 +95,7 @@ pub proof fn SeriesSet.all_merge_into_one(self, names: [Text]) {
   require @only_uses(names)
   claim count_series(@counts.keys(), names) <= 1
 
-  merged = SpecSet.of(@counts.keys().map(labels => stripped(labels, names))).keys()
+  merged = SpecSet.of(@counts.keys().map(labels => stripped(labels.value, names))).keys()
   prove if merged.size > 1 { merged[0] == merged[1] }
 }
 
@@ -102,15 +105,15 @@ pub fn SeriesSet.add(edit self, labels: [Label], amount: Count) {
   require @has_room_for(amount)
   proved require is_unambiguous(labels)
   claim @total == old @total + amount
-  claim every key: List<Label> {
-    @counts.has(key) == (key == labels or (old @counts).has(key))
+  claim every key: SeriesKey {
+    @counts.has(key) == (key.value == labels or (old @counts).has(key))
   }
 
   claim every label: Label {
     @count_with(label) == (old self).count_with(label) + if labels.has(label) { amount } else { 0 }
   }
 
-  @counts.get_or_insert(labels, 0) += amount
+  @counts.get_or_insert(Frozen.of(copy labels), 0) += amount
   @total += amount
 }
 
@@ -120,9 +123,9 @@ pub fn SeriesSet.size_without(self, names: [Text]) -> Size {
 
   var merged = Set<List<read Label>>()
   for labels, _ in @counts {
-    invariant every key, _ in @counts { _rest.has(key) or merged.has(stripped(key, names)) }
+    invariant every key, _ in @counts { _rest.has(key) or merged.has(stripped(key.value, names)) }
     invariant every key in merged {
-      any source, _ in @counts { key == stripped(source, names) }
+      any source, _ in @counts { key == stripped(source.value, names) }
     }
 
     var kept = List<read Label>()
@@ -135,7 +138,7 @@ pub fn SeriesSet.size_without(self, names: [Text]) -> Size {
     merged.add(kept)
   }
 
-  spec expected = SpecSet.of(@counts.keys().map(labels => stripped(labels, names))).keys()
+  spec expected = SpecSet.of(@counts.keys().map(labels => stripped(labels.value, names))).keys()
   proof pigeonhole(expected, labels => labels, merged.keys())
   proof pigeonhole(merged.keys(), labels => labels, expected)
   merged.size
@@ -161,17 +164,21 @@ pub fn SeriesSet.without(take self, names: [Text]) -> SeriesSet {
           == entries[..at].sum(entry => if entry.key.has(label) { entry.value } else { 0 })
     }
 
-    invariant every entry in entries[..at] { merged.counts.has(stripped(entry.key, names)) }
-    invariant every key, _ in merged.counts {
-      any source in entries { key == stripped(source.key, names) }
+    invariant every entry in entries[..at] {
+      merged.counts.has(Frozen.of(stripped(entry.key.value, names)))
     }
 
-    merged.add(labels.into_filtered(label => not names.has(label.name)), count)
+    invariant every key, _ in merged.counts {
+      any source in entries { key.value == stripped(source.key.value, names) }
+    }
+
+    merged.add(labels.into_owned().into_filtered(label => not names.has(label.name)), count)
   }
 
-  spec expected = SpecSet.of((old @counts).keys().map(labels => stripped(labels, names))).keys()
-  proof pigeonhole(expected, labels => labels, merged.counts.keys())
-  proof pigeonhole(merged.counts.keys(), labels => labels, expected)
+  spec expected =
+    SpecSet.of((old @counts).keys().map(labels => stripped(labels.value, names))).keys()
+  proof pigeonhole(expected, labels => Frozen.of(labels), merged.counts.keys())
+  proof pigeonhole(merged.counts.keys(), labels => labels.value, expected)
   merged
 }
 

@@ -9,21 +9,18 @@ import ./ingest
 import ./policy { Allowance, ClockTime }
 import ./replies
 import ./request { Request }
-import ./statsd
 import ./steady_clock { SteadyClock }
 
 const max_line_size = 1024
 const busy = "ERR busy\n"
 const unknown_metric = "ERR unknown_metric\n"
 
-// A query can make one open period be copied. Each series takes about as much as two full lines.
+// A query remembers some values, and can make one open period's table of series be copied.
 pub fn options(allowance: Allowance) -> listener.Options {
   listener.Options {
     shutdown_timeout: 4s,
     files_per_connection: 0,
-    memory_per_connection: (20 << 10)
-      + replies.max_remembered_values * 48
-      + allowance * 2 * statsd.max_line_size,
+    memory_per_connection: (20 << 10) + replies.max_remembered_values * 48 + allowance * 64,
   }
 }
 
