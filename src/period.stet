@@ -48,6 +48,11 @@ pub fn Period.is_empty(self) -> Bool { @series.counts.is_empty() }
 
 // Whether the period can't be broken down by this label.
 pub fn Period.hides(self, name: Str) -> Bool {
+  // Other claims let a hidden label off, so only a removal or the want of a place may hide one.
+  claim if result {
+    @removals.has(name) or (@names.size == 32 and not @names.has(name))
+  }
+
   @removals.has(name) or (@crowding is not none and not @names.has(name))
 }
 

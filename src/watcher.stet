@@ -54,6 +54,11 @@ pub fn Watcher.estimate(self, label: Str) -> Estimate {
 pub fn Watcher.rank(self, labels: [Text]) -> List<Text> {
   claim every label in labels { result.has(label) }
 
+  // **Blame.** No label comes before one that's estimated to have more new values.
+  claim every i in 1..result.size {
+    @estimate(result[i - 1]).new_values >= @estimate(result[i]).new_values
+  }
+
   labels.sorted_by(label => {
     estimate = @estimate(label)
     (-estimate.new_values, -estimate.values, label[..])
