@@ -219,6 +219,7 @@ pub fn Period.add(
   // These all have places, so only a removal hides one.
   prove every label in labels { @hides(label.name) == @removals.keys().has(label.name) }
   kept = labels.into_filtered(label => not @hides(label.name))
+  spec sent = (old @series).counts.keys() + [Frozen.of(kept)]
   @series.add(kept, amount)
   series_before = @series.counts.size
   if series_before <= @allowance { return }
@@ -228,7 +229,6 @@ pub fn Period.add(
   @series = replace(edit @series, SeriesSet()).without(culprits)
   note_removals(edit @removals, culprits, watcher, now, series_before, @series.counts.size)
 
-  spec sent = (old @series).counts.keys() + [Frozen.of(kept)]
   spec removed = @removals.keys().filter(name => not (old @removals).has(name))
   prove every key in stored { sent.has(key) }
   prove every name in removed { culprits.has(name) }

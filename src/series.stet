@@ -101,19 +101,21 @@ pub proof fn SeriesSet.all_merge_into_one(self, names: [Text]) {
 
 pub fn SeriesSet.has_room_for(self, amount: Count) -> Bool { @total + amount <= max_count }
 
-pub fn SeriesSet.add(edit self, labels: [Label], amount: Count) {
+pub fn SeriesSet.add(edit self, take labels: List<Label>, amount: Count) {
   require @has_room_for(amount)
   proved require is_unambiguous(labels)
   claim @total == old @total + amount
   claim every key: SeriesKey {
-    @counts.has(key) == (key.value == labels or (old @counts).has(key))
+    @counts.has(key) == (key.value == old labels or (old @counts).has(key))
   }
 
   claim every label: Label {
-    @count_with(label) == (old self).count_with(label) + if labels.has(label) { amount } else { 0 }
+    @count_with(label)
+      == (old self).count_with(label) + if (old labels).has(label) { amount } else { 0 }
   }
 
-  @counts.get_or_insert(Frozen.of(copy labels), 0) += amount
+  labels.shrink_to_fit()  // Removed labels leave spare room.
+  @counts.get_or_insert(Frozen.of(labels), 0) += amount
   @total += amount
 }
 
