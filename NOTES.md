@@ -2,10 +2,10 @@
 
 ## Open questions about the spec
 - **Should totals survive a restart?** The spec doesn't say. They're kept in memory, as in StatsD, so a restart begins empty.
-- **Which label is "most responsible"?** We take the one with the most values that it didn't have in the metric's previous period. Counting all values instead would blame a steady `host` label with 600 values for an `order` label that has only reached 401. In a metric's first period every value is new, so that mistake can happen, and `host` then comes back by the usual rule.
+- **Which label is "most responsible"?** We take the one with the most values that it didn't have in the metric's previous period. Counting all values instead would blame a steady `host` label with 600 values for an `order` label that has only reached 401. In a metric's first period every value is new, as it is after a restart, so that mistake can happen. `host` comes back if `order` goes on to be removed too. But with 500 orders a period, `order` fits by itself, so it stays and `host` never comes back. Should a removed label be able to trade places with one that has since had more new values?
 - **When have things "calmed down"?** We say: when the metric would have fit its allowance with the label back, for several whole periods in a row.
 - **What if the order number is in the metric's name?** There's no label to fold. Once the collector has its limit of metrics, it refuses new ones, and those that it has lose nothing.
-- **Does rule 2 cover an overloaded machine?** We say no. Metrics share no allowance, but they do share one socket and the process's memory. If datagrams arrive faster than they're read, or memory is 70% full, increments of any metric are lost, and STATS counts the loss.
+- **Does rule 2 cover an overloaded machine?** We say no. Metrics share no allowance, but they do share one socket and the process's memory. If datagrams arrive faster than they're read, or memory is 70% full, increments of any metric are lost, and STATS counts the loss. One metric can do that from within its allowance: 1,000 series of 2 KB in each period fill 64 MB in about 20 periods, and nothing is folded. Should each metric have an allowance in bytes too?
 
 ## Rules that must always hold
 1. Folding a label never changes a metric's total.

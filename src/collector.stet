@@ -160,7 +160,7 @@ fn Collector.record_each(edit self, increments: [Increment]) {
 }
 
 pub fn Collector.record_batch(edit self, batch: Batch, now: ClockTime) {
-  // **Datagrams.** Each metric ends up just as if it had been alone, with only its own lines.
+  // **Batches.** Each metric ends up just as if it had been alone, with only its own lines.
   claim (old self).advanced(now) is some(before)
     and every name: Text { @has_recorded(before, name, batch.increments) }
 

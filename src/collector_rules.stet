@@ -99,7 +99,7 @@ spec fn accepted(total: Int, name: Text, increments: [Increment]) -> [Increment]
   if last.metric == name and fits { earlier + [last] } else { earlier }
 }
 
-// **Datagram totals.** Whatever they fold, a metric's increments add exactly their amounts to its
+// **Batch totals.** Whatever they fold, a metric's increments add exactly their amounts to its
 // open period, and to each label that it still shows. Its closed periods don't change.
 pub proof fn increments_add_up(
   before: Metric,

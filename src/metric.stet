@@ -16,7 +16,7 @@ pub type Metric {
   pub readonly policy: Policy,
   pub readonly closed: Deque<Frozen<Period>> = Deque(),
 
-  // An increment only copies this if a reader still holds it.
+  // The period of the latest increment, which the next one only copies if a reader still holds it.
   pub readonly open: Frozen<Period>,
   watcher: Watcher,
   recovery: Recovery,

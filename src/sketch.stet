@@ -37,7 +37,7 @@ fn extrapolate(count: Size, horizon: u64) -> Size {
 
 pub fn Sketch.estimate(self) -> Size { extrapolate(@smallest.size, @horizon()) }
 
-// Estimates how many of the values aren't in `earlier`. It's exactly 0 if they all are.
+// Estimates how many of the values aren't in `earlier`. It samples those that both can judge.
 pub fn Sketch.estimate_new(self, earlier: Sketch) -> Size {
   horizon = min(@horizon(), earlier.horizon())
   comparable = @smallest.filter(hash => hash <= horizon)
