@@ -172,7 +172,6 @@ pub fn Metric.drop_old_periods(edit self, now: ClockTime) {
   claim @is_part_of(old self)
 
   while @closed.first() is some(oldest) and oldest.start + @policy.retention() <= now {
-    invariant @is_part_of(old self)
     invariant identical(@left_at(now), (old self).left_at(now))
 
     spec before = @periods()
@@ -201,7 +200,6 @@ pub fn Metric.advance(edit self, now: ClockTime) {
     spec before = @periods()
     @close_period()
     prove if before.size == @policy.keep { not is_kept(before[0].value, @policy, now) }
-    prove identical(@periods(), before[if before.size == @policy.keep { 1 } else { 0 }..] + [@open])
     proof sliding_loses_nothing(before, @open, @policy, now)
   }
 

@@ -170,10 +170,6 @@ pub fn SeriesSet.without(take self, names: [Text]) -> SeriesSet {
       merged.counts.has(Frozen.of(stripped(entry.key.value, names)))
     }
 
-    invariant every key, _ in merged.counts {
-      any source in entries { key.value == stripped(source.key.value, names) }
-    }
-
     merged.add(labels.into_owned().into_filtered(label => not names.has(label.name)), count)
   }
 

@@ -27,11 +27,8 @@ pub fn Batch.split(take self, max_size: Int) -> List<Batch> {
 
   var batches = List<Batch>(), next = Batch { increments: [], malformed: @malformed }
   for at, increment in take @increments {
-    invariant next.increments.size <= max_size
-    invariant every batch in batches { batch.increments.size <= max_size }
     invariant batches.flat_map(batch => batch.increments) + next.increments
       == (old @increments)[..at]
-    invariant batches.sum(batch => batch.malformed) + next.malformed == old @malformed
 
     if next.increments.size == max_size {
       batches.push(replace(edit next, Batch { increments: [], malformed: 0 }))

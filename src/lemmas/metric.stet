@@ -43,11 +43,7 @@ pub proof fn Metric.none_expires_within_a_period(self, earlier: ClockTime, now: 
   claim @is_trimmed(now)
 
   rounds_past(@open.start, max(@policy.keep, 2), @policy.period, now)
-  spec length = @policy.period.micros()
   prove every index, period in @closed.items() { is_kept(period.value, @policy, now) } by {
-    prove is_kept(period.value, @policy, earlier)
-    prove period.start.micros() + length * @policy.keep
-      == @open.start.micros() + length * (@policy.keep + index - @closed.size)
     rounds_past(@open.start, @policy.keep + index - @closed.size, @policy.period, now)
   }
 }
