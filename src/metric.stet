@@ -102,7 +102,7 @@ pub fn Metric.add(edit self, labels: [Label], amount: Count, now: ClockTime) {
   claim @open.series.total == old @open.series.total + amount
   claim @open.stays_exact(old @open.value, labels, amount)
   claim @open.hid_only_with_cause(old @open.value, labels)
-  claim identical(@closed, old @closed)
+  claim identical(@closed, old @closed) and @expires() == (old self).expires()
 
   // Whether a period is calm is judged by the series that were really sent.
   claim @recovery.has_observed(old @recovery, @open.placed(labels), old @open.value)
@@ -188,6 +188,7 @@ pub fn Metric.advance(edit self, now: ClockTime) {
   claim @is_what_remains_of(old self, now)
   claim @has_recovered(old self)
   claim if now < old @open.end { identical(self, old self) } else { @is_fresh() }
+  claim if (old self).is_trimmed(now) { @is_trimmed(now) }
   claim terminates
 
   while @open.end <= now {
