@@ -220,7 +220,11 @@ fn main() {
     "1G",
     client => the_largest_inputs(edit client),
   )
-  with_server(["--allowance", "10000"], "64M", client => a_large_open_period(edit client))
+  with_server(
+    ["--allowance", "10000", "--period", "24h"],
+    "64M",
+    client => a_large_open_period(edit client),
+  )
   with_server(["--period", "1s", "--keep", "20"], "64M", client => too_little_memory(edit client))
   with_server(
     ["--allowance", "1", "--period", "24h"],
