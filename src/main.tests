@@ -274,3 +274,135 @@ test "a shutdown doesn't wait for an idle reader" {
     expect since.exit_codes() == [0] and checkpoint().at - since.at < 1000
   })
 }
+
+// The tests below are about labels that trade places. Periods are numbered from 1.
+const trading = "--allowance 10 --calm 2"
+
+fn hosts(count: Int = 6) -> List<Text> { List.filled_by(count, i => "host:h{i}") }
+
+// An order for each of the first hosts. The first `repeated` have the same number in every period.
+fn orders(period: Int, count: Int = 5, repeated: Int = 0) -> List<Text> {
+  List.filled_by(count, i => "host:h{i},order:{if i < repeated { 0 } else { period }}-{i}")
+}
+
+// Sends an increment with each set of labels, and stays in the last period. Returns the periods'
+// starts by their numbers, up to that of the period after it.
+fn send_periods(count: Int, labels_in: fn(Int) -> List<Text>) -> List<Moment> {
+  var starts = [Moment.from_ms(checkpoint().at).round_down(1m)] + List<Moment>()
+  for period in 1..=count {
+    starts.push(next_period())
+    emit(labels_in(period).map(labels => "m:1|c|#{labels}").join("\n"))
+  }
+
+  starts + [starts[count] + 1m]
+}
+
+// The lines of EXPLAIN, without their `at`.
+fn removals() -> List<Text> {
+  ask("EXPLAIN m").map(line => line.words().filter(word => not word.starts_with("at=")).join(" "))
+}
+
+fn host_removed(merged: Int, restored: Str) -> Text {
+  "removed host values=6 new=6 series=11 allowance=10 merged={merged} restored={restored}"
+}
+
+const order_removed = "removed order values=5 new=5 series=11 allowance=10 merged=6 restored=no"
+
+fn folded(starts: [Moment], first: Int, last: Int, count: Int) -> List<Text> {
+  starts[first..last + 1].map(start => "folded {start} {start + 1m} {count}")
+}
+
+test "a steady label that was blamed trades places with the runaway one" {
+  with_server(trading, () => {
+    starts = send_periods(9, period => hosts() + orders(period))
+    expect removals() == [host_removed(6, "{starts[4]}"), order_removed]
+
+    by_host = List.filled_by(6, i => "value \"h{i}\" {if i < 5 { 12 } else { 6 }}")
+    expect total("m BY host") == ["total 99"] + by_host + ["unlabeled 0"] + folded(starts, 1, 3, 11)
+
+    by_order = List.filled_by(15, i => "value \"{1 + i / 5}-{i % 5}\" 1")
+    expect total("m BY order")
+      == ["total 99"] + by_order + ["unlabeled 18"] + folded(starts, 4, 9, 11)
+  })
+}
+
+test "a label that was renamed as the runaway began trades places with it" {
+  with_server(trading, () => {
+    starts = send_periods(9, period => {
+      if period == 1 { List.filled_by(6, i => "host:g{i}") } else { hosts() + orders(period) }
+    })
+
+    expect removals() == [host_removed(6, "{starts[5]}"), order_removed]
+    expect total("m BY host").last_items(4) == ["unlabeled 0"] + folded(starts, 2, 4, 11)
+    expect total("m BY order").last_items(6) == ["unlabeled 24"] + folded(starts, 5, 9, 11)
+  })
+}
+
+test "a trade needs more than half of the suspect's values to be new" {
+  with_server(trading, () => {
+    repeated = each(3, 2)
+    starts = send_periods(9, period => hosts() + orders(period, 6, repeated))
+    expect removals()[0] == host_removed(6, if repeated == 3 { "no" } else { "{starts[4]}" })
+  })
+}
+
+test "a period in which the suspect is steady breaks the run" {
+  with_server(trading, () => {
+    starts = send_periods(9, period => hosts() + orders(if period == 3 { 2 } else { period }))
+    expect removals() == [host_removed(6, "{starts[6]}"), order_removed]
+  })
+}
+
+test "there's no trade that wouldn't fit" {
+  with_server(trading, () => {
+    _ = send_periods(9, period => hosts(11) + orders(period))
+    _ = next_period()
+    expect removals()
+      == ["removed host values=11 new=11 series=11 allowance=10 merged=1 restored=no"]
+  })
+}
+
+test "a trade needs the suspect to have more than twice as many new values" {
+  with_server(trading, () => {
+    new_hosts = each(3, 2)
+    starts = send_periods(9, period => {
+      hosts(6 - new_hosts)
+        + List.filled_by(new_hosts, i => "host:{period}-{i}")
+        + List.filled_by(6, i => "host:h0,order:{period}-{i}")
+    })
+
+    expect removals()[0] == host_removed(6, if new_hosts == 3 { "no" } else { "{starts[4]}" })
+  })
+}
+
+test "coming back removes nothing" {
+  with_server(trading, () => {
+    starts = send_periods(9, period => if period < 4 { hosts() + orders(period) } else { hosts() })
+    expect removals() == [host_removed(6, "{starts[4]}")]
+  })
+}
+
+test "600 steady hosts trade places with 500 orders, under the default options" {
+  with_server("", () => {
+    starts = send_periods(10, period => hosts(600) + orders(period, 500))
+    expect removals() == [
+      "removed host values=600 new=600 series=1001 allowance=1000 merged=402 restored={starts[5]}",
+      "removed order values=401 new=401 series=1001 allowance=1000 merged=600 restored=no",
+    ]
+  })
+}
+
+test "400 pods that a deploy renamed trade places with the order number that it brought" {
+  with_server("", () => {
+    starts = send_periods(12, period => {
+      before = List.filled_by(600, i => "host:{if i < 400 { "old" } else { "h" }}{i}")
+      after = hosts(600) + orders(period, 500)
+      if period < 5 { before } else if period == 5 { before + after } else { after }
+    })
+
+    expect removals() == [
+      "removed host values=1000 new=400 series=1001 allowance=1000 merged=2 restored={starts[9]}",
+      "removed order values=401 new=401 series=1001 allowance=1000 merged=600 restored=no",
+    ]
+  })
+}
