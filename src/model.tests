@@ -48,10 +48,10 @@ fn Metric.removed(self, period: Period, by: Moment) -> List<Text> {
     .map(removal => removal.label)
 }
 
-// The latest closed period that had any labels, or else an empty one.
-fn Metric.previous(self) -> Period {
-  @periods[..@periods.size - 1].last_where(period => not period.names_seen().is_empty())
-    else Period { start: @open().start, end: @open().start }
+// The last period before this one that had any labels, or else an empty one.
+fn Metric.previous(self, period: Period) -> Period {
+  @periods.last_where(each => each.start < period.start and not each.names_seen().is_empty())
+    else Period { start: period.start, end: period.start }
 }
 
 fn Metric.give_places(edit self, increment: Increment, now: Moment) {
@@ -64,15 +64,15 @@ fn Metric.give_places(edit self, increment: Increment, now: Moment) {
   }
 }
 
-// The new values, the values and the name of each label in the open period, most suspect first.
-fn Metric.ranked(self) -> List<(Int, Int, Text)> {
-  previous = @previous()
-  @open()
+fn Metric.new_values(self, period: Period, name: Text) -> Int {
+  period.values(name).difference(@previous(period).values(name)).size
+}
+
+// The new values, the values and the name of each label in the period, most suspect first.
+fn Metric.ranked(self, period: Period) -> List<(Int, Int, Text)> {
+  period
     .names_seen()
-    .map(name => {
-      values = @open().values(name)
-      (values.difference(previous.values(name)).size, values.size, copy name)
-    })
+    .map(name => (@new_values(period, name), period.values(name).size, copy name))
     .sorted_by(((new, values, name)) => (-new, -values, name[..]))
 }
 
@@ -82,7 +82,7 @@ fn Metric.fold(edit self, now: Moment) {
   series = period.count_series(removed)
   if series <= @policy.allowance { return }
 
-  suspects = @ranked().filter(suspect => not removed.has(suspect.2))
+  suspects = @ranked(period).filter(suspect => not removed.has(suspect.2))
 
   // The least suspect labels that fit together are kept.
   var gone = removed + suspects.map(suspect => suspect.2)
@@ -98,27 +98,44 @@ fn Metric.fold(edit self, now: Moment) {
   }
 }
 
-// How many series the period would have had with this label back, and no fold.
-fn Metric.series_with(self, period: Period, name: Str) -> Int {
-  period.count_series(@removed(period, period.start).filter(other => other != name))
+fn Metric.suspect(self, period: Period) -> Text? {
+  previous = @previous(period)
+  removed = @removed(previous, previous.end)
+  (try @ranked(previous).first_where(ranked => not removed.has(ranked.2))).2
+}
+
+// How many series the period would have had with this label back, or none if it wasn't calm for it.
+fn Metric.calm_series(self, period: Period, name: Text) -> Int? {
+  others = @removed(period, period.start).filter(other => other != name)
+  if period.count_series(others) <= @policy.allowance { return period.count_series(others) }
+
+  if @removals.any(removal => period.start <= removal.at < period.end) { return none }
+  suspect = try @suspect(period)
+  new = @new_values(period, suspect)
+  if new <= period.values(suspect).size - new or new <= 2 * @new_values(period, name) { return none }
+  traded = period.count_series(others + [suspect])
+  if traded <= @policy.allowance { traded } else { none }
 }
 
 fn Metric.is_ready(self, removal: Removal) -> Bool {
   removal.restored is none and @periods.last_items(@policy.calm).all(period => {
-    removal.at < period.start and @series_with(period, removal.label) <= @policy.allowance
+    removal.at < period.start and @calm_series(period, removal.label) is not none
   })
 }
 
 fn Metric.close_period(edit self) {
   period = @open()
   ready = @removals.filter(removal => @is_ready(removal))
-  first = ready.min_by(removal => (@series_with(period, removal.label), removal.label[..]))
+  first = ready.min_by(removal => {
+    (@calm_series(period, removal.label) else panic("it was calm"), removal.label[..])
+  })
+
   for edit removal in @removals {
     if removal == first { removal.restored = period.end }
   }
 
   var next = Period { start: period.end, end: period.end + @policy.period }
-  seen_before = @previous().names_seen()
+  seen_before = @previous(period).names_seen()
   regulars = period.names_seen().filter(name => seen_before.has(name))
   next.places = Set.of(@removed(next, next.start) + regulars).keys()
   @periods.push(next)
@@ -203,7 +220,7 @@ pub fn Model.explain(self, metric_name: Str) -> List<Text>? {
 // The lines for `LABELS metric`.
 pub fn Model.labels(self, metric_name: Str) -> List<Text>? {
   metric = try @metrics.get(metric_name)
-  metric.ranked().map(((new, values, name)) => "label {name} values={values} new={new}")
+  metric.ranked(metric.open()).map(((new, values, name)) => "label {name} values={values} new={new}")
 }
 
 // The lines for `METRICS`.

@@ -135,6 +135,71 @@ test "long histories agree with the model, and meet crowding, removals and resto
   }
 }
 
+// A label is left out, goes round a few values, or has `fresh` new ones among its `count`.
+data Habit { count: Int, fresh: Int }
+
+// Some increments that are sent in each period, with a habit for each of four labels.
+data Stream { size: Int, habits: List<Habit> }
+
+fn draw_stream(edit rng: random.Rng) -> Stream {
+  size = 1 + rng.below(7)
+  habits = List.filled_by(4, _ => match rng.below(8) {
+    0..=3 => Habit { count: 0, fresh: 0 }
+    4 | 5 => Habit { count: 1 + rng.below(size), fresh: 0 }
+    6 => Habit { count: size, fresh: rng.below(size) }
+    else => Habit { count: size, fresh: size }
+  })
+
+  Stream { size, habits }
+}
+
+fn Stream.lines(self, period: Int) -> List<Text> {
+  List.filled_by(@size, i => {
+    var line = "m:1|c|#"
+    for label, habit in @habits {
+      if habit.count == 0 { continue }
+      line.add("l{label}:{if i < habit.fresh { period } else { 0 }}-{i % habit.count},")
+    }
+
+    line
+  })
+}
+
+// Trades need traffic that lasts, so here it only changes by one stream at a time, with some
+// pauses.
+test "labels come back just when the model says, under steady and runaway traffic" {
+  set_time_limit(120s)
+  policy = Policy {
+    allowance: each(5, 8),
+    period: 1m,
+    keep: 9,
+    calm: each(1, 2, 3),
+    max_metrics: 1,
+  }
+
+  var rng = random.new(u64(each(0..40))), now = Moment.epoch()
+  var real = Collector(policy, [1; 16], now), plain = Model(policy, now)
+  var streams = List.filled_by(3, _ => draw_stream(edit rng))
+  for period in 1..=40 {
+    if rng.below(3) == 0 { streams[rng.below(3)] = draw_stream(edit rng) }
+    lines: List<Text> = match rng.below(12) {
+      0 => []
+      1 => ["m:1|c"]
+      else => streams.flat_map(stream => stream.lines(period))
+    }
+
+    batch = statsd.parse_datagram(lines.join("\n"))
+    real.record_batch(batch, now)
+    for increment in batch.increments { plain.record(increment) }
+
+    now += policy.period
+    plain.wait_until(now)
+    expect real.history("m", now).map(kept => explain(kept))
+      == plain.explain("m").map(expected => framed(expected))
+    expect metrics(real.summaries(now)) == framed(plain.list_metrics())
+  }
+}
+
 test "the memory that's reserved for a reply covers a few copies of it, even with escapes" {
   policy = Policy { allowance: 9, period: 1m, keep: 1, calm: 1, max_metrics: 1 }
   var real = Collector(policy, [1; 16], Moment.epoch())
