@@ -2,7 +2,7 @@
 
 ## Open questions about the spec
 - **Should totals survive a restart?** The spec doesn't say. They're kept in memory, as in StatsD, so a restart begins empty.
-- **Which label is "most responsible"?** We take the one with the most values that it didn't have in the metric's previous period. Counting all values instead would blame a steady `host` label with 600 values for an `order` label that has only reached 401. In a metric's first period every value is new, as it is after a restart, so that mistake can happen. `host` comes back if `order` goes on to be removed too. But with 500 orders a period, `order` fits by itself, so it stays and `host` never comes back. Should a removed label be able to trade places with one that has since had more new values?
+- **Which label is "most responsible"?** We take the one with the most values that it didn't have in the metric's previous period. Counting all values instead would blame a steady `host` label with 600 values for an `order` label that has only reached 401.
 - **When have things "calmed down"?** We say: when the metric would have fit its allowance with the label back, for several whole periods in a row.
 - **What if the order number is in the metric's name?** There's no label to fold. Once the collector has its limit of metrics, it refuses new ones, and those that it has lose nothing.
 - **Does rule 2 cover an overloaded machine?** We say no. Metrics share no allowance, but they do share one socket and the process's memory. If datagrams arrive faster than they're read, or memory is 70% full, increments of any metric are lost, and STATS counts the loss. One metric can do that from within its allowance: 1,000 series of 2 KB in each period fill 64 MB in about 20 periods, and nothing is folded. Should each metric have an allowance in bytes too?
@@ -13,8 +13,9 @@
 3. A query grouped by a removed label says which periods can't be broken down. What it does break down is exact, and the parts add up to the total.
 4. A metric never keeps more series in a period than its allowance.
 5. A label is only removed when its metric exceeds the allowance or its room for label names, and every removal has an explanation.
-6. A removed label comes back after things calm down.
+6. A removed label comes back after `--calm` calm periods of either kind, when its turn comes, and never sooner.
 7. Nothing that a sender or a reader writes can crash the collector.
+8. Trading places changes no total and no earlier period.
 
 ## Other rules that a user would notice
 - A line is `malformed` if it isn't a counter, has a sample rate or another extra field, or gives one label two values. The other lines of its datagram still count.
@@ -24,8 +25,10 @@
 - An increment belongs to the period in which it's read. Periods start at multiples of their length since 1970, in UTC. Setting the system's clock while the server runs doesn't move them.
 - FROM and TO take in the whole of each period that the range overlaps. TO itself is outside the range, and has to be after FROM.
 - A metric with no increments in any kept period is forgotten, along with its removals, but only once it has been silent for a whole period.
-- A period with no increments counts as calm, and is never listed as `folded`. When values are judged new, periods without any labels are skipped.
-- If labels tie on new values, the one with more values is blamed, and then the first by name. Of those that are ready to come back, the one that makes the fewest series goes first.
+- A period with no increments counts as calm, and is never listed as `folded`. When values are judged new, or a suspect is chosen, periods without any labels are skipped. A label that had no place doesn't count.
+- If labels tie on new values, the one with more values is blamed, and then the first by name. Labels that are ready to come back, and tie on series, go by name.
+- A label that comes back as a period begins isn't that period's suspect, since it was still removed when the last one ended.
+- Too many label names aren't a fold, so a crowded period can still be calm, in either way.
 - A removal is explained for as long as any period that it affects is kept.
 - Label names get their 32 places in order of arrival. A removed label, and one that was seen in both of the last two periods, keeps its place.
 - A period with too many label names is `folded` for every label that had no place in it, even one that was never sent.

@@ -74,11 +74,13 @@ pub spec fn Metric.longest_wait(self, name: Text) -> Int {
   @recovery.periods_to_go(name, @policy.calm) + @open.removals.size - 1
 }
 
+spec fn Metric.is_calm(self, name: Text) -> Bool { @recovery.is_calm(name, @open.value, @watcher) }
+
 // If a label was calm, it's back, or its wait is shorter by all of the periods that have ended.
 pub spec fn Metric.has_recovered(self, before: Metric) -> Bool {
   every name: Text {
     waited = @policy.period.micros() * (before.longest_wait(name) - @longest_wait(name))
-    if before.recovery.is_calm(name) and @open.removals.has(name) {
+    if before.is_calm(name) and @open.removals.has(name) {
       waited >= @open.start.micros() - before.open.start.micros()
     }
   }
@@ -137,10 +139,11 @@ fn Metric.close_period(edit self) {
   claim @recovery.is_fresh()
 
   claim every name, _ in @open.removals {
-    not (old @recovery).is_calm(name) or @longest_wait(name) < (old self).longest_wait(name)
+    not (old self).is_calm(name) or @longest_wait(name) < (old self).longest_wait(name)
   }
 
-  next = @open.next(@recovery.end_period(@open.value, @policy.calm), @watcher.regulars())
+  restored = @recovery.end_period(@open.value, @watcher, @policy.calm)
+  next = @open.next(restored, @watcher.regulars())
   @watcher.end_period()
   @closed.push_back(replace(edit @open, Frozen.of(next)))
   if @closed.size >= @policy.keep { @closed.pop_front() }

@@ -70,8 +70,7 @@ fn Metric.new_values(self, period: Period, name: Text) -> Int {
 
 // The new values, the values and the name of each label in the period, most suspect first.
 fn Metric.ranked(self, period: Period) -> List<(Int, Int, Text)> {
-  period
-    .names_seen()
+  period.names_seen()
     .map(name => (@new_values(period, name), period.values(name).size, copy name))
     .sorted_by(((new, values, name)) => (-new, -values, name[..]))
 }
@@ -112,7 +111,10 @@ fn Metric.calm_series(self, period: Period, name: Text) -> Int? {
   if @removals.any(removal => period.start <= removal.at < period.end) { return none }
   suspect = try @suspect(period)
   new = @new_values(period, suspect)
-  if new <= period.values(suspect).size - new or new <= 2 * @new_values(period, name) { return none }
+  if new <= period.values(suspect).size - new or new <= 2 * @new_values(period, name) {
+    return none
+  }
+
   traded = period.count_series(others + [suspect])
   if traded <= @policy.allowance { traded } else { none }
 }
@@ -220,7 +222,8 @@ pub fn Model.explain(self, metric_name: Str) -> List<Text>? {
 // The lines for `LABELS metric`.
 pub fn Model.labels(self, metric_name: Str) -> List<Text>? {
   metric = try @metrics.get(metric_name)
-  metric.ranked(metric.open()).map(((new, values, name)) => "label {name} values={values} new={new}")
+  metric.ranked(metric.open())
+    .map(((new, values, name)) => "label {name} values={values} new={new}")
 }
 
 // The lines for `METRICS`.

@@ -11,7 +11,7 @@ pub data Policy {
   allowance: Allowance,  // How many series one metric may have in one period.
   period: PeriodLength,
   keep: PeriodCount,  // This includes the period that's open.
-  calm: PeriodCount,  // For how many periods in a row a removed label has to fit.
+  calm: PeriodCount,  // For how many periods in a row it has to be calm for a removed label.
   max_metrics: MetricLimit,
 }
 

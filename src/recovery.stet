@@ -9,20 +9,27 @@ part recovery_rules
 import ./period { Period }
 import ./policy { Allowance, PeriodCount }
 import ./series { Label }
-import ./watcher { HashKey, hash_of }
+import ./watcher { HashKey, Watcher, hash_of }
 
-// `series` has a hash for each series that this period would have, if this one label were back.
+// `series` has a hash for each series that this period would have, with other labels removed.
 // `unfolded` has each of those series itself, once, for the claims.
-type Trial {
-  series: Set<u64> = Set(),
-  unfolded: ProofOnly<List<Unfolded>> = proof_only([]),
-  calm_periods: Size = 0,
-}
-  // A trial never overcounts, so a label that would fit is never kept out.
+type Tally { series: Set<u64> = Set(), unfolded: ProofOnly<List<Unfolded>> = proof_only([]) }
+  // It never overcounts, so a label that would fit is never kept out.
   claim @series.size <= @unfolded.size
 
-// A label's trial begins with the first whole period after its removal.
-pub type Recovery { key: HashKey, allowance: Allowance, trials: Map<Text, Trial> = Map() }
+// `back` counts with one removed label back. `traded` has the suspect out too, if there is one.
+type Trial { back: Tally = Tally {}, traded: Tally = Tally {}, calm_periods: Size = 0 }
+
+pub type Recovery {
+  key: HashKey,
+  allowance: Allowance,
+
+  // A label's trial begins with the first whole period after its removal.
+  trials: Map<Text, Trial> = Map(),
+
+  // The label that a removed one may trade places with.
+  suspect: Text? = none,
+}
   claim every _, trial in @trials { trial.is_complete(@key, @allowance) }
 
 pub fn Recovery.new(key: HashKey, allowance: Allowance) -> Recovery { Recovery { key, allowance } }
@@ -41,11 +48,19 @@ fn hash_where(key: HashKey, labels: [Label], is_included: fn(Str) -> Bool) -> u6
   hash
 }
 
+fn Tally.fits(self, allowance: Allowance) -> Bool { @series.size <= allowance }
+
+fn Tally.add(edit self, hash: u64, one: ProofOnly<Unfolded>, allowance: Allowance) {
+  @unfolded = proof_only(with_series(@unfolded, one))
+  if @fits(allowance) { @series.add(hash) }
+}
+
 pub fn Recovery.observe(edit self, labels: [Label], period: Period) {
   claim @has_observed(old self, labels, period)
 
   if @trials.is_empty() { return }
-  kept = hash_where(@key, labels, name => not period.hides(name))
+  others = hash_where(@key, labels, name => not period.hides(name) and name != @suspect)
+  shown = others +% hash_where(@key, labels, name => not period.hides(name) and name == @suspect)
   for removed, edit trial in @trials {
     invariant every name: Text { @trials.has(name) == (old @trials).has(name) }
     invariant every name, each in @trials {
@@ -54,42 +69,92 @@ pub fn Recovery.observe(edit self, labels: [Label], period: Period) {
         and if _rest.has(name) {
           identical(each, earlier)
         } else {
-          each.has_gained(earlier, unfold_one(labels, period, name))
+          each.has_gained(earlier, labels, period, name, @suspect)
         }
     }
 
-    spec one = unfold_one(labels, period, removed)
-    trial.unfolded = proof_only(with_series(trial.unfolded, one))
-    if trial.series.size > @allowance { continue }
-    trial.series.add(kept +% hash_where(@key, labels, name => name == removed))
+    own = hash_where(@key, labels, name => name == removed)
+    trial.back.add(shown +% own, proof_only(unfold_one(labels, period, removed, none)), @allowance)
+    if @suspect is none { continue }
+    trial.traded.add(
+      others +% own,
+      proof_only(unfold_one(labels, period, removed, @suspect)),
+      @allowance,
+    )
   }
 }
 
-// How many periods in a row have fit, if the open one ends now.
-fn Trial.calm_run(self, allowance: Allowance) -> Int {
-  if @series.size <= allowance { @calm_periods + 1 } else { 0 }
+// Only a label that was removed in the open period has no trial.
+fn Recovery.has_seen_fold(self, period: Period) -> Bool {
+  period.removals.any((name, _) => not @trials.has(name))
+}
+
+// Whether the open period shows that the suspect is running away, and this label much less so.
+fn Recovery.may_trade(self, name: Str, period: Period, watcher: Watcher) -> Bool {
+  suspect = watcher.estimate(@suspect else return false)
+  not @has_seen_fold(period)
+    and 2 * suspect.new_values > suspect.values
+    and suspect.new_values > 2 * watcher.estimate(name).new_values
+}
+
+// How many series the open period would have had with this label back. If only a trade makes those
+// fit, they're counted with the suspect out.
+fn Recovery.series_with(self, name: Str, period: Period, watcher: Watcher) -> Size {
+  proved require @trials.has(name)
+
+  Trial { back, traded, .. } = @trials[name]
+  needs_trade = not back.fits(@allowance) and traded.fits(@allowance)
+  if needs_trade and @may_trade(name, period, watcher) {
+    traded.series.size
+  } else {
+    back.series.size
+  }
+}
+
+// How many periods in a row have been calm, if the open one ends now.
+fn Recovery.calm_run(self, name: Str, period: Period, watcher: Watcher) -> Int {
+  trial = @trials.get(name) else return 0
+  if @series_with(name, period, watcher) <= @allowance { trial.calm_periods + 1 } else { 0 }
 }
 
 // The one that makes the fewest series goes first.
-fn Recovery.first_ready(self, calm_needed: PeriodCount) -> Text? {
+fn Recovery.first_ready(self, period: Period, watcher: Watcher, calm_needed: PeriodCount) -> Text? {
   claim if result is some(name) {
-    @trials.get(name) is some(trial) and trial.calm_run(@allowance) >= calm_needed
+    @calm_run(name, period, watcher) >= calm_needed
   } else {
-    every _, trial in @trials { trial.calm_run(@allowance) < calm_needed }
+    every name, _ in @trials { @calm_run(name, period, watcher) < calm_needed }
   }
 
-  ready = @trials.keys().filter(name => @trials[name].calm_run(@allowance) >= calm_needed)
-  ready.min_by(name => (@trials[name].series.size, name[..]))
+  ready = @trials.keys().filter(name => @calm_run(name, period, watcher) >= calm_needed)
+  ready.min_by(name => (@series_with(name, period, watcher), name[..]))
 }
 
-fn Recovery.next_trial(self, name: Str, calm_needed: PeriodCount) -> Trial {
-  trial = @trials.get(name) else return Trial {}
-  Trial { calm_periods: min(trial.calm_run(@allowance), calm_needed) }
+fn Recovery.next_trial(
+  self,
+  name: Str,
+  period: Period,
+  watcher: Watcher,
+  calm_needed: PeriodCount,
+) -> Trial {
+  Trial { calm_periods: min(@calm_run(name, period, watcher), calm_needed) }
+}
+
+// Ranking is costly, so it's left out if nothing is removed, when there's no label to trade with.
+fn Recovery.next_suspect(self, period: Period, watcher: Watcher) -> Text? {
+  if period.removals.is_empty() { return none }
+  labels = watcher.labels()
+  if labels.is_empty() { return @suspect }
+  watcher.highest_ranked(labels.filter(name => not period.removals.has(name)))
 }
 
 // Returns the label that the next period gets back, if any. It's one at a time, because two labels
 // that each fit may not fit together.
-pub fn Recovery.end_period(edit self, period: Period, calm_needed: PeriodCount) -> Text? {
+pub fn Recovery.end_period(
+  edit self,
+  period: Period,
+  watcher: Watcher,
+  calm_needed: PeriodCount,
+) -> Text? {
   proved require @is_for(period)
 
   // Only a label that's ready comes back, and each of the others has a fresh trial.
@@ -106,28 +171,35 @@ pub fn Recovery.end_period(edit self, period: Period, calm_needed: PeriodCount) 
   // A calm period brings a label nearer, or if it's ready, brings some label back.
   claim every name, _ in period.removals {
     before = (old self).periods_to_go(name, calm_needed)
-    if (old self).is_calm(name) and name != result {
+    if (old self).is_calm(name, period, watcher) and name != result {
       @periods_to_go(name, calm_needed) == max(before - 1, 1) and (before > 1 or result is not none)
     }
   }
 
   // A period in which its trial ran over starts the wait again.
   claim every name: Text {
-    if (old self).has_run_over(name) { @periods_to_go(name, calm_needed) == calm_needed }
+    if (old self).has_run_over(name, period, watcher) {
+      @periods_to_go(name, calm_needed) == calm_needed
+    }
   }
 
-  restored = @first_ready(calm_needed)
+  restored = @first_ready(period, watcher, calm_needed)
   var trials = Map<Text, Trial>()
   for name, _ in period.removals {
     invariant every key: Text {
       trials.has(key) == (period.removals.has(key) and not _rest.has(key) and key != restored)
     }
 
-    invariant every key, trial in trials { identical(trial, @next_trial(key, calm_needed)) }
+    invariant every key, trial in trials {
+      identical(trial, @next_trial(key, period, watcher, calm_needed))
+    }
 
-    if name != restored { trials[name] = @next_trial(name, calm_needed) }
+    if name != restored {
+      trials[name] = @next_trial(name, period, watcher, calm_needed)
+    }
   }
 
+  @suspect = @next_suspect(period, watcher)
   @trials = trials
   restored
 }

@@ -13,26 +13,36 @@ spec fn Unfolded.hash(self, key: HashKey) -> u64 {
   sum_of_hashes(key, @shown) +% sum_of_hashes(key, @restored)
 }
 
-spec fn Trial.is_complete(self, key: HashKey, allowance: Int) -> Bool {
+spec fn Tally.is_complete(self, key: HashKey, allowance: Int) -> Bool {
   @series.size > allowance or every one in @unfolded { @series.has(one.hash(key)) }
+}
+
+spec fn Trial.is_complete(self, key: HashKey, allowance: Int) -> Bool {
+  @back.is_complete(key, allowance) and @traded.is_complete(key, allowance)
 }
 
 pub spec fn Recovery.is_for(self, period: Period) -> Bool {
   @allowance == period.allowance and every name, _ in @trials { period.removals.has(name) }
 }
 
-// Whether the open period would have fit so far with this label back, or isn't a whole one.
-pub spec fn Recovery.is_calm(self, name: Text) -> Bool {
-  if @trials.get(name) is some(trial) { trial.unfolded.size <= @allowance } else { true }
+// Whether the open period has been calm so far, in either way, or isn't a whole one.
+pub spec fn Recovery.is_calm(self, name: Text, period: Period, watcher: Watcher) -> Bool {
+  trial = @trials.get(name) else return true
+  trial.back.unfolded.size <= @allowance
+    or (@may_trade(name, period, watcher) and trial.traded.unfolded.size <= @allowance)
 }
 
 // No series of an earlier period is held against a label.
 pub spec fn Recovery.is_fresh(self) -> Bool {
-  every _, trial in @trials { trial.unfolded.size == 0 }
+  every _, trial in @trials {
+    trial.back.unfolded.size == 0 and trial.traded.unfolded.size == 0
+  }
 }
 
-spec fn Recovery.has_run_over(self, name: Text) -> Bool {
-  @trials.get(name) is some(trial) and trial.series.size > @allowance
+spec fn Recovery.has_run_over(self, name: Text, period: Period, watcher: Watcher) -> Bool {
+  @trials.get(name) is some(trial)
+    and trial.back.series.size > @allowance
+    and (trial.traded.series.size > @allowance or not @may_trade(name, period, watcher))
 }
 
 // How many more calm periods have to end before the label is ready to come back.
@@ -44,19 +54,19 @@ pub spec fn Recovery.periods_to_go(self, name: Text, calm: PeriodCount) -> Int {
 
 // Each trial has gained this increment's series, unless it had it, and nothing else.
 pub spec fn Recovery.has_observed(self, before: Recovery, labels: [Label], period: Period) -> Bool {
-  every name: Text {
+  @suspect == before.suspect and every name: Text {
     if @trials.get(name) is some(trial) {
       before.trials.get(name) is some(earlier)
-        and trial.has_gained(earlier, unfold_one(labels, period, name))
+        and trial.has_gained(earlier, labels, period, name, @suspect)
     } else {
       not before.trials.has(name)
     }
   }
 }
 
-spec fn unfold_one(labels: [Label], period: Period, name: Text) -> Unfolded {
+spec fn unfold_one(labels: [Label], period: Period, name: Text, out: Text?) -> Unfolded {
   Unfolded {
-    shown: labels.filter(label => not period.hides(label.name)),
+    shown: labels.filter(label => not period.hides(label.name) and label.name != out),
     restored: labels.filter(label => label.name == name),
   }
 }
@@ -65,6 +75,17 @@ spec fn with_series(known: [Unfolded], one: Unfolded) -> [Unfolded] {
   if known.has(one) { known } else { known + [one] }
 }
 
-spec fn Trial.has_gained(self, before: Trial, one: Unfolded) -> Bool {
-  @calm_periods == before.calm_periods and @unfolded == with_series(before.unfolded, one)
+spec fn Trial.has_gained(
+  self,
+  before: Trial,
+  labels: [Label],
+  period: Period,
+  name: Text,
+  suspect: Text?,
+) -> Bool {
+  @calm_periods == before.calm_periods
+    and @back.unfolded == with_series(before.back.unfolded, unfold_one(labels, period, name, none))
+    and (suspect is none
+      or @traded.unfolded
+        == with_series(before.traded.unfolded, unfold_one(labels, period, name, suspect)))
 }

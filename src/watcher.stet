@@ -30,8 +30,10 @@ pub fn Watcher.observe(edit self, labels: [Label]) {
   }
 }
 
+pub fn Watcher.labels(self) -> List<Text> { @current.keys() }
+
 // The labels that this period and the one before it both had.
-pub fn Watcher.regulars(self) -> List<Text> { @current.keys().filter(name => @earlier.has(name)) }
+pub fn Watcher.regulars(self) -> List<Text> { @labels().filter(name => @earlier.has(name)) }
 
 // A period without labels leaves `earlier` alone, or a pause would make every value look new.
 pub fn Watcher.end_period(edit self) {
@@ -50,6 +52,11 @@ pub fn Watcher.estimate(self, label: Str) -> Estimate {
   Estimate { label, values, new_values }
 }
 
+fn Watcher.rank_key(self, label: Str) -> (Int, Int, Str) {
+  estimate = @estimate(label)
+  (-estimate.new_values, -estimate.values, label)
+}
+
 // Ranks labels by how responsible they are for new series, most responsible first.
 pub fn Watcher.rank(self, labels: [Text]) -> List<Text> {
   claim every label in labels { result.has(label) }
@@ -59,13 +66,13 @@ pub fn Watcher.rank(self, labels: [Text]) -> List<Text> {
     @estimate(result[i - 1]).new_values >= @estimate(result[i]).new_values
   }
 
-  labels.sorted_by(label => {
-    estimate = @estimate(label)
-    (-estimate.new_values, -estimate.values, label[..])
-  })
+  labels.sorted_by(label => @rank_key(label))
+}
+
+// The label that `rank` puts first.
+pub fn Watcher.highest_ranked(self, labels: [Text]) -> Text? {
+  labels.min_by(label => @rank_key(label))
 }
 
 // The estimates for all the labels of this period, in order of rank.
-pub fn Watcher.estimates(self) -> List<Estimate> {
-  @rank(@current.keys()).map(label => @estimate(label))
-}
+pub fn Watcher.estimates(self) -> List<Estimate> { @rank(@labels()).map(label => @estimate(label)) }
