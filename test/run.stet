@@ -207,6 +207,31 @@ fn metrics_that_fall_silent(edit client: Client) {
   }
 }
 
+fn wait_for_next_period(length: Duration) {
+  now = Clock.now()
+  _ = tasks.sleep(now.round_down(length) + length + 100ms - now)
+}
+
+// Every label but the suspect is on trial, and is counted both ways up to the largest allowance. A
+// query of a silent metric copies those counts.
+fn the_largest_trials(edit client: Client) {
+  labels = List.filled_by(10_001, i => "region:eu," + List.filled_by(31, n => "l{n}:{i}").join(","))
+  for metric in 0..2 {
+    wait_for_next_period(3s)
+    client.send(labels.size, i => "m{metric}:1|c|#{labels[i]}")
+  }
+
+  wait_for_next_period(3s)
+  client.send(2 * labels.size, i => "m{i % 2}:1|c|#{labels[i / 2]}")
+  wait_for_next_period(3s)
+  check(client.stat("out_of_memory") == 0, "the room for the largest trials")
+  check(
+    client.ask("METRICS") == ["metric m0 series=0 removed=31", "metric m1 series=0 removed=31"],
+    "the metrics with the largest trials",
+  )
+  check(client.ask("EXPLAIN m0").size == 31, "the removals with the largest trials")
+}
+
 fn a_value_that_many_series_share(edit client: Client) {
   url = "x".repeat(2000)
   client.send(10_000, i => "visits:1|c|#host:{i},url:{url}")
@@ -235,6 +260,11 @@ fn main() {
     ["--period", "1s", "--max-metrics", "100000"],
     "64M",
     client => metrics_that_fall_silent(edit client),
+  )
+  with_server(
+    ["--allowance", "10000", "--period", "3s", "--calm", "100"],
+    "64M",
+    client => the_largest_trials(edit client),
   )
   with_server(
     ["--allowance", "10000"],
