@@ -6,6 +6,7 @@ must not panic
 
 part recovery_rules
 
+import ./hashes { Hashes }
 import ./period { Period }
 import ./policy { Allowance, PeriodCount }
 import ./series { Label }
@@ -13,9 +14,9 @@ import ./watcher { HashKey, Watcher, hash_of }
 
 // `series` has a hash for each series that this period would have, with other labels removed.
 // `unfolded` has each of those series itself, once, for the claims.
-type Tally { series: Set<u64> = Set(), unfolded: ProofOnly<List<Unfolded>> = proof_only([]) }
+type Tally { series: Hashes = Hashes(), unfolded: ProofOnly<List<Unfolded>> = proof_only([]) }
   // It never overcounts, so a label that would fit is never kept out.
-  claim @series.size <= @unfolded.size
+  claim @series.size() <= @unfolded.size
 
 // `back` counts with one removed label back. `traded` has the suspect out too, if there is one.
 type Trial { back: Tally = Tally {}, traded: Tally = Tally {}, calm_periods: Size = 0 }
@@ -48,7 +49,7 @@ fn hash_where(key: HashKey, labels: [Label], is_included: fn(Str) -> Bool) -> u6
   hash
 }
 
-fn Tally.fits(self, allowance: Allowance) -> Bool { @series.size <= allowance }
+fn Tally.fits(self, allowance: Allowance) -> Bool { @series.size() <= allowance }
 
 fn Tally.add(edit self, hash: u64, one: ProofOnly<Unfolded>, allowance: Allowance) {
   @unfolded = proof_only(with_series(@unfolded, one))
@@ -105,9 +106,9 @@ fn Recovery.series_with(self, name: Str, period: Period, watcher: Watcher) -> Si
   Trial { back, traded, .. } = @trials[name]
   needs_trade = not back.fits(@allowance) and traded.fits(@allowance)
   if needs_trade and @may_trade(name, period, watcher) {
-    traded.series.size
+    traded.series.size()
   } else {
-    back.series.size
+    back.series.size()
   }
 }
 

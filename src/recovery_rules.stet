@@ -14,7 +14,7 @@ spec fn Unfolded.hash(self, key: HashKey) -> u64 {
 }
 
 spec fn Tally.is_complete(self, key: HashKey, allowance: Int) -> Bool {
-  @series.size > allowance or every one in @unfolded { @series.has(one.hash(key)) }
+  @series.size() > allowance or every one in @unfolded { @series.has(one.hash(key)) }
 }
 
 spec fn Trial.is_complete(self, key: HashKey, allowance: Int) -> Bool {
@@ -41,8 +41,8 @@ pub spec fn Recovery.is_fresh(self) -> Bool {
 
 spec fn Recovery.has_run_over(self, name: Text, period: Period, watcher: Watcher) -> Bool {
   @trials.get(name) is some(trial)
-    and trial.back.series.size > @allowance
-    and (trial.traded.series.size > @allowance or not @may_trade(name, period, watcher))
+    and trial.back.series.size() > @allowance
+    and (trial.traded.series.size() > @allowance or not @may_trade(name, period, watcher))
 }
 
 // How many more calm periods have to end before the label is ready to come back.
