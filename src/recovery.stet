@@ -49,11 +49,25 @@ fn hash_where(key: HashKey, labels: [Label], is_included: fn(Str) -> Bool) -> u6
   hash
 }
 
+fn hash_named(key: HashKey, labels: [Label], name: Str) -> u64 {
+  hash_where(key, labels, each => each == name)
+}
+
 fn Tally.fits(self, allowance: Allowance) -> Bool { @series.size() <= allowance }
 
-fn Tally.add(edit self, hash: u64, one: ProofOnly<Unfolded>, allowance: Allowance) {
+// Most of a runaway's increments come after it has run over, so the hash is only made if needed.
+fn Tally.add(
+  edit self,
+  key: HashKey,
+  allowance: Allowance,
+  one: ProofOnly<Unfolded>,
+  hash: fn() -> u64,
+) {
+  proved require @is_complete(key, allowance) and hash() == one.hash(key)
+  claim @is_complete(key, allowance) and @unfolded == with_series(old @unfolded, one)
+
   @unfolded = proof_only(with_series(@unfolded, one))
-  if @fits(allowance) { @series.add(hash) }
+  if @fits(allowance) { @series.add(hash()) }
 }
 
 pub fn Recovery.observe(edit self, labels: [Label], period: Period) {
@@ -62,6 +76,7 @@ pub fn Recovery.observe(edit self, labels: [Label], period: Period) {
   if @trials.is_empty() { return }
   others = hash_where(@key, labels, name => not period.hides(name) and name != @suspect)
   shown = others +% hash_where(@key, labels, name => not period.hides(name) and name == @suspect)
+  proof hashes_add_up(@key, labels, period, @suspect)
   for removed, edit trial in @trials {
     invariant every name: Text { @trials.has(name) == (old @trials).has(name) }
     invariant every name, each in @trials {
@@ -74,13 +89,20 @@ pub fn Recovery.observe(edit self, labels: [Label], period: Period) {
         }
     }
 
-    own = hash_where(@key, labels, name => name == removed)
-    trial.back.add(shown +% own, proof_only(unfold_one(labels, period, removed, none)), @allowance)
-    if @suspect is none { continue }
-    trial.traded.add(
-      others +% own,
-      proof_only(unfold_one(labels, period, removed, @suspect)),
+    spec back = unfold_one(labels, period, removed, none)
+    trial.back.add(
+      @key,
       @allowance,
+      proof_only(back),
+      () => shown +% hash_named(@key, labels, removed),
+    )
+    if @suspect is none { continue }
+    spec traded = unfold_one(labels, period, removed, @suspect)
+    trial.traded.add(
+      @key,
+      @allowance,
+      proof_only(traded),
+      () => others +% hash_named(@key, labels, removed),
     )
   }
 }

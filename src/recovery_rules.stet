@@ -9,6 +9,17 @@ spec fn sum_of_hashes(key: HashKey, labels: [Label]) -> u64 {
   sum_of_hashes(key, labels[..labels.size - 1]) +% hash_of(key, last)
 }
 
+proof fn hashes_add_up(key: HashKey, labels: [Label], period: Period, suspect: Text?) {
+  spec all = labels.filter(label => not period.hides(label.name))
+  spec others = labels.filter(label => not period.hides(label.name) and label.name != suspect)
+  spec own = labels.filter(label => not period.hides(label.name) and label.name == suspect)
+  claim sum_of_hashes(key, all) == sum_of_hashes(key, others) +% sum_of_hashes(key, own)
+
+  if labels.size > 0 {
+    hashes_add_up(key, labels[..labels.size - 1], period, suspect)
+  }
+}
+
 spec fn Unfolded.hash(self, key: HashKey) -> u64 {
   sum_of_hashes(key, @shown) +% sum_of_hashes(key, @restored)
 }
@@ -25,11 +36,21 @@ pub spec fn Recovery.is_for(self, period: Period) -> Bool {
   @allowance == period.allowance and every name, _ in @trials { period.removals.has(name) }
 }
 
+// The open period has had no fold. Most of the suspect's values in it are new, and those are more
+// than twice as many as this label's.
+spec fn Recovery.is_outrun(self, name: Text, period: Period, watcher: Watcher) -> Bool {
+  suspect = @suspect else return false
+  new = watcher.estimate(suspect).new_values
+  (every removed, _ in period.removals { @trials.has(removed) })
+    and new > watcher.estimate(suspect).values - new
+    and new > 2 * watcher.estimate(name).new_values
+}
+
 // Whether the open period has been calm so far, in either way, or isn't a whole one.
 pub spec fn Recovery.is_calm(self, name: Text, period: Period, watcher: Watcher) -> Bool {
   trial = @trials.get(name) else return true
   trial.back.unfolded.size <= @allowance
-    or (@may_trade(name, period, watcher) and trial.traded.unfolded.size <= @allowance)
+    or (@is_outrun(name, period, watcher) and trial.traded.unfolded.size <= @allowance)
 }
 
 // No series of an earlier period is held against a label.
@@ -42,7 +63,7 @@ pub spec fn Recovery.is_fresh(self) -> Bool {
 spec fn Recovery.has_run_over(self, name: Text, period: Period, watcher: Watcher) -> Bool {
   @trials.get(name) is some(trial)
     and trial.back.series.size() > @allowance
-    and (trial.traded.series.size() > @allowance or not @may_trade(name, period, watcher))
+    and (trial.traded.series.size() > @allowance or not @is_outrun(name, period, watcher))
 }
 
 // How many more calm periods have to end before the label is ready to come back.
