@@ -382,6 +382,16 @@ test "coming back removes nothing" {
   })
 }
 
+test "a reader sees a label come back on time, though its metric has fallen silent" {
+  with_server(trading, () => {
+    starts = send_periods(3, period => if period == 1 { hosts() + orders(period) } else { hosts() })
+    expect ask("METRICS") == ["metric m series=1 removed=1"]
+    _ = next_period()
+    expect ask("METRICS") == ["metric m series=0 removed=0"]
+    expect removals() == [host_removed(6, "{starts[4]}")]
+  })
+}
+
 test "600 steady hosts trade places with 500 orders, under the default options" {
   with_server("", () => {
     starts = send_periods(10, period => hosts(600) + orders(period, 500))
