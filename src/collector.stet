@@ -188,6 +188,14 @@ pub fn Collector.history(edit self, metric: Str, now: ClockTime) -> History? {
   claim if result is some(periods) { periods.last()?.start == @now.round_down(@policy.period) }
   claim @has_only_aged(old self, now)
 
+  // **Restoring.** Even if the metric is silent, the reader sees each label come back on time.
+  claim if result is some(periods) {
+    @metrics.get(metric) is some(stored)
+      and stored.restores_on_time(periods)
+      and stored.caught_up(@now) is some(current)
+      and identical(periods, current.periods())
+  }
+
   @advance(now)
   (try @metrics.get(metric)).history_at(@now)
 }
@@ -203,6 +211,14 @@ pub fn Collector.name_sizes(self) -> List<Size> { @metrics.map((name, _) => name
 
 pub fn Collector.summaries(edit self, now: ClockTime) -> List<Summary> {
   claim @has_only_aged(old self, now)
+
+  // Each metric is listed with the removals that are in force now, even if it's silent.
+  claim result.map(summary => summary.metric) == @metrics.keys()
+  claim every summary in result {
+    if @metrics.get(summary.metric) is some(stored) and stored.caught_up(@now) is some(current) {
+      summary.removed == current.open.removals.size
+    }
+  }
 
   @advance(now)
   @metrics.map((name, metric) => Summary {

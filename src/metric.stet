@@ -1,7 +1,7 @@
 // One metric's recent periods.
 must not panic
 
-part lemmas/metric
+part metric_rules, lemmas/metric
 
 import ./period { Period }
 import ./policy { ClockTime, Policy, max_periods, max_seconds }
@@ -64,28 +64,6 @@ pub spec fn Metric.is_trimmed(self, now: Moment) -> Bool {
   now < @expires() and every period in @closed.items() { is_kept(period.value, @policy, now) }
 }
 
-// The most periods that have to end before a removed label is back, if they're calm. That's its own
-// wait, and one for each other label that could go first.
-pub spec fn Metric.longest_wait(self, name: Text) -> Int {
-  claim 0 <= result <= @policy.calm + @open.removals.size
-  claim (result > 0) == @open.removals.has(name)
-
-  if not @open.removals.has(name) { return 0 }
-  @recovery.periods_to_go(name, @policy.calm) + @open.removals.size - 1
-}
-
-spec fn Metric.is_calm(self, name: Text) -> Bool { @recovery.is_calm(name, @open.value, @watcher) }
-
-// If a label was calm, it's back, or its wait is shorter by all of the periods that have ended.
-pub spec fn Metric.has_recovered(self, before: Metric) -> Bool {
-  every name: Text {
-    waited = @policy.period.micros() * (before.longest_wait(name) - @longest_wait(name))
-    if before.is_calm(name) and @open.removals.has(name) {
-      waited >= @open.start.micros() - before.open.start.micros()
-    }
-  }
-}
-
 pub fn Metric.new(policy: Policy, key: HashKey, now: ClockTime) -> Metric {
   claim active(result.periods()).size == 0
   claim every name: Text { not result.open.hides(name) }
@@ -134,12 +112,12 @@ fn Metric.close_period(edit self) {
   claim @open.start == old @open.end and @open.is_empty()
   claim identical(@closed.items(), (old self).periods().last_items(@policy.keep - 1))
 
-  // A new period hides nothing new, and a calm one shortens the wait.
+  // A new period hides nothing new, and each label's wait is shorter, or has started again.
   claim every name: Text { not @open.hides(name) or (old @open).removals.has(name) }
   claim @recovery.is_fresh()
 
   claim every name, _ in @open.removals {
-    not (old self).is_calm(name) or @longest_wait(name) < (old self).longest_wait(name)
+    @longest_wait(name) < (old self).longest_silent_wait(name)
   }
 
   restored = @recovery.end_period(@open.value, @watcher, @policy.calm)
@@ -189,7 +167,8 @@ spec fn Metric.is_fresh(self) -> Bool { @open.is_empty() and @recovery.is_fresh(
 // Closes every period that has ended.
 pub fn Metric.advance(edit self, now: ClockTime) {
   claim @is_what_remains_of(old self, now)
-  claim @has_recovered(old self)
+  claim identical((old self).caught_up(now), some(self))
+  claim @has_recovered(old self) and (old self).restores_on_time(@periods())
   claim if now < old @open.end { identical(self, old self) } else { @is_fresh() }
   claim if (old self).is_trimmed(now) { @is_trimmed(now) }
   claim terminates
@@ -197,7 +176,8 @@ pub fn Metric.advance(edit self, now: ClockTime) {
   while @open.end <= now {
     decreases now.micros() - @open.start.micros()
     invariant old @open.start <= @open.start <= max(old @open.start, now)
-    invariant @has_recovered(old self)
+    invariant identical(@caught_up(now), (old self).caught_up(now))
+    invariant @has_recovered(old self) and (old self).restores_on_time(@periods())
     invariant identical(self, old self) or (old @open.end <= now and @is_fresh())
     invariant identical(@left_at(now), (old self).left_at(now))
 
@@ -225,6 +205,10 @@ pub fn Metric.history_at(self, now: ClockTime) -> History {
   claim identical(active(result), @left_at(now))
   claim result.last()?.start == now.round_down(@policy.period)
 
+  // **Restoring.** A reader sees what an increment would find, so each label is back on time.
+  claim @caught_up(now) is some(later) and identical(result, later.periods())
+  claim @restores_on_time(result)
+
   if now < @open.end {
     proof @none_is_too_old(now)
     proof rounds_to_start(@open.start, @policy.period, now)
@@ -246,9 +230,17 @@ pub fn Metric.series_count(self, now: ClockTime) -> Size {
 
 // METRICS asks this of every metric, so it closes no more periods than it has to.
 pub fn Metric.removed_count(self, now: ClockTime) -> Size {
+  claim if @caught_up(now) is some(current) { result == current.open.removals.size }
+
+  proof @silence_removes_nothing(now)
   if now < @open.end or @open.removals.is_empty() { return @open.removals.size }
   var later = copy self
-  while later.open.end <= now and not later.open.removals.is_empty() { later.close_period() }
+  while later.open.end <= now and not later.open.removals.is_empty() {
+    invariant identical(later.caught_up(now), @caught_up(now))
 
+    later.close_period()
+  }
+
+  proof later.silence_removes_nothing(now)
   later.open.removals.size
 }

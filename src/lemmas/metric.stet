@@ -54,3 +54,12 @@ proof fn rounds_past(start: Moment, count: Int, length: policy.PeriodLength, now
   spec boundary = start.micros() + length.micros() * count
   claim if boundary <= now.micros() { boundary <= now.round_down(length).micros() }
 }
+
+proof fn Metric.silence_removes_nothing(self, now: ClockTime) {
+  decreases max(now.micros() - @open.start.micros(), 0)
+  claim if @open.removals.is_empty() and @caught_up(now) is some(later) {
+    later.open.removals.is_empty()
+  }
+
+  if @open.end <= now and @a_period_later() is some(next) { next.silence_removes_nothing(now) }
+}

@@ -1,0 +1,55 @@
+// The terms that the claims about when a label comes back use. None of this is run.
+part of metric
+
+// The most periods that have to end before a removed label is back, if they're calm. That's its own
+// wait, and one for each other label that could go first.
+spec fn Metric.longest_wait(self, name: Text) -> Int {
+  claim 0 <= result <= @policy.calm + @open.removals.size
+  claim (result > 0) == @open.removals.has(name)
+
+  if not @open.removals.has(name) { return 0 }
+  @recovery.periods_to_go(name, @policy.calm) + @open.removals.size - 1
+}
+
+spec fn Metric.is_calm(self, name: Text) -> Bool { @recovery.is_calm(name, @open.value, @watcher) }
+
+// The same, if nothing more is sent. An open period that isn't calm starts the wait again.
+spec fn Metric.longest_silent_wait(self, name: Text) -> Int {
+  if @is_calm(name) { @longest_wait(name) } else { @policy.calm + @open.removals.size }
+}
+
+// Each label is back, or its wait is shorter by all of the periods that have ended.
+spec fn Metric.has_recovered(self, before: Metric) -> Bool {
+  every name, _ in @open.removals {
+    waited = before.longest_silent_wait(name) - @longest_silent_wait(name)
+    before.open.removals.has(name)
+      and @policy.period.micros() * waited >= @open.start.micros() - before.open.start.micros()
+  }
+}
+
+// From the open period on, and with nothing more sent, no label is out for longer than its wait.
+pub spec fn Metric.restores_on_time(self, periods: [Frozen<Period>]) -> Bool {
+  every period in periods {
+    elapsed = period.start.micros() - @open.start.micros()
+    elapsed < 0 or every name, _ in period.removals {
+      @open.removals.has(name) and elapsed < @policy.period.micros() * @longest_silent_wait(name)
+    }
+  }
+}
+
+// A claim can't make a call that edits, so this works on a copy. To a proof, it's none if the call
+// doesn't return.
+fn Metric.a_period_later(self) -> Metric? {
+  proved require @open.end.seconds() <= max_seconds
+
+  var later = copy self
+  later.close_period()
+  later
+}
+
+// What the metric is once each period that has ended is closed. An increment would find it so.
+pub spec fn Metric.caught_up(self, now: ClockTime) -> Metric? {
+  decreases max(now.micros() - @open.start.micros(), 0)
+
+  if now < @open.end { self } else { (try @a_period_later()).caught_up(now) }
+}
