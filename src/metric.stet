@@ -120,6 +120,12 @@ fn Metric.close_period(edit self) {
     @longest_wait(name) < (old self).longest_silent_wait(name)
   }
 
+  // One period takes no more than one off a wait, so no label is back too soon.
+  claim every name: Text { @shortest_wait(name) >= (old self).shortest_wait(name) - 1 }
+
+  // The next suspect is chosen from what this period ended with.
+  claim @recovery.has_chosen_suspect(old @recovery, old @open.value, old @watcher)
+
   restored = @recovery.end_period(@open.value, @watcher, @policy.calm)
   next = @open.next(restored, @watcher.regulars())
   @watcher.end_period()
@@ -168,7 +174,8 @@ spec fn Metric.is_fresh(self) -> Bool { @open.is_empty() and @recovery.is_fresh(
 pub fn Metric.advance(edit self, now: ClockTime) {
   claim @is_what_remains_of(old self, now)
   claim identical((old self).caught_up(now), some(self))
-  claim @has_recovered(old self) and (old self).restores_on_time(@periods())
+  claim @has_recovered(old self) and @has_waited(old self)
+  claim (old self).restores_on_time(@periods())
   claim if now < old @open.end { identical(self, old self) } else { @is_fresh() }
   claim if (old self).is_trimmed(now) { @is_trimmed(now) }
   claim terminates
@@ -177,13 +184,16 @@ pub fn Metric.advance(edit self, now: ClockTime) {
     decreases now.micros() - @open.start.micros()
     invariant old @open.start <= @open.start <= max(old @open.start, now)
     invariant identical(@caught_up(now), (old self).caught_up(now))
-    invariant @has_recovered(old self) and (old self).restores_on_time(@periods())
+    invariant @has_recovered(old self) and @has_waited(old self)
+    invariant (old self).restores_on_time(@periods())
     invariant identical(self, old self) or (old @open.end <= now and @is_fresh())
     invariant identical(@left_at(now), (old self).left_at(now))
 
     spec before = @periods()
     @close_period()
     prove if before.size == @policy.keep { not is_kept(before[0].value, @policy, now) }
+    prove @has_recovered(old self) and @has_waited(old self)
+    prove (old self).is_on_time(@open.value)
     proof sliding_loses_nothing(before, @open, @policy, now)
   }
 

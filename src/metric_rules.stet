@@ -13,7 +13,7 @@ spec fn Metric.longest_wait(self, name: Text) -> Int {
 
 spec fn Metric.is_calm(self, name: Text) -> Bool { @recovery.is_calm(name, @open.value, @watcher) }
 
-// The same, if nothing more is sent. An open period that isn't calm starts the wait again.
+// The longest wait if nothing more is sent. An open period that isn't calm starts the wait again.
 spec fn Metric.longest_silent_wait(self, name: Text) -> Int {
   if @is_calm(name) { @longest_wait(name) } else { @policy.calm + @open.removals.size }
 }
@@ -27,12 +27,34 @@ spec fn Metric.has_recovered(self, before: Metric) -> Bool {
   }
 }
 
-// From the open period on, and with nothing more sent, no label is out for longer than its wait.
+// The fewest periods that have to end before a removed label may be back, if nothing more is sent.
+spec fn Metric.shortest_wait(self, name: Text) -> Int {
+  if not @open.removals.has(name) { return 0 }
+  if @recovery.has_run_over(name, @open.value, @watcher) { return @policy.calm + 1 }
+  @recovery.periods_to_go(name, @policy.calm)
+}
+
+// No label's wait is shorter by more than the periods that have ended.
+spec fn Metric.has_waited(self, before: Metric) -> Bool {
+  every name: Text {
+    waited = before.shortest_wait(name) - @shortest_wait(name)
+    @policy.period.micros() * waited <= @open.start.micros() - before.open.start.micros()
+  }
+}
+
+// From the open period on, and with nothing more sent, no label is out for longer than its wait,
+// and none is back too soon.
 pub spec fn Metric.restores_on_time(self, periods: [Frozen<Period>]) -> Bool {
-  every period in periods {
-    elapsed = period.start.micros() - @open.start.micros()
-    elapsed < 0 or every name, _ in period.removals {
+  every period in periods { period.start < @open.start or @is_on_time(period.value) }
+}
+
+spec fn Metric.is_on_time(self, period: Period) -> Bool {
+  elapsed = period.start.micros() - @open.start.micros()
+  every name: Text {
+    if period.removals.has(name) {
       @open.removals.has(name) and elapsed < @policy.period.micros() * @longest_silent_wait(name)
+    } else {
+      elapsed >= @policy.period.micros() * @shortest_wait(name)
     }
   }
 }

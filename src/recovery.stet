@@ -182,14 +182,16 @@ pub fn Recovery.end_period(
 
   // Only a label that's ready comes back, and each of the others has a fresh trial.
   claim if result is some(name) {
-    period.removals.has(name) and (old self).periods_to_go(name, calm_needed) == 1
+    period.removals.has(name)
+      and (old self).periods_to_go(name, calm_needed) == 1
+      and not (old self).has_run_over(name, period, watcher)
   }
 
   claim every name: Text {
     @trials.has(name) == (period.removals.has(name) and name != result)
   }
 
-  claim @is_fresh()
+  claim @is_fresh() and @has_chosen_suspect(old self, period, watcher)
 
   // A calm period brings a label nearer, or if it's ready, brings some label back.
   claim every name, _ in period.removals {
@@ -199,10 +201,12 @@ pub fn Recovery.end_period(
     }
   }
 
-  // A period in which its trial ran over starts the wait again.
+  // A period in which its trial ran over starts the wait again, and no other counts twice.
   claim every name: Text {
     if (old self).has_run_over(name, period, watcher) {
       @periods_to_go(name, calm_needed) == calm_needed
+    } else {
+      @periods_to_go(name, calm_needed) >= (old self).periods_to_go(name, calm_needed) - 1
     }
   }
 

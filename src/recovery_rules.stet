@@ -60,7 +60,8 @@ pub spec fn Recovery.is_fresh(self) -> Bool {
   }
 }
 
-spec fn Recovery.has_run_over(self, name: Text, period: Period, watcher: Watcher) -> Bool {
+// The series that were counted show that the open period isn't calm, in either way.
+pub spec fn Recovery.has_run_over(self, name: Text, period: Period, watcher: Watcher) -> Bool {
   @trials.get(name) is some(trial)
     and trial.back.series.size() > @allowance
     and (trial.traded.series.size() > @allowance or not @is_outrun(name, period, watcher))
@@ -71,6 +72,25 @@ pub spec fn Recovery.periods_to_go(self, name: Text, calm: PeriodCount) -> Int {
   claim 1 <= result <= calm + 1
 
   if @trials.get(name) is some(trial) { max(calm - trial.calm_periods, 1) } else { calm + 1 }
+}
+
+// While any label is removed, the suspect is the one with the most new values among the others that
+// the period had. A period without labels leaves it alone.
+pub spec fn Recovery.has_chosen_suspect(
+  self,
+  before: Recovery,
+  period: Period,
+  watcher: Watcher,
+) -> Bool {
+  if period.removals.is_empty() { return true }
+  if watcher.labels().is_empty() { return @suspect == before.suspect }
+  suspect = @suspect else return every name in watcher.labels() { period.removals.has(name) }
+  watcher.labels().has(suspect)
+    and not period.removals.has(suspect)
+    and every name in watcher.labels() {
+      period.removals.has(name)
+        or watcher.estimate(name).new_values <= watcher.estimate(suspect).new_values
+    }
 }
 
 // Each trial has gained this increment's series, unless it had it, and nothing else.

@@ -71,6 +71,12 @@ pub fn Watcher.rank(self, labels: [Text]) -> List<Text> {
 
 // The label that `rank` puts first.
 pub fn Watcher.highest_ranked(self, labels: [Text]) -> Text? {
+  claim (result is none) == labels.is_empty()
+  claim if result is some(first) {
+    labels.has(first)
+      and every label in labels { @estimate(label).new_values <= @estimate(first).new_values }
+  }
+
   labels.min_by(label => @rank_key(label))
 }
 
