@@ -1,11 +1,7 @@
 # Notes
 
 ## Open questions about the spec
-- **Should totals survive a restart?** The spec doesn't say. They're kept in memory, as in StatsD, so a restart begins empty.
-- **Which label is "most responsible"?** We take the one with the most values that it didn't have in the metric's previous period. Counting all values instead would blame a steady `host` label with 600 values for an `order` label that has only reached 401.
-- **When have things "calmed down"?** We say: when the metric would have fit its allowance with the label back, for several whole periods in a row.
-- **What if the order number is in the metric's name?** There's no label to fold. Once the collector has its limit of metrics, it refuses new ones, and those that it has lose nothing.
-- **Does rule 2 cover an overloaded machine?** We say no. Metrics share no allowance, but they do share one socket and the process's memory. If datagrams arrive faster than they're read, or memory is 70% full, increments of any metric are lost, and STATS counts the loss. One metric can do that from within its allowance: 1,000 series of 2 KB in each period fill 64 MB in about 20 periods, and nothing is folded. Should each metric have an allowance in bytes too?
+There are none.
 
 ## Rules that must always hold
 1. Folding a label never changes a metric's total.
@@ -18,6 +14,11 @@
 8. Trading places changes no total and no earlier period.
 
 ## Other rules that a user would notice
+- The "most responsible" label is the one with the most values that it didn't have in the metric's previous period. In a metric's first period, as after a restart, every value is new.
+- Things have "calmed down" when the metric would have fit its allowance with the label back, or a trade would have, for `--calm` whole periods in a row. README.md has the rule for a trade.
+- Totals don't survive a restart.
+- An order number in a metric's name leaves no label to fold. Once the collector has its limit of metrics, it refuses new ones, and those that it has lose nothing.
+- There's no allowance in bytes, and rule 2 assumes options that fit the memory. Metrics share one socket and the process's memory, so if datagrams arrive faster than they're read, or memory is 70% full, increments of any metric are lost, and STATS counts the loss.
 - A line is `malformed` if it isn't a counter, has a sample rate or another extra field, or gives one label two values. The other lines of its datagram still count.
 - A request of more than 1,024 bytes is a `bad_request`.
 - The order of labels doesn't matter, and a bare label such as `#canary` has the empty value.
