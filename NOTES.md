@@ -6,12 +6,14 @@ There are none.
 ## Rules that must always hold
 1. Folding a label never changes a metric's total.
 2. One metric's explosion never costs another metric its detail.
-3. A query grouped by a removed label says which periods can't be broken down. What it does break down is exact, and the parts add up to the total.
+3. A query grouped by a removed label says which periods can't be broken down. What it does break down is exact, by one label or several and under any filter: the `value`, `unlabeled` and `folded` amounts add up to `total`.
 4. A metric never keeps more series in a period than its allowance.
 5. A label is only removed when its metric exceeds the allowance or its room for label names, and every removal has an explanation.
 6. A removed label comes back after `--calm` calm periods of either kind, when its turn comes, and never sooner.
 7. Nothing that a sender or a reader writes can crash the collector.
 8. Trading places changes no total and no earlier period.
+9. A filtered total is never a guess. In the periods covered, what was counted and truly meets the filter is at least `total`, and at most `total` plus the `unknown` amounts.
+10. The steps' totals add up to the total without EVERY.
 
 ## Other rules that a user would notice
 - The "most responsible" label is the one with the most values that it didn't have in the metric's previous period. In a metric's first period, as after a restart, every value is new.
@@ -32,4 +34,9 @@ There are none.
 - Too many label names aren't a fold, so a crowded period can still be calm, in either way.
 - A removal is explained for as long as any period that it affects is kept.
 - Label names get their 32 places in order of arrival. A removed label, and one that was seen in both of the last two periods, keeps its place.
-- A period with too many label names is `folded` for every label that had no place in it, even one that was never sent.
+- A period with too many label names can't be broken down by any label that had no place in it, even one that was never sent. So it's `folded` for such a label in BY, and `unknown` for one in WHERE.
+- An increment of 0 is still an increment, so a `value`, `folded` or `unknown` line can have the amount 0.
+- Combinations with equal amounts go by the first label's value, then by the second's, and so on. `null` is first, and values go by their bytes.
+- A WHERE may repeat a value. Its values need white space between them and after the last. One with half of a surrogate pair, such as `"\ud83d"`, is a `bad_request`, since no label can have it.
+- The label in a WHERE is any one word, and one in BY is any without a comma. A name that no sender could use is just a label that no increment has.
+- EVERY's length is one word, so `5m30s` and not `5min 30s`. It may be longer than a day, or than all that's kept.
