@@ -1,5 +1,6 @@
 // Compares the collector with a model that keeps every increment whole, and never folds anything.
 import ./breakdown { break_down, total_of }
+import ./series { Combination }
 import ./statsd
 
 const small = Policy { allowance: 3, period: 1m, keep: 4, calm: 1, max_metrics: 2 }
@@ -61,8 +62,8 @@ test "totals and breakdowns agree with the model" (steps: List<Step>, metric: Na
   kept = sent_between(log, metric, now.round_down(1m) - 3m, now + 1m)
   expect total_of(history) == kept.sum(one => one.amount)
 
-  for index, name in label_names {
-    parts = break_down(history, name)
+  for index in 0..label_names.size {
+    parts = break_down(history, label_names[index..index + 1])
     for gap in parts.gaps {
       expect gap.total == sent_between(log, metric, gap.start, gap.end).sum(one => one.amount)
     }
@@ -70,7 +71,8 @@ test "totals and breakdowns agree with the model" (steps: List<Step>, metric: Na
     clear = log.filter(entry => not parts.gaps.any(gap => gap.start <= entry.at < gap.end))
     sent = sent_between(clear, metric, now.round_down(1m) - 3m, now + 1m)
     for value in 0..=4 {
-      reported = if value == 0 { parts.unlabeled } else { parts.by_value.get("{value}") else 0 }
+      found: Combination = ["{value}"]
+      reported = if value == 0 { parts.unlabeled } else { parts.by_values.get(found) else 0 }
       expect reported == sent.filter(one => one.values[index] == value).sum(one => one.amount)
     }
   }

@@ -416,3 +416,64 @@ test "400 pods that a deploy renamed trade places with the order number that it 
     ]
   })
 }
+
+// The tests below ask which routes failed, and when.
+const incident = "--allowance 5 --calm 1"
+
+// Sends five periods of requests, of which the first starts at an even minute. `route` is removed
+// in the second and third. Returns the periods' starts by their numbers, up to that of the sixth.
+fn send_incident() -> List<Moment> {
+  var first = next_period()
+  if first.round_down(2m) != first { first = next_period() }
+  emit("m:10|c|#route:/a,status:200\nm:2|c|#route:/a,status:500\nm:3|c|#route:/b,status:500")
+  emit("m:2|c|#status:500\nm:1|c")
+  _ = next_period()
+  emit("m:7|c|#route:/a,status:200")
+  for junk in 1..=6 { emit("m:1|c|#route:/junk{junk},status:404") }
+  emit("m:4|c|#route:/b,status:500")
+  _ = next_period()
+  emit("m:5|c|#route:/a,status:500")
+  _ = next_period()
+  _ = next_period()
+  emit("m:6|c|#route:/b,status:503")
+  List.filled_by(7, number => first + 1m * (number - 1))
+}
+
+fn span(starts: [Moment], first: Int, last: Int = 0) -> Text {
+  "{starts[first]} {starts[max(first, last) + 1]}"
+}
+
+test "a total is broken down by several labels" {
+  with_server(incident, () => {
+    starts = send_incident()
+    expect total("m BY route,status") == [
+      "total 46",
+      `value "/a" "200" 10`,
+      `value "/b" "503" 6`,
+      `value "/b" "500" 3`,
+      `value null "500" 2`,
+      `value "/a" "500" 2`,
+      "unlabeled 1",
+      "folded {span(starts, 2)} 17",
+      "folded {span(starts, 3)} 5",
+    ]
+  })
+}
+
+test "combinations that tie go by each value in turn, and null is before the empty value" {
+  with_server("", () => {
+    sent = ["a:x y,b:1", "a:x,b:2", "a:x,b", "a:x", "a,b:1", "b:null", "a:x,b:10"]
+    emit(sent.map(labels => "m:0|c|#{labels}").join("\n"))
+    expect total("m BY a,b") == [
+      "total 0",
+      `value null "null" 0`,
+      `value "" "1" 0`,
+      `value "x" null 0`,
+      `value "x" "" 0`,
+      `value "x" "10" 0`,
+      `value "x" "2" 0`,
+      `value "x y" "1" 0`,
+      "unlabeled 0",
+    ]
+  })
+}

@@ -1,6 +1,7 @@
 // A slow, plain collector, written from README.md and NOTES.md. It keeps every increment whole, and
 // works out each reply's lines from those. It calls none of the real collector's code.
 import ./policy { Policy }
+import ./request { TotalQuery }
 import ./statsd { Increment }
 
 data Removal { label: Text, at: Moment, reason: Text, restored: Moment? = none }
@@ -166,27 +167,30 @@ pub fn Model.record(edit self, increment: Increment) {
   metric.fold(@now)
 }
 
-// The lines for `TOTAL metric BY name FROM from TO to`. Values are taken to need no escapes.
-pub fn Model.total_by(
-  self,
-  metric_name: Str,
-  name: Text,
-  from: Moment?,
-  to: Moment?,
-) -> List<Text>? {
-  metric = try @metrics.get(metric_name)
+fn Metric.hides(self, period: Period, name: Text) -> Bool {
+  is_crowded_out = period.crowded_line is not none and not period.places.has(name)
+  is_crowded_out or @removed(period, period.end).has(name)
+}
+
+// A value as it's written, and as it's sorted. Values are taken to need no escapes.
+fn word_for(value: Text?) -> (Bool, Text, Text) {
+  if value is some(text) { (true, text, "\"{text}\"") } else { (false, "", "null") }
+}
+
+// The lines for a request for TOTAL.
+pub fn Model.total(self, query: TotalQuery) -> List<Text>? {
+  metric = try @metrics.get(query.metric)
   periods = metric.kept()
-    .filter(period => not (from is some(first) and period.end <= first))
-    .filter(period => not (to is some(last) and last <= period.start))
-  var by_value = Map<Text, Int>(), unlabeled = 0, folded = List<Text>()
+    .filter(period => not (query.from is some(first) and period.end <= first))
+    .filter(period => not (query.to is some(last) and last <= period.start))
+  var by_words = Map<List<(Bool, Text, Text)>, Int>(), unlabeled = 0, folded = List<Text>()
   for period in periods {
-    is_crowded_out = period.crowded_line is not none and not period.places.has(name)
-    is_hidden = is_crowded_out or metric.removed(period, period.end).has(name)
+    is_folded = query.by.any(name => metric.hides(period, name))
     for one in period.sent {
-      if is_hidden {
+      if is_folded {
         folded.push_unique("folded {period.start} {period.end} {period.total()}")
-      } else if value_in(one, name) is some(value) {
-        by_value.get_or_insert(value, 0) += one.amount
+      } else if query.by.any(name => value_in(one, name) is not none) {
+        by_words.get_or_insert(query.by.map(name => word_for(value_in(one, name))), 0) += one.amount
       } else {
         unlabeled += one.amount
       }
@@ -198,11 +202,11 @@ pub fn Model.total_by(
     lines.push("span {periods[0].start} {periods[periods.size - 1].end}")
   }
 
-  for entry in by_value.entry_list().sorted_by(entry => (-entry.value, entry.key[..])) {
-    lines.push("value \"{entry.key}\" {entry.value}")
+  for entry in by_words.entry_list().sorted_by(entry => (-entry.value, entry.key[..])) {
+    lines.push("value {entry.key.map(word => word.2).join(" ")} {entry.value}")
   }
 
-  lines.push("unlabeled {unlabeled}")
+  if not query.by.is_empty() { lines.push("unlabeled {unlabeled}") }
   lines + folded
 }
 

@@ -2,12 +2,13 @@
 must only panic explicitly
 
 import json
-import ./breakdown { break_down, total_of }
+import siphash
+import ./breakdown { break_down, can_split, total_of }
 import ./collector { Stats, Summary }
 import ./explanation
 import ./metric { History }
 import ./request { TotalQuery }
-import ./series { value_of }
+import ./series { Combination, Label, value_of }
 import ./watcher { Estimate }
 
 fn listing(lines: [Text]) -> Text {
@@ -25,21 +26,37 @@ fn quoted_size(value: Str) -> Int {
   value.size + 5 * value.bytes.count(byte => byte < ' ' or byte is '"' | '\\')
 }
 
-// Nothing is reserved for the estimate itself, so past this it may count a value again.
+// The line begins with `value`, and each of its values has a space and two quotes.
+fn memory_for_value_line(labels: [Label], names: [Text]) -> Int {
+  memory_for_line(5 + names.sum(name => 3 + quoted_size(value_of(labels, name) else "")))
+}
+
+// Nothing is reserved for the estimate itself, so past this it may count a combination again.
 pub const max_remembered_values = 16_384
+
+// The estimate remembers this in place of a combination, and it's none if there are no values. A
+// collision only leaves one line out of the estimate, so the key needn't be secret.
+fn fingerprint(labels: [Label], names: [Text]) -> u64? {
+  var hash: u64? = none
+  for at, name in names {
+    value = value_of(labels, name) else continue
+    hash = siphash.siphash13([0; 16], (hash else 0) +% u64(at), value)
+  }
+
+  hash
+}
 
 // Roughly the most memory that `total` needs. An estimate too large for an Int is refused anyway.
 pub fn memory_for_total(history: History, query: TotalQuery) -> Int {
   claim never panics
 
-  name = query.by else return 0
-  var bytes = 0, seen = Set<Str>()
+  if query.by.is_empty() { return 0 }
+  var bytes = 0, seen = Set<u64>()
   for period in history {
-    if not query.covers(period.value) { continue }
+    if not query.covers(period.value) or not can_split(period.value, query.by) { continue }
     for labels, _ in period.series.counts {
-      value = value_of(labels.value, name) else continue
-      if seen.add(value) {
-        bytes = bytes.saturating_add(memory_for_line(quoted_size(value)))
+      if fingerprint(labels.value, query.by) is some(hash) and seen.add(hash) {
+        bytes = bytes.saturating_add(memory_for_value_line(labels.value, query.by))
       }
 
       if seen.size == max_remembered_values { seen.clear() }
@@ -47,6 +64,32 @@ pub fn memory_for_total(history: History, query: TotalQuery) -> Int {
   }
 
   bytes
+}
+
+fn value_line(values: Combination, count: Int) -> Text {
+  var line = "value "
+  for value in values {
+    if value is some(text) { json.quote_into(edit line, text) } else { line.add("null") }
+    line.push(' ')
+  }
+
+  line.add_int(count)
+  line
+}
+
+// A missing value is the least, even beside an empty one.
+fn order_at(values: Combination, at: Int) -> (Bool, Str) {
+  if values.get(at) is some(some(text)) { (true, text) } else { (false, "") }
+}
+
+// The largest is first, and ties go by each label's value in turn.
+fn rank(take counts: Map<Combination, Int>, label_count: Size) -> List<(Combination, Int)> {
+  var ranked = counts.into_list()
+
+  // The sorts are stable, so the one that matters most comes last.
+  for at in reverse 1..label_count { ranked.sort_by(((values, _)) => order_at(values, at)) }
+  ranked.sort_by(((values, count)) => (-count, order_at(values, 0)))
+  ranked
 }
 
 pub fn total(history: History, query: TotalQuery) -> Text {
@@ -58,11 +101,11 @@ pub fn total(history: History, query: TotalQuery) -> Text {
     lines.push("span {first.start} {last.end}")
   }
 
-  name = query.by else return listing(lines)
-  parts = break_down(periods, name)
-  var values = (take parts.by_value).into_list()
-  values.sort_by(((value, count)) => (-count, value[..]))
-  for (value, count) in take values { lines.push("value {json.quote(value)} {count}") }
+  if query.by.is_empty() { return listing(lines) }
+  parts = break_down(periods, query.by)
+  for (values, count) in take rank(take parts.by_values, query.by.size) {
+    lines.push(value_line(values, count))
+  }
 
   lines.push("unlabeled {parts.unlabeled}")
   for gap in parts.gaps { lines.push("folded {gap.start} {gap.end} {gap.total}") }

@@ -88,11 +88,12 @@ fn compare(policy: Policy, steps: [Step]) -> Set<Text> {
       explanation_lines = plain.explain(metric.name)
       expect history.map(kept => explain(kept)) == explanation_lines.map(lines => framed(lines))
       explained.extend(explanation_lines else [])
-      for name in ["l0", "l1", "l2", "a9"] {
+      for names in ["l0", "l1", "l2", "a9", "l1,l0", "l2,a9,l0,l1"] {
+        by = names.split(',').map(name => copy name)
         for (from, to) in ranges_before(now, policy.period) {
-          query = TotalQuery { metric: metric.name, by: name, from, to }
+          query = TotalQuery { metric: metric.name, by, from, to }
           expect history.map(kept => total(kept, query))
-            == plain.total_by(metric.name, name, from, to).map(lines => framed(lines))
+            == plain.total(query).map(lines => framed(lines))
           expect_fair_reservation(history else [], query)
         }
       }
@@ -208,7 +209,7 @@ test "the memory that's reserved for a reply covers a few copies of it, even wit
   real.record_batch(statsd.parse_datagram(line), Moment.epoch())
 
   history = real.history(name, Moment.epoch()) else []
-  query = TotalQuery { metric: name, by: "url" }
+  query = TotalQuery { metric: name, by: ["url"] }
   expect memory_for_total(history, query) >= 3 * total(history, query).size
   expect memory_for_metrics(real.name_sizes()) >= 4 * metrics(real.summaries(Moment.epoch())).size
 }
@@ -220,7 +221,7 @@ test "the largest count in each of the most periods adds up" {
   for second in 0..=1440 { real.record_batch(batch, Moment.from_seconds(second)) }
 
   history = real.history("bytes", Moment.from_seconds(1440)) else []
-  expect total(history, TotalQuery { metric: "bytes", by: "disk" }) == framed([
+  expect total(history, TotalQuery { metric: "bytes", by: ["disk"] }) == framed([
     "total 1440000000000000000",
     "span 1970-01-01T00:00:01.000Z 1970-01-01T00:24:01.000Z",
     `value "a" 1440000000000000000`,

@@ -4,7 +4,14 @@ must not panic
 import time
 import ./period { Period }
 
-pub data TotalQuery { metric: Text, by: Text? = none, from: Moment? = none, to: Moment? = none }
+const max_labels_in_by = 4
+
+pub data TotalQuery {
+  metric: Text,
+  by: List<Text> = [],  // This is empty if there's no BY.
+  from: Moment? = none,
+  to: Moment? = none,
+}
 
 pub type Request =
   | total(TotalQuery)
@@ -32,6 +39,12 @@ pub fn TotalQuery.covers(self, period: Period) -> Bool {
   (@from else period.start) < period.end and period.start < (@to else period.end)
 }
 
+fn parse_names(word: Str) -> List<Text>? {
+  names = word.split(',').map(name => copy name)
+  if names.size > max_labels_in_by or names.has("") { return none }
+  if Set.of(names).size == names.size { names } else { none }
+}
+
 // The clauses may come in any order, but only once each.
 fn parse_total(metric: Str, clauses: [Str]) -> TotalQuery? {
   claim if result is some(parsed) { parsed.is_in_order() }
@@ -39,7 +52,7 @@ fn parse_total(metric: Str, clauses: [Str]) -> TotalQuery? {
   var query = TotalQuery { metric }
   for clause in clauses.chunks(2) {
     match clause {
-      ["BY", name] if query.by is none => query.by = name
+      ["BY", names] if query.by.is_empty() => query.by = try parse_names(names)
       ["FROM", moment] if query.from is none => query.from = try time.parse(moment)
       ["TO", moment] if query.to is none => query.to = try time.parse(moment)
       else => return none

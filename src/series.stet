@@ -32,11 +32,6 @@ pub spec fn SeriesSet.count_with(self, label: Label) -> Int {
   @counts.entry_list().sum(entry => if entry.key.has(label) { entry.value } else { 0 })
 }
 
-// What a reader would be told is `unlabeled`.
-pub spec fn SeriesSet.count_lacking(self, name: Str) -> Int {
-  @counts.entry_list().sum(entry => if lacks(entry.key.value, name) { entry.value } else { 0 })
-}
-
 pub spec fn lacks(labels: [Label], name: Str) -> Bool {
   every label in labels { label.name != name }
 }
@@ -201,3 +196,28 @@ pub fn value_of(labels: [Label], name: Str) -> Str? {
 
   (try labels.first_where(label => label.name == name)).value
 }
+
+// A value for each of some names, or none where there was no such label.
+pub type Combination = List<Text?>
+
+pub spec fn values_of(labels: [Label], names: [Text]) -> [Text?] {
+  names.map(name => labels.first_where(label => label.name == name)?.value)
+}
+
+// A query does this for every series, so it writes over the last one's values, in their memory.
+pub fn find_values(edit values: Combination, labels: [Label], names: [Text]) {
+  proved require values.size == names.size
+  claim values == values_of(labels, names)
+
+  for at, name in names {
+    found = value_of(labels, name)
+    if found is some(value) and edit values[at] is some(text) {
+      text.clear()
+      text.add(value)
+    } else {
+      values[at] = found
+    }
+  }
+}
+
+pub fn is_unlabeled(values: Combination) -> Bool { values.all(value => value is none) }
