@@ -63,7 +63,7 @@ test "totals and breakdowns agree with the model" (steps: List<Step>, metric: Na
   expect total_of(history) == kept.sum(one => one.amount)
 
   for index in 0..label_names.size {
-    parts = break_down(history, label_names[index..index + 1])
+    parts = break_down(history, [], label_names[index..index + 1])
     for gap in parts.gaps {
       expect gap.total == sent_between(log, metric, gap.start, gap.end).sum(one => one.amount)
     }

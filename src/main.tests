@@ -477,3 +477,95 @@ test "combinations that tie go by each value in turn, and null is before the emp
     ]
   })
 }
+
+test "a filter on one label gives a breakdown by another" {
+  with_server(incident, () => {
+    starts = send_incident()
+    expect total(`m WHERE status IS "500" "503" BY route`) == [
+      "total 22",
+      `value "/b" 9`,
+      `value "/a" 2`,
+      "unlabeled 2",
+      "folded {span(starts, 2)} 4",
+      "folded {span(starts, 3)} 5",
+    ]
+  })
+}
+
+test "a period without a WHERE's label is unknown, for as much as meets the other WHEREs" {
+  with_server(incident, () => {
+    starts = send_incident()
+    expect ask(`TOTAL m WHERE route IS "/a"`) == [
+      "total 12",
+      "span {span(starts, 1, 5)}",
+      "unknown {span(starts, 2)} 17",
+      "unknown {span(starts, 3)} 5",
+    ]
+    expect total(`m WHERE route IS "/a" WHERE status IS "200"`)
+      == ["total 10", "unknown {span(starts, 2)} 7"]
+  })
+}
+
+test "NOT keeps the increments without the label, and an unknown period isn't folded too" {
+  with_server(incident, () => {
+    starts = send_incident()
+    expect total(`m BY route WHERE route NOT "/a"`) == [
+      "total 12",
+      `value "/b" 9`,
+      "unlabeled 3",
+      "unknown {span(starts, 2)} 17",
+      "unknown {span(starts, 3)} 5",
+    ]
+  })
+}
+
+test "a value may have quotes, spaces and keywords, or be empty" {
+  with_server(incident, () => {
+    emit("q:1|c|#msg:say \"hi\" BY x\nq:2|c|#msg\nq:4|c")
+    expect total(`q WHERE msg IS "say \"hi\" BY x"`) == ["total 1"]
+    expect total(`q WHERE msg IS ""`) == ["total 2"]
+    expect total(`q WHERE msg NOT ""`) == ["total 5"]
+  })
+}
+
+test "a crowded period is unknown for a label that had no place" {
+  with_server(incident, () => {
+    starts = send_incident()
+    emit("c:3|c|#{List.filled_by(33, i => "a{i.zero_pad(2)}").join(",")}")
+    expect total(`c WHERE zone IS "eu"`) == ["total 0", "unknown {span(starts, 5)} 3"]
+    expect total(`c WHERE a00 IS ""`) == ["total 3"]
+    expect total(`m WHERE zone IS "eu"`) == ["total 0"]
+  })
+}
+
+test "increments of 0 get their lines, and a period with no increment that could match gets none" {
+  with_server("--allowance 2", () => {
+    start = next_period()
+    emit(List.filled_by(3, i => "m:0|c|#order:{i},status:500").join("\n"))
+    period = "{start} {start + 1m}"
+    expect total(`m WHERE status IS "500" BY status`) == ["total 0", `value "500" 0`, "unlabeled 0"]
+    expect total(`m WHERE status IS "500" BY order`)
+      == ["total 0", "unlabeled 0", "folded {period} 0"]
+    expect total(`m WHERE status IS "500" WHERE order IS "1"`) == ["total 0", "unknown {period} 0"]
+    expect total(`m WHERE status IS "200" BY order`) == ["total 0", "unlabeled 0"]
+    expect total(`m WHERE status IS "200" WHERE order IS "1"`) == ["total 0"]
+  })
+}
+
+test "a request that breaks the forms is refused, even for an unknown metric" {
+  with_server(incident, () => {
+    emit("m:1|c")
+    clauses = each(
+      "WHERE status IS 500",
+      "WHERE status IS",
+      `WHERE status IS "500`,
+      `WHERE status IS "500" WHERE status NOT "200"`,
+      "BY route,route",
+      "BY route,",
+      "BY a,b,c,d,e",
+    )
+    for metric in ["m", "nope"] {
+      expect reply_to("TOTAL {metric} {clauses}") == "ERR bad_request\n"
+    }
+  })
+}

@@ -1,5 +1,6 @@
 // A slow, plain collector, written from README.md and NOTES.md. It keeps every increment whole, and
 // works out each reply's lines from those. It calls none of the real collector's code.
+import ./filter { Condition }
 import ./policy { Policy }
 import ./request { TotalQuery }
 import ./statsd { Increment }
@@ -25,7 +26,10 @@ fn value_in(increment: Increment, name: Str) -> Text? {
   (try increment.labels.first_where(label => label.name == name)).value
 }
 
-fn Period.total(self) -> Int { @sent.sum(one => one.amount) }
+fn passes(increment: Increment, condition: Condition) -> Bool {
+  value = value_in(increment, condition.name) else return condition.is_negated
+  if condition.is_negated { not condition.values.has(value) } else { condition.values.has(value) }
+}
 
 fn Period.values(self, name: Text) -> Set<Text> {
   if @places.has(name) { Set.of(@sent.filter_map(one => value_in(one, name))) } else { Set() }
@@ -177,19 +181,45 @@ fn word_for(value: Text?) -> (Bool, Text, Text) {
   if value is some(text) { (true, text, "\"{text}\"") } else { (false, "", "null") }
 }
 
+fn Metric.covered(self, query: TotalQuery) -> List<Period> {
+  @kept()
+    .filter(period => not (query.from is some(first) and period.end <= first))
+    .filter(period => not (query.to is some(last) and last <= period.start))
+}
+
+// What was counted and meets the filter, by the labels that it was sent with.
+pub fn Model.true_total(self, query: TotalQuery) -> Int {
+  metric = @metrics.get(query.metric) else return 0
+  metric.covered(query)
+    .flat_map(period => period.sent)
+    .filter(one => query.filter.all(condition => passes(one, condition)))
+    .sum(one => one.amount)
+}
+
 // The lines for a request for TOTAL.
 pub fn Model.total(self, query: TotalQuery) -> List<Text>? {
   metric = try @metrics.get(query.metric)
-  periods = metric.kept()
-    .filter(period => not (query.from is some(first) and period.end <= first))
-    .filter(period => not (query.to is some(last) and last <= period.start))
-  var by_words = Map<List<(Bool, Text, Text)>, Int>(), unlabeled = 0, folded = List<Text>()
+  periods = metric.covered(query)
+  var by_words = Map<List<(Bool, Text, Text)>, Int>(), total = 0, unlabeled = 0
+  var folded = List<Text>(), unknown = List<Text>()
   for period in periods {
-    is_folded = query.by.any(name => metric.hides(period, name))
-    for one in period.sent {
-      if is_folded {
-        folded.push_unique("folded {period.start} {period.end} {period.total()}")
-      } else if query.by.any(name => value_in(one, name) is not none) {
+    judged = query.filter.filter(condition => not metric.hides(period, condition.name))
+    sent = period.sent.filter(one => judged.all(condition => passes(one, condition)))
+    if sent.is_empty() { continue }
+    amount = sent.sum(one => one.amount)
+    if judged.size < query.filter.size {
+      unknown.push("unknown {period.start} {period.end} {amount}")
+      continue
+    }
+
+    total += amount
+    if query.by.any(name => metric.hides(period, name)) {
+      folded.push("folded {period.start} {period.end} {amount}")
+      continue
+    }
+
+    for one in sent {
+      if query.by.any(name => value_in(one, name) is not none) {
         by_words.get_or_insert(query.by.map(name => word_for(value_in(one, name))), 0) += one.amount
       } else {
         unlabeled += one.amount
@@ -197,7 +227,7 @@ pub fn Model.total(self, query: TotalQuery) -> List<Text>? {
     }
   }
 
-  var lines: List<Text> = ["total {periods.sum(period => period.total())}"]
+  var lines: List<Text> = ["total {total}"]
   if not periods.is_empty() {
     lines.push("span {periods[0].start} {periods[periods.size - 1].end}")
   }
@@ -207,7 +237,7 @@ pub fn Model.total(self, query: TotalQuery) -> List<Text>? {
   }
 
   if not query.by.is_empty() { lines.push("unlabeled {unlabeled}") }
-  lines + folded
+  lines + folded + unknown
 }
 
 // The lines for `EXPLAIN metric`.

@@ -3,9 +3,10 @@ must only panic explicitly
 
 import json
 import siphash
-import ./breakdown { break_down, can_split, total_of }
+import ./breakdown { break_down, can_split, total_of, unknown_in }
 import ./collector { Stats, Summary }
 import ./explanation
+import ./filter { can_judge, keeps }
 import ./metric { History }
 import ./request { TotalQuery }
 import ./series { Combination, Label, value_of }
@@ -53,8 +54,10 @@ pub fn memory_for_total(history: History, query: TotalQuery) -> Int {
   if query.by.is_empty() { return 0 }
   var bytes = 0, seen = Set<u64>()
   for period in history {
-    if not query.covers(period.value) or not can_split(period.value, query.by) { continue }
+    has_values = can_judge(period.value, query.filter) and can_split(period.value, query.by)
+    if not query.covers(period.value) or not has_values { continue }
     for labels, _ in period.series.counts {
+      if not keeps(query.filter, labels.value) { continue }
       if fingerprint(labels.value, query.by) is some(hash) and seen.add(hash) {
         bytes = bytes.saturating_add(memory_for_value_line(labels.value, query.by))
       }
@@ -96,19 +99,24 @@ pub fn total(history: History, query: TotalQuery) -> Text {
   claim never panics
 
   periods = history.filter(period => query.covers(period.value))
-  var lines: List<Text> = ["total {total_of(periods)}"]
+  var lines: List<Text> = ["total {total_of(periods, query.filter)}"]
   if periods.first() is some(first) and periods.last() is some(last) {
     lines.push("span {first.start} {last.end}")
   }
 
-  if query.by.is_empty() { return listing(lines) }
-  parts = break_down(periods, query.by)
-  for (values, count) in take rank(take parts.by_values, query.by.size) {
-    lines.push(value_line(values, count))
+  if not query.by.is_empty() {
+    parts = break_down(periods, query.filter, query.by)
+    for (values, count) in take rank(take parts.by_values, query.by.size) {
+      lines.push(value_line(values, count))
+    }
+
+    lines.push("unlabeled {parts.unlabeled}")
+    for gap in parts.gaps { lines.push("folded {gap.start} {gap.end} {gap.total}") }
   }
 
-  lines.push("unlabeled {parts.unlabeled}")
-  for gap in parts.gaps { lines.push("folded {gap.start} {gap.end} {gap.total}") }
+  for gap in unknown_in(periods, query.filter) {
+    lines.push("unknown {gap.start} {gap.end} {gap.total}")
+  }
 
   listing(lines)
 }

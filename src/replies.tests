@@ -3,6 +3,7 @@ import random
 import ./collector { Collector }
 import ./model { Model }
 import ./policy { Policy }
+import ./request
 import ./statsd
 
 type Few = Int where 1 <= it <= 4
@@ -63,6 +64,33 @@ fn expect_fair_reservation(history: History, query: TotalQuery) {
   expect 3 * sizes.sum() <= memory_for_total(history, query) <= sizes.sum(size => 128 + 4 * size)
 }
 
+// Each label is filtered alone and with others, and is in BY with and without a WHERE of its own.
+const filtered_requests: List<Text> = [
+  `WHERE l0 IS "1"`,
+  `WHERE l1 NOT "1" "2" BY l0`,
+  `WHERE l0 IS "0" "1" "3" WHERE l1 NOT "2" BY l2,l1`,
+  `WHERE l2 IS "1" WHERE a9 NOT "" BY l0`,
+  `WHERE z29 IS "" WHERE l0 NOT "2"`,
+]
+
+fn sum_of_lines(reply: Text, kinds: [Str]) -> Int {
+  reply.lines()
+    .filter(line => kinds.has(line.cut(' ').0))
+    .sum(line => line.cut_last(' ').1?.to_int() else panic("{line} has no amount"))
+}
+
+fn compare_total(history: History?, plain: Model, query: TotalQuery) {
+  expect history.map(kept => total(kept, query)) == plain.total(query).map(lines => framed(lines))
+  kept = history else return
+  expect_fair_reservation(kept, query)
+
+  // These don't depend on the model's idea of which periods can answer.
+  reply = total(kept, query)
+  counted = sum_of_lines(reply, ["total"])
+  expect counted <= plain.true_total(query) <= counted + sum_of_lines(reply, ["unknown"])
+  expect query.by.is_empty() or sum_of_lines(reply, ["value", "unlabeled", "folded"]) == counted
+}
+
 // Compares the replies after each step, and returns the lines that EXPLAIN gave along the way.
 fn compare(policy: Policy, steps: [Step]) -> Set<Text> {
   var now = Moment.from_seconds(1_800_000_000), explained = Set<Text>()
@@ -91,10 +119,15 @@ fn compare(policy: Policy, steps: [Step]) -> Set<Text> {
       for names in ["l0", "l1", "l2", "a9", "l1,l0", "l2,a9,l0,l1"] {
         by = names.split(',').map(name => copy name)
         for (from, to) in ranges_before(now, policy.period) {
-          query = TotalQuery { metric: metric.name, by, from, to }
-          expect history.map(kept => total(kept, query))
-            == plain.total(query).map(lines => framed(lines))
-          expect_fair_reservation(history else [], query)
+          compare_total(history, plain, TotalQuery { metric: metric.name, by, from, to })
+        }
+      }
+
+      for clauses in filtered_requests {
+        some(:total(query)) =
+          request.parse("TOTAL {metric.name} {clauses}") else panic("{clauses} was refused")
+        for (from, to) in ranges_before(now, policy.period) {
+          compare_total(history, plain, TotalQuery { ..query, from, to })
         }
       }
     }

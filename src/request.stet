@@ -1,13 +1,16 @@
 // What a reader can ask.
 must not panic
 
+import json
 import time
+import ./filter { Condition }
 import ./period { Period }
 
 const max_labels_in_by = 4
 
 pub data TotalQuery {
   metric: Text,
+  filter: List<Condition> = [],
   by: List<Text> = [],  // This is empty if there's no BY.
   from: Moment? = none,
   to: Moment? = none,
@@ -39,22 +42,72 @@ pub fn TotalQuery.covers(self, period: Period) -> Bool {
   (@from else period.start) < period.end and period.start < (@to else period.end)
 }
 
+// What's left of a request. It's read a piece at a time, because a value may have spaces, while a
+// name may have a quote.
+type Reader { rest: Str }
+
+const spaces = ascii_set_where(c => c.is_space())
+
+// Takes the next `size` bytes, which have to be followed by white space or by nothing.
+fn Reader.take_piece(edit self, size: Int) -> Str? {
+  piece = try @rest.slice(0, size)
+  after = try @rest.slice(size, @rest.size)
+  if after.get(0) is some(next) and not next.is_space() { return none }
+  @rest = after.trim_start()
+  piece
+}
+
+fn Reader.word(edit self) -> Str? {
+  if @rest.is_empty() { none } else { @take_piece(@rest.find_in(spaces) else @rest.size) }
+}
+
+// Half of a surrogate pair would be read as U+FFFD, and so match a value that wasn't asked for.
+fn Reader.json_string(edit self) -> Text? {
+  var end = 1
+  while end < @rest.size and @rest[end] != '"' {
+    end += if @rest[end] == '\\' { 2 } else { 1 }
+  }
+
+  quoted = try @take_piece(end + 1)
+  if json.has_lone_surrogate(quoted) { none } else { json.unquote(quoted) }
+}
+
+fn Reader.condition(edit self) -> Condition? {
+  name: Text = try @word()
+  is_negated = match try @word() {
+    "IS" => false
+    "NOT" => true
+    else => return none
+  }
+
+  var values = Set<Text>()
+  while @rest.starts_with(`"`) { values.add(try @json_string()) }
+  if values.is_empty() { none } else { Condition { name, values, is_negated } }
+}
+
 fn parse_names(word: Str) -> List<Text>? {
   names = word.split(',').map(name => copy name)
   if names.size > max_labels_in_by or names.has("") { return none }
   if Set.of(names).size == names.size { names } else { none }
 }
 
-// The clauses may come in any order, but only once each.
-fn parse_total(metric: Str, clauses: [Str]) -> TotalQuery? {
+// The clauses may come in any order, but only once each, or for WHERE once for each label.
+fn parse_total(line: Str) -> TotalQuery? {
   claim if result is some(parsed) { parsed.is_in_order() }
 
-  var query = TotalQuery { metric }
-  for clause in clauses.chunks(2) {
-    match clause {
-      ["BY", names] if query.by.is_empty() => query.by = try parse_names(names)
-      ["FROM", moment] if query.from is none => query.from = try time.parse(moment)
-      ["TO", moment] if query.to is none => query.to = try time.parse(moment)
+  var reader = Reader { rest: line.trim_start() }
+  _ = reader.word()  // This is TOTAL.
+  var query = TotalQuery { metric: try reader.word() }
+  while not reader.rest.is_empty() {
+    match try reader.word() {
+      "WHERE" => {
+        condition = try reader.condition()
+        if query.filter.any(earlier => earlier.name == condition.name) { return none }
+        query.filter.push(condition)
+      }
+      "BY" if query.by.is_empty() => query.by = try parse_names(try reader.word())
+      "FROM" if query.from is none => query.from = try time.parse(try reader.word())
+      "TO" if query.to is none => query.to = try time.parse(try reader.word())
       else => return none
     }
   }
@@ -64,9 +117,9 @@ fn parse_total(metric: Str, clauses: [Str]) -> TotalQuery? {
 }
 
 pub fn parse(line: [u8]) -> Request? {
-  words = (try line.utf8()).words().list()
-  match words {
-    ["TOTAL", metric, ..] => :total(try parse_total(metric, words[2..]))
+  text = try line.utf8()
+  match text.words().list() {
+    ["TOTAL", ..] => :total(try parse_total(text))
     ["EXPLAIN", metric] => :explain(metric)
     ["LABELS", metric] => :labels(metric)
     ["METRICS"] => :metrics

@@ -28,3 +28,52 @@ test "BY takes up to four different labels, with commas and no spaces" {
   names = each("a,a", "a,b,a", "a,", ",a", ",", "a,,b", "a, b", "a ,b", "a,b,c,d,e")
   expect parse("TOTAL m BY {names}") is none
 }
+
+fn filter_in(line: Str) -> List<Condition>? {
+  if parse(line) is some(:total(query)) { query.filter } else { none }
+}
+
+test "a WHERE takes one or more JSON strings, between any white space" {
+  expect filter_in("\tTOTAL m  WHERE a IS \"x y\"\t\"\\u00e9\\\\\" \"x y\" BY a WHERE b NOT \"\" ")
+    == [
+      Condition { name: "a", values: Set.of(["x y", `é\`]) },
+      Condition { name: "b", values: Set.of([""]), is_negated: true },
+    ]
+}
+
+test "any value can be copied from a reply into a WHERE" (value: Text) {
+  expect filter_in("TOTAL m WHERE a IS {json.quote(value)} BY b")
+    == [Condition { name: "a", values: Set.of([value]) }]
+}
+
+test "a name may have a quote, or be a keyword" {
+  name: Text = each(`"`, `"a`, `"a"`, `a\`, "WHERE", "IS", "BY")
+  filter = [Condition { name, values: Set.of(["x"]) }]
+  expect parse("TOTAL {name} BY {name} WHERE {name} IS \"x\"")
+    == :total(TotalQuery { metric: name, filter, by: [name] })
+}
+
+test "a WHERE that's incomplete, has a bad value or repeats a label is refused" {
+  rest = each(
+    "",
+    "a",
+    `a "x"`,
+    `a is "x"`,
+    `a IS NOT "x"`,
+    "a IS BY b",
+    "a IS null",
+    `a IS "`,
+    `a IS "x\"`,
+    `a IS "x\`,
+    `a IS "x""y"`,
+    `a IS "x","y"`,
+    `a IS "x"BY b`,
+    `a IS "x" y`,
+    `a IS "\q"`,
+    `a IS "\é"`,
+    `a IS "\ud83d"`,
+    "a IS \"\t\"",
+    `a IS "x" WHERE b IS "y" WHERE a IS "x"`,
+  )
+  expect parse("TOTAL m WHERE {rest}") is none
+}
