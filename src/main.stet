@@ -53,7 +53,7 @@ fn main() {
       options.query.port,
       talk.options(options.allowance),
       port => Console.line("listening on {options.query.line_with_port(port)}"),
-      connection => talk.handle_connection(edit connection, socket, clock),
+      connection => talk.handle_connection(edit connection, socket, clock, options.period),
       talk.send_goodbye,
       background: () => ingest.run(socket, clock),
     )

@@ -563,9 +563,69 @@ test "a request that breaks the forms is refused, even for an unknown metric" {
       "BY route,route",
       "BY route,",
       "BY a,b,c,d,e",
+      "EVERY 0s",
+      "EVERY 90s",
+      "EVERY 1m EVERY 1m",
     )
     for metric in ["m", "nope"] {
       expect reply_to("TOTAL {metric} {clauses}") == "ERR bad_request\n"
     }
+  })
+}
+
+test "steps start at multiples of their length, and cover just the request's periods" {
+  with_server(incident, () => {
+    starts = send_incident()
+    request = `TOTAL m WHERE status IS "500" EVERY 2m`
+    later: List<Text> = [
+      "total 5",
+      "span {span(starts, 3, 4)}",
+      "total 0",
+      "span {span(starts, 5)}",
+    ]
+    expect ask(request) == ["total 11", "span {span(starts, 1, 2)}"] + later
+    expect ask("{request} FROM {starts[2]}") == ["total 4", "span {span(starts, 2)}"] + later
+    expect reply_to("{request} FROM {starts[6]}") == "OK 0\n"
+    expect ask("TOTAL m EVERY 1000y") == ask("TOTAL m")
+    expect reply_to("TOTAL nope EVERY 2m") == "ERR unknown_metric\n"
+  })
+}
+
+test "each step has a whole block, even if it's silent" {
+  with_server(incident, () => {
+    starts = send_incident()
+    expect ask("TOTAL m WHERE route IS \"/a\" BY status EVERY 1m FROM {starts[3]}") == [
+      "total 0",
+      "span {span(starts, 3)}",
+      "unlabeled 0",
+      "unknown {span(starts, 3)} 5",
+      "total 0",
+      "span {span(starts, 4)}",
+      "unlabeled 0",
+      "total 0",
+      "span {span(starts, 5)}",
+      "unlabeled 0",
+    ]
+  })
+}
+
+test "a step is judged by the server's own period" {
+  with_server("--period 45s", () => {
+    emit("m:1|c")
+    expect total("m EVERY 90s") == ["total 1"]
+    expect reply_to("TOTAL m EVERY 1m") == "ERR bad_request\n"
+  })
+}
+
+test "a reader with a filter sees all of a fold or none of it" {
+  with_server("--allowance 5", () => {
+    start = next_period()
+    emit_orders(0, 4)
+    simulate(only: [], () => tasks.each_index(4, i => {
+      if i < 2 { return emit_orders(4 + 4 * i, 8 + 4 * i, "sender-{i}") }
+      seen = total(`orders WHERE order IS "1" BY region,order EVERY 1m`, "reader-{i}")
+      expect seen == ["total 1", `value "eu" "1" 1`, "unlabeled 0"]
+        or [8, 12].any(n => seen == ["total 0", "unlabeled 0", "unknown {start} {start + 1m} {n}"])
+    }))
   })
 }

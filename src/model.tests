@@ -196,10 +196,7 @@ pub fn Model.true_total(self, query: TotalQuery) -> Int {
     .sum(one => one.amount)
 }
 
-// The lines for a request for TOTAL.
-pub fn Model.total(self, query: TotalQuery) -> List<Text>? {
-  metric = try @metrics.get(query.metric)
-  periods = metric.covered(query)
+fn block(metric: Metric, periods: [Period], query: TotalQuery) -> List<Text> {
   var by_words = Map<List<(Bool, Text, Text)>, Int>(), total = 0, unlabeled = 0
   var folded = List<Text>(), unknown = List<Text>()
   for period in periods {
@@ -238,6 +235,15 @@ pub fn Model.total(self, query: TotalQuery) -> List<Text>? {
 
   if not query.by.is_empty() { lines.push("unlabeled {unlabeled}") }
   lines + folded + unknown
+}
+
+// The lines for a request for TOTAL.
+pub fn Model.total(self, query: TotalQuery) -> List<Text>? {
+  metric = try @metrics.get(query.metric)
+  periods = metric.covered(query)
+  step = query.step else return block(metric, periods, query)
+  by_step = periods.group_by(period => period.start.micros().floor_div(step.micros()))
+  by_step.keys().sorted().flat_map(number => block(metric, by_step[number], query))
 }
 
 // The lines for `EXPLAIN metric`.

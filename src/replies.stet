@@ -10,6 +10,7 @@ import ./filter { can_judge, keeps }
 import ./metric { History }
 import ./request { TotalQuery }
 import ./series { Combination, Label, value_of }
+import ./steps { blocks_of }
 import ./watcher { Estimate }
 
 fn listing(lines: [Text]) -> Text {
@@ -47,15 +48,14 @@ fn fingerprint(labels: [Label], names: [Text]) -> u64? {
   hash
 }
 
-// Roughly the most memory that `total` needs. An estimate too large for an Int is refused anyway.
-pub fn memory_for_total(history: History, query: TotalQuery) -> Int {
-  claim never panics
-
+fn memory_for_values(periods: History, query: TotalQuery) -> Int {
   if query.by.is_empty() { return 0 }
   var bytes = 0, seen = Set<u64>()
-  for period in history {
-    has_values = can_judge(period.value, query.filter) and can_split(period.value, query.by)
-    if not query.covers(period.value) or not has_values { continue }
+  for period in periods {
+    if not can_judge(period.value, query.filter) or not can_split(period.value, query.by) {
+      continue
+    }
+
     for labels, _ in period.series.counts {
       if not keeps(query.filter, labels.value) { continue }
       if fingerprint(labels.value, query.by) is some(hash) and seen.add(hash) {
@@ -64,6 +64,22 @@ pub fn memory_for_total(history: History, query: TotalQuery) -> Int {
 
       if seen.size == max_remembered_values { seen.clear() }
     }
+  }
+
+  bytes
+}
+
+// This is for a step's few other lines, which add up when there are many steps.
+const memory_per_step = 1024
+
+// Roughly the most memory that `total` needs. An estimate too large for an Int is refused anyway.
+pub fn memory_for_total(history: History, query: TotalQuery) -> Int {
+  claim never panics
+
+  blocks = blocks_of(history, query)
+  var bytes = if query.step is none { 0 } else { blocks.size * memory_per_step }
+  for periods in blocks {
+    bytes = bytes.saturating_add(memory_for_values(periods, query))
   }
 
   bytes
@@ -95,11 +111,8 @@ fn rank(take counts: Map<Combination, Int>, label_count: Size) -> List<(Combinat
   ranked
 }
 
-pub fn total(history: History, query: TotalQuery) -> Text {
-  claim never panics
-
-  periods = history.filter(period => query.covers(period.value))
-  var lines: List<Text> = ["total {total_of(periods, query.filter)}"]
+fn add_block(edit lines: List<Text>, periods: History, query: TotalQuery) {
+  lines.push("total {total_of(periods, query.filter)}")
   if periods.first() is some(first) and periods.last() is some(last) {
     lines.push("span {first.start} {last.end}")
   }
@@ -117,6 +130,13 @@ pub fn total(history: History, query: TotalQuery) -> Text {
   for gap in unknown_in(periods, query.filter) {
     lines.push("unknown {gap.start} {gap.end} {gap.total}")
   }
+}
+
+pub fn total(history: History, query: TotalQuery) -> Text {
+  claim never panics
+
+  var lines = List<Text>()
+  for periods in blocks_of(history, query) { add_block(edit lines, periods, query) }
 
   listing(lines)
 }

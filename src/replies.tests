@@ -3,7 +3,7 @@ import random
 import ./collector { Collector }
 import ./model { Model }
 import ./policy { Policy }
-import ./request
+import ./request { StepLength }
 import ./statsd
 
 type Few = Int where 1 <= it <= 4
@@ -61,11 +61,19 @@ fn ranges_before(now: Moment, period: Duration) -> List<(Moment?, Moment?)> {
 fn expect_fair_reservation(history: History, query: TotalQuery) {
   reply = total(history, query)
   sizes = reply.lines().filter(line => line.starts_with("value ")).map(line => line.size)
-  expect 3 * sizes.sum() <= memory_for_total(history, query) <= sizes.sum(size => 128 + 4 * size)
+  steps = if query.step is none {
+    0
+  } else {
+    reply.lines().count(line => line.starts_with("total "))
+  }
+
+  for_values = memory_for_total(history, query) - 1024 * steps
+  expect 3 * sizes.sum() <= for_values <= sizes.sum(size => 128 + 4 * size)
 }
 
 // Each label is filtered alone and with others, and is in BY with and without a WHERE of its own.
 const filtered_requests: List<Text> = [
+  "",
   `WHERE l0 IS "1"`,
   `WHERE l1 NOT "1" "2" BY l0`,
   `WHERE l0 IS "0" "1" "3" WHERE l1 NOT "2" BY l2,l1`,
@@ -89,6 +97,7 @@ fn compare_total(history: History?, plain: Model, query: TotalQuery) {
   counted = sum_of_lines(reply, ["total"])
   expect counted <= plain.true_total(query) <= counted + sum_of_lines(reply, ["unknown"])
   expect query.by.is_empty() or sum_of_lines(reply, ["value", "unlabeled", "folded"]) == counted
+  expect sum_of_lines(total(kept, TotalQuery { ..query, step: none }), ["total"]) == counted
 }
 
 // Compares the replies after each step, and returns the lines that EXPLAIN gave along the way.
@@ -124,10 +133,12 @@ fn compare(policy: Policy, steps: [Step]) -> Set<Text> {
       }
 
       for clauses in filtered_requests {
-        some(:total(query)) =
-          request.parse("TOTAL {metric.name} {clauses}") else panic("{clauses} was refused")
-        for (from, to) in ranges_before(now, policy.period) {
+        some(:total(query)) = request.parse("TOTAL {metric.name} {clauses}", policy.period)
+          else panic("{clauses} was refused")
+        for at, (from, to) in ranges_before(now, policy.period) {
+          step_length = StepLength.of(policy.period * [2, 1, 3, 2][at])
           compare_total(history, plain, TotalQuery { ..query, from, to })
+          compare_total(history, plain, TotalQuery { ..query, from, to, step: step_length })
         }
       }
     }

@@ -1,12 +1,16 @@
 // What a reader can ask.
 must not panic
 
+import cli
 import json
 import time
 import ./filter { Condition }
 import ./period { Period }
+import ./policy { PeriodLength }
 
 const max_labels_in_by = 4
+
+pub type StepLength = Duration where it > 0s
 
 pub data TotalQuery {
   metric: Text,
@@ -14,6 +18,7 @@ pub data TotalQuery {
   by: List<Text> = [],  // This is empty if there's no BY.
   from: Moment? = none,
   to: Moment? = none,
+  step: StepLength? = none,
 }
 
 pub type Request =
@@ -91,8 +96,17 @@ fn parse_names(word: Str) -> List<Text>? {
   if Set.of(names).size == names.size { names } else { none }
 }
 
+data StepOption is cli.Cli { length: Duration }
+
+// It's read just as `--period` is. `time.parse_duration` would round 60.0000005s to a whole minute.
+fn parse_step(word: Str, period: PeriodLength) -> StepLength? {
+  option = cli.parse<StepOption>("EVERY", ["--length", word]) catch _ { return none }
+  step = try StepLength.of(option.length)
+  if step.micros() % period.micros() == 0 { step } else { none }
+}
+
 // The clauses may come in any order, but only once each, or for WHERE once for each label.
-fn parse_total(line: Str) -> TotalQuery? {
+fn parse_total(line: Str, period: PeriodLength) -> TotalQuery? {
   claim if result is some(parsed) { parsed.is_in_order() }
 
   var reader = Reader { rest: line.trim_start() }
@@ -108,6 +122,7 @@ fn parse_total(line: Str) -> TotalQuery? {
       "BY" if query.by.is_empty() => query.by = try parse_names(try reader.word())
       "FROM" if query.from is none => query.from = try time.parse(try reader.word())
       "TO" if query.to is none => query.to = try time.parse(try reader.word())
+      "EVERY" if query.step is none => query.step = try parse_step(try reader.word(), period)
       else => return none
     }
   }
@@ -116,10 +131,10 @@ fn parse_total(line: Str) -> TotalQuery? {
   query
 }
 
-pub fn parse(line: [u8]) -> Request? {
+pub fn parse(line: [u8], period: PeriodLength) -> Request? {
   text = try line.utf8()
   match text.words().list() {
-    ["TOTAL", ..] => :total(try parse_total(text))
+    ["TOTAL", ..] => :total(try parse_total(text, period))
     ["EXPLAIN", metric] => :explain(metric)
     ["LABELS", metric] => :labels(metric)
     ["METRICS"] => :metrics

@@ -1,4 +1,4 @@
-expect parse("TOTAL a TO 1970-01-01T00:01:00Z BY b")
+expect parse("TOTAL a TO 1970-01-01T00:01:00Z BY b", 1m)
   == :total(TotalQuery { metric: "a", by: ["b"], to: Moment.from_seconds(60) })
 
 test "a request that's incomplete, repeats a clause or has an empty range is refused" {
@@ -11,7 +11,7 @@ test "a request that's incomplete, repeats a clause or has an empty range is ref
     "TOTAL a FROM noon",
     "TOTAL a FROM {noon} TO {noon}",
   )
-  expect parse(line) is none
+  expect parse(line, 1m) is none
 }
 
 test "a range covers the periods that it overlaps, and not those that it only touches" {
@@ -22,15 +22,16 @@ test "a range covers the periods that it overlaps, and not those that it only to
   expect not TotalQuery { metric: "a", to: period.start }.covers(period)
 }
 
-expect parse("TOTAL a BY d,c,b,a") == :total(TotalQuery { metric: "a", by: ["d", "c", "b", "a"] })
+expect parse("TOTAL a BY d,c,b,a", 1m)
+  == :total(TotalQuery { metric: "a", by: ["d", "c", "b", "a"] })
 
 test "BY takes up to four different labels, with commas and no spaces" {
   names = each("a,a", "a,b,a", "a,", ",a", ",", "a,,b", "a, b", "a ,b", "a,b,c,d,e")
-  expect parse("TOTAL m BY {names}") is none
+  expect parse("TOTAL m BY {names}", 1m) is none
 }
 
 fn filter_in(line: Str) -> List<Condition>? {
-  if parse(line) is some(:total(query)) { query.filter } else { none }
+  if parse(line, 1m) is some(:total(query)) { query.filter } else { none }
 }
 
 test "a WHERE takes one or more JSON strings, between any white space" {
@@ -49,7 +50,7 @@ test "any value can be copied from a reply into a WHERE" (value: Text) {
 test "a name may have a quote, or be a keyword" {
   name: Text = each(`"`, `"a`, `"a"`, `a\`, "WHERE", "IS", "BY")
   filter = [Condition { name, values: Set.of(["x"]) }]
-  expect parse("TOTAL {name} BY {name} WHERE {name} IS \"x\"")
+  expect parse("TOTAL {name} BY {name} WHERE {name} IS \"x\"", 1m)
     == :total(TotalQuery { metric: name, filter, by: [name] })
 }
 
@@ -75,5 +76,16 @@ test "a WHERE that's incomplete, has a bad value or repeats a label is refused" 
     "a IS \"\t\"",
     `a IS "x" WHERE b IS "y" WHERE a IS "x"`,
   )
-  expect parse("TOTAL m WHERE {rest}") is none
+  expect parse("TOTAL m WHERE {rest}", 1m) is none
+}
+
+test "a step is written as a period is, and may be of any whole number of them" {
+  (word, length) = each(("1m", 1m), ("120s", 2m), ("1h30m", 90m), ("PT5M", 5m), ("7d", 168h))
+  expect parse("TOTAL m EVERY {word}", 1m) == :total(TotalQuery { metric: "m", step: length })
+  expect parse("TOTAL m EVERY 4.5s", 1.5s) == :total(TotalQuery { metric: "m", step: 4.5s })
+}
+
+test "a step that isn't one or more whole periods is refused" {
+  word = each("", "0", "-1m", "30s", "60", "60.000001s", "60.0000005s", "99999999y", "--help")
+  expect parse("TOTAL m EVERY {word}", 1m) is none
 }

@@ -6,7 +6,7 @@ import net
 import server/listener
 import ./collector { Shared }
 import ./ingest
-import ./policy { Allowance, ClockTime }
+import ./policy { Allowance, ClockTime, PeriodLength }
 import ./replies
 import ./request { Request }
 import ./steady_clock { SteadyClock }
@@ -28,13 +28,14 @@ pub fn handle_connection(
   edit connection: listener.Connection,
   increments: net.Socket,
   clock: SteadyClock,
+  period: PeriodLength,
 ) {
   loop {
     connection.mark_idle()  // A shutdown doesn't wait for a connection that is between requests.
     line = connection.read_line(max_line_size)
 
     // A bad line closes the connection, since the client may be speaking some other protocol.
-    asked = request.parse(line) else return connection.send("ERR bad_request\n")
+    asked = request.parse(line, period) else return connection.send("ERR bad_request\n")
     reply = answer(edit connection, asked, increments, clock.now())
     connection.send(reply)
   }
