@@ -36,8 +36,7 @@ pub fn handle_connection(
 
     // A bad line closes the connection, since the client may be speaking some other protocol.
     asked = request.parse(line, period) else return connection.send("ERR bad_request\n")
-    reply = answer(edit connection, asked, increments, clock.now())
-    connection.send(reply)
+    answer(edit connection, asked, increments, clock.now())
   }
 }
 
@@ -47,24 +46,32 @@ fn answer(
   asked: Request,
   increments: net.Socket,
   now: ClockTime,
-) -> Text {
+) {
   match asked {
     :total(query) => {
-      history = Shared.history(query.metric, now) else return unknown_metric
-      memory = cores.compute(() => replies.memory_for_total(history, query)) else return busy
+      history = Shared.history(query.metric, now) else return connection.send(unknown_metric)
+      memory = cores.compute(() => replies.memory_for_total(history, query))
+        else return connection.send(busy)
       connection.reserve_memory(memory)
-      cores.compute(() => replies.total(history, query)) else busy
+
+      // A plain Text would be copied back to this core, which would read no increments meanwhile.
+      reply = cores.compute(() => Frozen.of(replies.total(history, query)))
+        else return connection.send(busy)
+      connection.send(reply.value)
     }
     :explain(metric) => {
-      history = Shared.history(metric, now) else return unknown_metric
-      cores.compute(() => replies.explain(history)) else busy
+      history = Shared.history(metric, now) else return connection.send(unknown_metric)
+      connection.send(cores.compute(() => replies.explain(history)) else busy)
     }
-    :labels(metric) => replies.labels(Shared.estimates(metric, now) else return unknown_metric)
+    :labels(metric) => {
+      estimates = Shared.estimates(metric, now) else return connection.send(unknown_metric)
+      connection.send(replies.labels(estimates))
+    }
     :metrics => {
       connection.reserve_memory(replies.memory_for_metrics(Shared.name_sizes()))
-      replies.metrics(Shared.summaries(now))
+      connection.send(replies.metrics(Shared.summaries(now)))
     }
-    :stats => replies.stats(Shared.stats(), ingest.dropped_datagrams(increments))
+    :stats => connection.send(replies.stats(Shared.stats(), ingest.dropped_datagrams(increments)))
   }
 }
 
