@@ -28,9 +28,11 @@ fn quoted_size(value: Str) -> Int {
   value.size + 5 * value.bytes.count(byte => byte < ' ' or byte is '"' | '\\')
 }
 
-// The line begins with `value`, and each of its values has a space and two quotes.
+// The line begins with `value`, and each of its values has a space and two quotes. Those after the
+// first take some more while they're counted.
 fn memory_for_value_line(labels: [Label], names: [Text]) -> Int {
-  memory_for_line(5 + names.sum(name => 3 + quoted_size(value_of(labels, name) else "")))
+  text_size = 5 + names.sum(name => 3 + quoted_size(value_of(labels, name) else ""))
+  memory_for_line(text_size) + 32 * (names.size - 1)
 }
 
 // Nothing is reserved for the estimate itself, so past this it may count a combination again.

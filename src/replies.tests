@@ -4,6 +4,7 @@ import ./collector { Collector }
 import ./model { Model }
 import ./policy { Policy }
 import ./request { StepLength }
+import ./series { max_count }
 import ./statsd
 
 type Few = Int where 1 <= it <= 4
@@ -68,7 +69,9 @@ fn expect_fair_reservation(history: History, query: TotalQuery) {
   }
 
   for_values = memory_for_total(history, query) - 1024 * steps
-  expect 3 * sizes.sum() <= for_values <= sizes.sum(size => 128 + 4 * size)
+  expect 3 * sizes.sum()
+    <= for_values
+    <= sizes.sum(size => 128 + 4 * size + 32 * (query.by.size - 1))
 }
 
 // Each label is filtered alone and with others, and is in BY with and without a WHERE of its own.
@@ -271,4 +274,17 @@ test "the largest count in each of the most periods adds up" {
     `value "a" 1440000000000000000`,
     "unlabeled 0",
   ])
+}
+
+test "the memory that's reserved for the most steps covers a few copies of their lines" {
+  policy = Policy { allowance: 1, period: 1s, keep: 1440, calm: 1, max_metrics: 1 }
+  var real = Collector(policy, [1; 16], Moment.epoch())
+  batch = statsd.parse_datagram("m:500000000000000|c|#order:1\nm:500000000000000|c|#order:2")
+  for second in 0..1440 { real.record_batch(batch, Moment.from_seconds(second)) }
+
+  history = real.history("m", Moment.from_seconds(1439)) else []
+  query = TotalQuery { metric: "m", by: ["order"], step: 1s }
+  reply = total(history, query)
+  expect reply.starts_with("OK 5760\n") and sum_of_lines(reply, ["folded"]) == 1440 * max_count
+  expect memory_for_total(history, query) >= 4 * reply.size
 }

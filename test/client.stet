@@ -6,11 +6,13 @@ import settings
 import tasks
 
 // It sends a datagram only once the one before it was read, so that the system drops none.
-pub data Client { udp: net.Socket, tcp: net.Conn, lines_sent: Int = 0 }
+pub data Client { udp: net.Socket, tcp: net.Conn, port: net.Port, lines_sent: Int = 0 }
 
 pub fn check(is_right: Bool, what: Str) {
   if not is_right { panic("wrong: {what}") }
 }
+
+pub fn Client.another_reader(self) -> net.Conn { net.connect("127.0.0.1", @port) }
 
 // Returns the lines after `OK n`.
 pub fn Client.ask(self, request: Str) -> List<Text> {
@@ -79,7 +81,7 @@ pub fn with_server(flags: [Text], memory: Setting, scenario: fn(edit Client) fai
   if Exec.stream(server, :output)?.next() is none { panic("the server didn't start") }
 
   :ok(udp) = Udp.connect("127.0.0.1", port) else panic("there's no UDP socket")
-  var client = Client { udp, tcp: net.connect("127.0.0.1", port) }
+  var client = Client { udp, tcp: net.connect("127.0.0.1", port), port }
   scenario(edit client)
   check(exec.stop(server, :term, 10s) is :exited(0), "the exit code")
 }
