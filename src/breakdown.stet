@@ -47,6 +47,10 @@ spec fn gaps_in(periods: [Frozen<Period>], filter: [Condition], names: [Text]) -
   periods.filter(each => is_gap(each.value, filter, names)).map(each => gap_for(each.value, filter))
 }
 
+spec fn unknown_gaps(periods: [Frozen<Period>], filter: [Condition]) -> [Gap] {
+  periods.filter(each => is_unknown(each.value, filter)).map(each => gap_for(each.value, filter))
+}
+
 spec fn Breakdown.sum(self) -> Int {
   @by_values.values().sum() + @unlabeled + @gaps.sum(gap => gap.total)
 }
@@ -76,6 +80,7 @@ spec fn counted_with(
 }
 
 pub fn total_of(periods: History, filter: [Condition] = []) -> Int {
+  claim never panics
   claim result == periods.sum(period => counted_in(period.value, filter))
 
   periods.sum(period => if can_judge(period.value, filter) {
@@ -86,20 +91,25 @@ pub fn total_of(periods: History, filter: [Condition] = []) -> Int {
 }
 
 fn gap_of(period: Period, filter: [Condition]) -> Gap? {
+  claim (result is not none) == has_any_meeting(period, judgeable(period, filter))
+  claim if result is some(gap) { gap == gap_for(period, filter) }
+
   Gap { start: period.start, end: period.end, total: try amount_in(period, filter) }
 }
 
 // The periods that may have counted something that meets the filter, but can't say.
 pub fn unknown_in(periods: History, filter: [Condition]) -> List<Gap> {
-  claim result == periods
-    .filter(each => is_unknown(each.value, filter))
-    .map(each => gap_for(each.value, filter))
+  claim result == unknown_gaps(periods, filter)
 
-  periods.filter_map(each => if can_judge(each.value, filter) {
-    none
-  } else {
-    gap_of(each.value, filter)
-  })
+  var gaps = List<Gap>()
+  for at, period in periods {
+    invariant gaps == unknown_gaps(periods[..at], filter)
+
+    if can_judge(period.value, filter) { continue }
+    if gap_of(period.value, filter) is some(gap) { gaps.push(gap) }
+  }
+
+  gaps
 }
 
 // No count is over the limit. This is what shows that none overflows.

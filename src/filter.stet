@@ -53,6 +53,7 @@ pub spec fn has_any_meeting(period: Period, filter: [Condition]) -> Bool {
 // The sum of the period's increments that meet the conditions that it can still judge. It's none if
 // there's no such increment, which isn't the same as increments of 0.
 pub fn amount_in(period: Period, filter: [Condition]) -> Count? {
+  claim never panics
   claim (result is not none) == has_any_meeting(period, judgeable(period, filter))
   claim (result else 0) == count_meeting(period, judgeable(period, filter))
 
@@ -62,6 +63,8 @@ pub fn amount_in(period: Period, filter: [Condition]) -> Count? {
 
   var amount = 0, has_any = false
   for labels, count in period.series.counts {
+    invariant 0 <= amount <= period.series.total - _rest.entry_list().sum(entry => entry.value)
+
     if keeps(judged, labels.value) {
       amount += count
       has_any = true

@@ -8,7 +8,7 @@ import ./collector { Stats, Summary }
 import ./explanation
 import ./filter { can_judge, keeps }
 import ./metric { History }
-import ./request { TotalQuery }
+import ./request { Names, TotalQuery }
 import ./series { Combination, Label, value_of }
 import ./steps { blocks_of }
 import ./watcher { Estimate }
@@ -30,7 +30,7 @@ fn quoted_size(value: Str) -> Int {
 
 // The line begins with `value`, and each of its values has a space and two quotes. Those after the
 // first take some more while they're counted.
-fn memory_for_value_line(labels: [Label], names: [Text]) -> Int {
+fn memory_for_value_line(labels: [Label], names: Names) -> Int {
   text_size = 5 + names.sum(name => 3 + quoted_size(value_of(labels, name) else ""))
   memory_for_line(text_size) + 32 * (names.size - 1)
 }
@@ -105,6 +105,8 @@ fn order_at(values: Combination, at: Int) -> (Bool, Str) {
 
 // The largest is first, and ties go by each label's value in turn.
 fn rank(take counts: Map<Combination, Int>, label_count: Size) -> List<(Combination, Int)> {
+  proved require every _, count in counts { count >= 0 }
+
   var ranked = counts.into_list()
 
   // The sorts are stable, so the one that matters most comes last.

@@ -10,12 +10,13 @@ import ./policy { PeriodLength }
 
 const max_labels_in_by = 4
 
+pub type Names = List<Text> where it.size <= max_labels_in_by
 pub type StepLength = Duration where it > 0s
 
 pub data TotalQuery {
   metric: Text,
   filter: List<Condition> = [],
-  by: List<Text> = [],  // This is empty if there's no BY.
+  by: Names = [],  // This is empty if there's no BY.
   from: Moment? = none,
   to: Moment? = none,
   step: StepLength? = none,
@@ -90,7 +91,7 @@ fn Reader.condition(edit self) -> Condition? {
   if values.is_empty() { none } else { Condition { name, values, is_negated } }
 }
 
-fn parse_names(word: Str) -> List<Text>? {
+fn parse_names(word: Str) -> Names? {
   names = word.split(',').map(name => copy name)
   if names.size > max_labels_in_by or names.has("") { return none }
   if Set.of(names).size == names.size { names } else { none }
