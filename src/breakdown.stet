@@ -24,7 +24,7 @@ pub fn can_split(period: Period, names: [Text]) -> Bool {
 }
 
 // It can't judge the whole filter, and has an increment that meets the part that it can.
-spec fn is_unknown(period: Period, filter: [Condition]) -> Bool {
+pub spec fn is_unknown(period: Period, filter: [Condition]) -> Bool {
   not is_judgeable(period, filter) and has_any_meeting(period, judgeable(period, filter))
 }
 
@@ -47,7 +47,7 @@ spec fn gaps_in(periods: [Frozen<Period>], filter: [Condition], names: [Text]) -
   periods.filter(each => is_gap(each.value, filter, names)).map(each => gap_for(each.value, filter))
 }
 
-spec fn unknown_gaps(periods: [Frozen<Period>], filter: [Condition]) -> [Gap] {
+pub spec fn unknown_gaps(periods: [Frozen<Period>], filter: [Condition]) -> [Gap] {
   periods.filter(each => is_unknown(each.value, filter)).map(each => gap_for(each.value, filter))
 }
 
@@ -66,7 +66,7 @@ pub spec fn counted_in(period: Period, filter: [Condition]) -> Int {
 }
 
 // The part of that which has just these values, unless the period hides one of the names.
-spec fn counted_with(
+pub spec fn counted_with(
   period: Period,
   filter: [Condition],
   names: [Text],

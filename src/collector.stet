@@ -3,6 +3,7 @@ must only panic explicitly
 
 part collector_rules
 
+import ./exactness { stands_for }
 import ./metric { History, Metric, active, still_kept }
 import ./period { Period }
 import ./policy { ClockTime, Policy }

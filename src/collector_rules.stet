@@ -124,3 +124,38 @@ pub proof fn increments_add_up(
     increments_add_up(before, earlier, name, increments[..increments.size - 1], now, label)
   }
 }
+
+// **Combinations.** Whatever a metric's increments fold, its open period goes on standing for all
+// that it has counted.
+pub proof fn increments_stay_exact(
+  before: Metric,
+  after: Metric,
+  name: Text,
+  increments: [Increment],
+  now: ClockTime,
+  earlier_ones: [Increment],
+) {
+  require identical(alone(before, name, increments, now), some(after))
+  require stands_for(before.open.value, earlier_ones)
+  claim stands_for(
+    after.open.value,
+    earlier_ones + accepted(before.open.series.total, name, increments),
+  )
+
+  if increments.size > 0
+      and alone(before, name, increments[..increments.size - 1], now) is some(earlier) {
+    increments_add_up(before, earlier, name, increments[..increments.size - 1], now, Label {
+      name,
+      value: "",
+    })
+
+    increments_stay_exact(
+      before,
+      earlier,
+      name,
+      increments[..increments.size - 1],
+      now,
+      earlier_ones,
+    )
+  }
+}

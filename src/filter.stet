@@ -42,6 +42,8 @@ pub spec fn judgeable(period: Period, filter: [Condition]) -> [Condition] {
 }
 
 pub spec fn count_meeting(period: Period, filter: [Condition]) -> Int {
+  claim 0 <= result <= period.series.total
+
   period.series.counts.entry_list()
     .sum(entry => if meets(filter, entry.key.value) { entry.value } else { 0 })
 }

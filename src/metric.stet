@@ -6,6 +6,7 @@ part metric_rules, lemmas/metric
 import ./period { Period }
 import ./policy { ClockTime, Policy, max_periods, max_seconds }
 import ./recovery { Recovery }
+import ./selection { Selection }
 import ./series { Count, Label, is_unambiguous }
 import ./watcher { Estimate, HashKey, Watcher }
 
@@ -81,6 +82,7 @@ pub fn Metric.add(edit self, labels: [Label], amount: Count, now: ClockTime) {
   proved require is_unambiguous(labels)
   claim @open.series.total == old @open.series.total + amount
   claim @open.stays_exact(old @open.value, labels, amount)
+  claim @open.keeps_combinations(old @open.value, labels, amount)
   claim @open.hid_only_with_cause(old @open.value, labels)
   claim identical(@closed, old @closed) and @expires() == (old self).expires()
 
@@ -100,6 +102,12 @@ pub fn Metric.add(edit self, labels: [Label], amount: Count, now: ClockTime) {
       label => not open.hides(label.name),
       label => not before.hides(label.name),
     )
+
+    prove every selection: Selection {
+      if selection.is_shown_by(open) { selection.picks(admitted) == selection.picks(labels) }
+    } by {
+      selection.ignores_other_labels(labels, admitted)
+    }
 
     @watcher.observe(admitted)
     @recovery.observe(admitted, open)

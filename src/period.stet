@@ -2,6 +2,7 @@
 must not panic
 
 import ./policy { Allowance }
+import ./selection { Selection }
 import ./series {
   Count, Label, SeriesSet, count_series, is_unambiguous, removing_only_merges, stripped,
 }
@@ -184,6 +185,21 @@ pub spec fn Period.stays_exact(self, before: Period, labels: [Label], amount: Co
   }
 }
 
+// The same holds for every combination of the labels that it still shows, under any filter on them.
+pub spec fn Period.keeps_combinations(
+  self,
+  before: Period,
+  labels: [Label],
+  amount: Count,
+) -> Bool {
+  every selection: Selection {
+    added = if selection.picks(labels) { amount } else { 0 }
+    not selection.is_shown_by(self)
+      or (selection.is_shown_by(before)
+        and selection.count_in(@series) == selection.count_in(before.series) + added)
+  }
+}
+
 // Each label that this increment removed had to go: with it back, there would be too many series.
 spec fn Period.removed_no_more_than_needed(self, before: Period, labels: [Label]) -> Bool {
   keys = before.series.counts.keys() + [Frozen.of(stripped(labels, before.removals.keys()))]
@@ -211,6 +227,7 @@ pub fn Period.add(
   claim @series.total == old @series.total + amount
 
   claim @stays_exact(old self, old labels, amount)
+  claim @keeps_combinations(old self, old labels, amount)
   claim @removed_no_more_than_needed(old self, old labels)
 
   // Nothing is removed while there's room for another series.
@@ -219,6 +236,12 @@ pub fn Period.add(
   // These all have places, so only a removal hides one.
   prove every label in labels { @hides(label.name) == @removals.keys().has(label.name) }
   kept = labels.into_filtered(label => not @hides(label.name))
+  prove every selection: Selection {
+    if selection.is_shown_by(old self) { selection.picks(kept) == selection.picks(old labels) }
+  } by {
+    selection.ignores_other_labels(old labels, kept)
+  }
+
   spec sent = (old @series).counts.keys() + [Frozen.of(kept)]
   @series.add(kept, amount)
   series_before = @series.counts.size

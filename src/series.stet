@@ -1,6 +1,8 @@
 // Counts, with one for each combination of labels.
 must not panic
 
+import ./selection { Selection }
+
 // The most that one metric can count in one period.
 pub const max_count = 1_000_000_000_000_000
 
@@ -109,6 +111,11 @@ pub fn SeriesSet.add(edit self, take labels: List<Label>, amount: Count) {
       == (old self).count_with(label) + if (old labels).has(label) { amount } else { 0 }
   }
 
+  claim every selection: Selection {
+    selection.count_in(self)
+      == selection.count_in(old self) + if selection.picks(old labels) { amount } else { 0 }
+  }
+
   labels.shrink_to_fit()  // Removed labels leave spare room.
   @counts.get_or_insert(Frozen.of(labels), 0) += amount
   @total += amount
@@ -149,6 +156,11 @@ pub fn SeriesSet.without(take self, names: [Text]) -> SeriesSet {
     names.has(label.name) or result.count_with(label) == (old self).count_with(label)
   }
 
+  claim every selection: Selection {
+    (any name in names { selection.uses(name) })
+      or selection.count_in(result) == selection.count_in(old self)
+  }
+
   claim result.counts.size == count_series((old @counts).keys(), names)
 
   spec entries = @counts.entry_list()
@@ -161,8 +173,26 @@ pub fn SeriesSet.without(take self, names: [Text]) -> SeriesSet {
           == entries[..at].sum(entry => if entry.key.has(label) { entry.value } else { 0 })
     }
 
+    invariant every selection: Selection {
+      (any name in names { selection.uses(name) })
+        or selection.count_in(merged)
+          == entries[..at].sum(entry => if selection.picks(entry.key.value) {
+            entry.value
+          } else {
+            0
+          })
+    }
+
     invariant every entry in entries[..at] {
       merged.counts.has(Frozen.of(stripped(entry.key.value, names)))
+    }
+
+    prove every selection: Selection {
+      if every name in names { not selection.uses(name) } {
+        selection.picks(stripped(labels.value, names)) == selection.picks(labels.value)
+      }
+    } by {
+      selection.ignores_other_labels(labels.value, stripped(labels.value, names))
     }
 
     merged.add(labels.into_owned().into_filtered(label => not names.has(label.name)), count)
@@ -220,4 +250,8 @@ pub fn find_values(edit values: Combination, labels: [Label], names: [Text]) {
   }
 }
 
-pub fn is_unlabeled(values: Combination) -> Bool { values.all(value => value is none) }
+pub fn is_unlabeled(values: Combination) -> Bool {
+  claim result == every value in values { value is none }
+
+  values.all(value => value is none)
+}
