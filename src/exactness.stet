@@ -38,9 +38,7 @@ pub proof fn judges_exactly(period: Period, sent: [Increment], filter: List<Cond
   claim count_meeting(period, filter) == true_total(sent, filter)
 
   selection = Selection { filter, names: [], values: [] }
-  prove selection.is_shown_by(period)
   prove every labels: List<Label> { selection.picks(labels) == meets(filter, labels) }
-  prove selection.count_in(period.series) == count_meeting(period, filter)
 }
 
 // And this is what it adds to a `value` line, or to `unlabeled`.
@@ -51,8 +49,6 @@ pub proof fn splits_exactly(period: Period, sent: [Increment], selection: Select
     == sent.sum(one => if selection.picks(one.labels) { one.amount } else { 0 })
 
   prove selection.is_shown_by(period)
-  prove selection.count_in(period.series)
-    == counted_with(period, selection.filter, selection.names, selection.values)
 }
 
 proof fn bounds_one_period(period: Period, sent: [Increment], filter: List<Condition>) {
@@ -61,18 +57,14 @@ proof fn bounds_one_period(period: Period, sent: [Increment], filter: List<Condi
     <= true_total(sent, filter)
     <= counted_in(period, filter) + unknown_amount(period, filter)
 
-  if is_judgeable(period, filter) {
-    judges_exactly(period, sent, filter)
-  } else {
-    fewer = judgeable(period, filter)
-    judges_exactly(period, sent, fewer)
-    prove every one in sent {
-      if meets(filter, one.labels) { meets(fewer, one.labels) }
-    }
-
-    prove 0 <= true_total(sent, filter) <= true_total(sent, fewer)
-    prove has_any_meeting(period, fewer) or count_meeting(period, fewer) == 0
+  // The period is exact for the conditions that it can judge, and those keep at least as much.
+  fewer = judgeable(period, filter)
+  judges_exactly(period, sent, fewer)
+  prove every one in sent {
+    if meets(filter, one.labels) { meets(fewer, one.labels) }
   }
+
+  if is_judgeable(period, filter) { judges_exactly(period, sent, filter) }
 }
 
 // **Never a guess.** What was counted and truly meets the filter is at least the total, and at most

@@ -31,11 +31,4 @@ pub proof fn Selection.ignores_other_labels(self, sent: [Label], kept: [Label]) 
   require every label in kept { sent.has(label) }
   require every label in sent { kept.has(label) or not @uses(label.name) }
   claim @picks(kept) == @picks(sent)
-
-  prove meets(@filter, kept) == meets(@filter, sent)
-  prove every name in @names {
-    kept.first_where(label => label.name == name) == sent.first_where(label => label.name == name)
-  }
-
-  prove values_of(kept, @names) == values_of(sent, @names)
 }
