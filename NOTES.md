@@ -1,7 +1,8 @@
 # Notes
 
 ## Open questions about the spec
-There are none.
+- **What if the protected labels alone exceed the allowance?** The ticket for `--protect` says that a fold keeps them, but rules 1 and 4 then leave no way to. Those rules win, on just these inputs: the fold keeps the least suspect protected labels that fit together, and removes the other protected ones. It then keeps the least suspect unprotected labels that fit with those. EXPLAIN has the usual `removed` line.
+- **Should a removed protected label push another out to come back?** For now it comes back as any label does. So a steady, unprotected label that it doesn't fit with can keep it out.
 
 ## Rules that must always hold
 1. Folding a label never changes a metric's total.
@@ -14,9 +15,12 @@ There are none.
 8. Trading places changes no total and no earlier period.
 9. A filtered total is never a guess. In the periods covered, what was counted and truly meets the filter is at least `total`, and at most `total` plus the `unknown` amounts.
 10. The steps' totals add up to the total without EVERY.
+11. Protecting a label changes no metric's total.
+12. A metric that's never sent a protected label gets just the replies that it would without `--protect`.
+13. A fold removes no protected label unless the protected labels alone exceed the allowance, and a protected label is never a period's suspect.
 
 ## Other rules that a user would notice
-- The "most responsible" label is the one with the most values that it didn't have in the metric's previous period. In a metric's first period, as after a restart, every value is new.
+- The "most responsible" label is the unprotected one with the most values that it didn't have in the metric's previous period. In a metric's first period, as after a restart, every value is new.
 - Things have "calmed down" when the metric would have fit its allowance with the label back, or a trade would have, for `--calm` whole periods in a row. README.md has the rule for a trade.
 - Totals don't survive a restart.
 - An order number in a metric's name leaves no label to fold. Once the collector has its limit of metrics, it refuses new ones, and those that it has lose nothing.
@@ -28,7 +32,7 @@ There are none.
 - An increment belongs to the period in which it's read. Periods start at multiples of their length since 1970, in UTC. Setting the system's clock while the server runs doesn't move them.
 - FROM and TO take in the whole of each period that the range overlaps. TO itself is outside the range, and has to be after FROM.
 - A metric with no increments in any kept period is forgotten, along with its removals, but only once it has been silent for a whole period.
-- A period with no increments counts as calm, and is never listed as `folded`. When values are judged new, or a suspect is chosen, periods without any labels are skipped. A label that had no place doesn't count.
+- A period with no increments counts as calm, and is never listed as `folded`. When values are judged new, or a suspect is chosen, periods without any labels are skipped. A label that had no place doesn't count. A protected one does, so there's no suspect after a period that had only protected labels.
 - If labels tie on new values, the one with more values is blamed, and then the first by name. Labels that are ready to come back, and tie on series, go by name.
 - A label that comes back as a period begins isn't that period's suspect, since it was still removed when the last one ended.
 - Too many label names aren't a fold, so a crowded period can still be calm, in either way.
@@ -40,3 +44,4 @@ There are none.
 - A WHERE may repeat a value. Its values need white space between them and after the last. One with half of a surrogate pair, such as `"\ud83d"`, is a `bad_request`, since no label can have it.
 - The label in a WHERE is any one word, and one in BY is any without a comma. A name that no sender could use is just a label that no increment has.
 - EVERY's length is one word, so `5m30s` and not `5min 30s`. It may be longer than a day, or than all that's kept.
+- Names in `--protect` match exactly, including their case. If the option is given twice, the last one counts, as for any other. A list that starts with a dash is written `--protect=-name`.
