@@ -3,7 +3,10 @@ import ./breakdown { break_down, total_of }
 import ./series { Combination }
 import ./statsd
 
-const small = Policy { allowance: 3, period: 1m, keep: 4, calm: 1, max_metrics: 2 }
+fn small() -> Policy {
+  Policy { allowance: 3, period: 1m, keep: 4, calm: 1, max_metrics: 2 }
+}
+
 const label_names: List<Text> = ["a", "b", "c"]
 
 type Name = orders | refunds
@@ -42,7 +45,7 @@ fn log_of(steps: [Step]) -> (List<Logged>, Moment) {
 }
 
 fn history_after(log: [Logged], metric: Name, now: Moment) -> History {
-  var collector = Collector(small, [1; 16], Moment.epoch())
+  var collector = Collector(small(), [1; 16], Moment.epoch())
   for entry in log { collector.record_batch(entry.sent.batch(), entry.at) }
 
   collector.history(metric.name, now) else []
@@ -81,9 +84,9 @@ test "totals and breakdowns agree with the model" (steps: List<Step>, metric: Na
 test "a period fits its allowance, and only removes a label if it has to" (steps: List<Step>) {
   (log, now) = log_of(steps)
   for period in history_after(log, :orders, now) {
-    expect period.series.counts.size <= small.allowance
+    expect period.series.counts.size <= small().allowance
     if period.removals.any((_, removal) => removal.at >= period.start) {
-      expect count_series(sent_between(log, :orders, period.start, period.end)) > small.allowance
+      expect count_series(sent_between(log, :orders, period.start, period.end)) > small().allowance
     }
   }
 }
@@ -114,7 +117,7 @@ test "an earlier time counts in the open period, and a far later one forgets eve
 }
 
 test "a batch that there's no memory for is only tallied, and time still passes" {
-  var collector = Collector(small, [1; 16], Moment.epoch())
+  var collector = Collector(small(), [1; 16], Moment.epoch())
   batch = statsd.parse_datagram("orders:1|c\nnonsense")
   collector.record_batch(batch, Moment.epoch())
   collector.refuse_batch(batch, Moment.epoch() + 4m)

@@ -9,9 +9,14 @@ import server/listener
 import ./collector { Collector, Shared }
 import ./ingest
 import ./policy { Allowance, MetricLimit, PeriodCount, PeriodLength, Policy }
+import ./statsd
 import ./steady_clock { SteadyClock }
 import ./talk
 import ./watcher { HashKey }
+
+type LabelNames = Text
+  where it.split(',').all(name => statsd.is_name(name)),
+    "has to be label names, with commas and no spaces"
 
 // Collects counters, and folds away any label that creates too many series.
 data Options is cli.Cli {
@@ -22,15 +27,22 @@ data Options is cli.Cli {
   keep: PeriodCount = 60,           // how many periods to keep
   calm: PeriodCount = 3,            // how many calm periods bring a removed label back
   max_metrics: MetricLimit = 1000,  // how many metrics to keep
+  protect: LabelNames?,             // the labels that a fold should keep, such as pod,status
 }
 
 fn Options.policy(self) -> Policy {
+  var protected = Set<Text>()
+  if @protect is some(names) {
+    for name in names.split(',') { protected.add(name) }
+  }
+
   Policy {
     allowance: @allowance,
     period: @period,
     keep: @keep,
     calm: @calm,
     max_metrics: @max_metrics,
+    protected: Frozen.of(protected),
   }
 }
 

@@ -298,8 +298,9 @@ fn send_periods(count: Int, labels_in: fn(Int) -> List<Text>) -> List<Moment> {
 }
 
 // The lines of EXPLAIN, without their `at`.
-fn removals() -> List<Text> {
-  ask("EXPLAIN m").map(line => line.words().filter(word => not word.starts_with("at=")).join(" "))
+fn removals(metric: Str = "m") -> List<Text> {
+  ask("EXPLAIN {metric}")
+    .map(line => line.words().filter(word => not word.starts_with("at=")).join(" "))
 }
 
 fn host_removed(merged: Int, restored: Str) -> Text {
@@ -627,5 +628,143 @@ test "a reader with a filter sees all of a fold or none of it" {
       expect seen == ["total 1", `value "eu" "1" 1`, "unlabeled 0"]
         or [8, 12].any(n => seen == ["total 0", "unlabeled 0", "unknown {start} {start + 1m} {n}"])
     }))
+  })
+}
+
+// The tests below are about protected labels.
+const protecting = "--allowance 4 --calm 1 --protect pod,status"
+
+fn emit_each(metric: Str, label_sets: [Text]) {
+  emit(label_sets.map(labels => "{metric}:1|c|#{labels}").join("\n"))
+}
+
+// Five series, in which the label with this name has three values, and `zone` has two.
+fn in_zones(name: Str, values: [Str] = ["a", "b", "c"]) -> List<Text> {
+  values.map(value => "{name}:{value},zone:eu") + values[..2].map(value => "{name}:{value},zone:us")
+}
+
+fn removal(label: Str, values: Int, merged: Int, restored: Str = "no") -> Text {
+  "removed {label} values={values} new={values} series=5 allowance=4 merged={merged} "
+    + "restored={restored}"
+}
+
+test "a fold passes over a protected label, which LABELS still ranks first" {
+  with_server(protecting, () => {
+    _ = next_period()
+    emit_each("m", in_zones("pod"))
+    expect removals() == [removal("zone", 2, merged: 3)]
+    expect total("m BY pod")
+      == ["total 5", `value "a" 2`, `value "b" 2`, `value "c" 1`, "unlabeled 0"]
+    expect ask("LABELS m") == ["label pod values=3 new=3", "label zone values=2 new=2"]
+  })
+}
+
+test "if one label isn't enough, those that fit with the protected ones are kept" {
+  with_server(protecting, () => {
+    _ = next_period()
+    zoned = in_zones("pod")
+    emit_each("n", List.filled_by(5, i => "{zoned[i]},env:prod,order:{i + 1}"))
+    expect removals("n") == [removal("order", 5, merged: 3), removal("zone", 2, merged: 3)]
+    expect total("n BY pod,env") == [
+      "total 5",
+      `value "a" "prod" 2`,
+      `value "b" "prod" 2`,
+      `value "c" "prod" 1`,
+      "unlabeled 0",
+    ]
+  })
+}
+
+test "a metric without a protected label is folded as usual" {
+  with_server(protecting, () => {
+    _ = next_period()
+    name = each("host", "Pod", "pods")
+    emit_each("o", in_zones(name))
+    expect removals("o") == [removal(name, 3, merged: 2)]
+  })
+}
+
+test "a protected label can be crowded out" {
+  with_server(protecting, () => {
+    start = next_period()
+    emit_each("c", [List.filled_by(32, i => "a{i.zero_pad(2)}").join(","), "pod:a"])
+    expect removals("c") == ["crowded pod limit=32 until={start + 1m}"]
+    expect total("c BY pod") == ["total 2", "unlabeled 0", "folded {start} {start + 1m} 2"]
+  })
+}
+
+const pods_and_statuses: List<Text> = [
+  "pod:a,status:200",
+  "pod:a,status:500",
+  "pod:b,status:200",
+  "pod:b,status:500",
+]
+
+test "protected labels may use the whole allowance" {
+  with_server(protecting, () => {
+    _ = next_period()
+    emit_each("p", pods_and_statuses + ["pod:a,status:200,zone:eu"])
+    expect removals("p") == [removal("zone", 1, merged: 4)]
+  })
+}
+
+test "if the protected labels alone exceed the allowance, the most suspect goes until it's calm" {
+  with_server(protecting, () => {
+    start = next_period()
+    emit_each("p", (pods_and_statuses + ["pod:c,status:200"]).map(labels => "{labels},env:prod"))
+    expect removals("p") == [removal("pod", 3, merged: 2)]
+    expect total("p BY status,env")
+      == ["total 5", `value "200" "prod" 3`, `value "500" "prod" 2`, "unlabeled 0"]
+    expect total("p BY pod") == ["total 5", "unlabeled 0", "folded {start} {start + 1m} 5"]
+
+    _ = next_period()
+    back = next_period()
+    expect removals("p") == [removal("pod", 3, merged: 2, restored: "{back}")]
+  })
+}
+
+test "a protected label that can stay is kept before a less suspect one that's unprotected" {
+  with_server(protecting, () => {
+    _ = next_period()
+    emit_each("p", List.filled_by(5, i => "pod:{i},status:{i % 3},zone:{i % 2}"))
+    expect removals("p") == [removal("pod", 5, merged: 3), removal("zone", 2, merged: 3)]
+  })
+}
+
+test "600 protected pods that a deploy renamed are kept, and its order number goes" {
+  with_server("--protect pod", () => {
+    _ = next_period()
+    emit_each("http", List.filled_by(600, i => "pod:old{i.zero_pad(3)}"))
+    _ = next_period()
+    pods = List.filled_by(600, i => "pod:new{i.zero_pad(3)}")
+    emit_each("http", pods)
+    for round in 0..5 {
+      emit_each("http", List.filled_by(600, i => "{pods[i]},order:{round}-{i}"))
+    }
+
+    expect removals("http")
+      == ["removed order values=401 new=401 series=1001 allowance=1000 merged=600 restored=no"]
+    expect total("http BY pod")
+      == ["total 4200"]
+        + List.filled_by(600, i => "value \"new{i.zero_pad(3)}\" 6")
+        + List.filled_by(600, i => "value \"old{i.zero_pad(3)}\" 1")
+        + ["unlabeled 0"]
+  })
+}
+
+test "a protected name may be repeated, or never sent" {
+  with_server("--allowance 4 --protect {each("pod,pod", "{"a".repeat(200)},pod")}", () => {
+    _ = next_period()
+    emit_each("m", in_zones("pod"))
+    expect removals() == [removal("zone", 2, merged: 3)]
+  })
+}
+
+test "a protected name that no sender could use is refused" {
+  with_server("", () => {
+    names =
+      each("", "pod,", ",pod", "a,,b", "pod:a", "pod, status", "a|b", "#a", "é", "a".repeat(201))
+    result = scenarios.run_command("--ingest 127.0.0.1:1 --query 127.0.0.1:2 --protect '{names}'")
+    expect result.exit_code == 2 and result.stderr.contains("--protect")
   })
 }

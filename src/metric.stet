@@ -111,7 +111,7 @@ pub fn Metric.add(edit self, labels: [Label], amount: Count, now: ClockTime) {
 
     @watcher.observe(admitted)
     @recovery.observe(admitted, open)
-    open.add(admitted, amount, @watcher, now)
+    open.add(admitted, amount, @watcher, @policy.protected.value, now)
   })
 }
 

@@ -1,9 +1,11 @@
 import ./period { max_label_names }
 import ./statsd
 
-const small = Policy { allowance: 10, period: 1m, keep: 60, calm: 2, max_metrics: 1 }
+fn small() -> Policy {
+  Policy { allowance: 10, period: 1m, keep: 60, calm: 2, max_metrics: 1 }
+}
 
-fn new_metric() -> Metric { Metric(small, [1; 16], Moment.epoch()) }
+fn new_metric() -> Metric { Metric(small(), [1; 16], Moment.epoch()) }
 
 // Fills the open period with `count` increments, ends it, and returns the labels that stay removed.
 fn Metric.run_period(edit self, count: Int, labels: fn(Int) -> Text) -> List<Text> {

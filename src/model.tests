@@ -80,6 +80,17 @@ fn Metric.ranked(self, period: Period) -> List<(Int, Int, Text)> {
     .sorted_by(((new, values, name)) => (-new, -values, name[..]))
 }
 
+// What's still gone once each of the ranked labels that fits is put back, least suspect first.
+fn Metric.spare(self, period: Period, all_gone: [Text], ranked: [Text]) -> List<Text> {
+  var gone = copy all_gone
+  for name in reverse ranked {
+    fewer = gone.filter(other => other != name)
+    if period.count_series(fewer) <= @policy.allowance { gone = fewer }
+  }
+
+  gone
+}
+
 fn Metric.fold(edit self, now: Moment) {
   period = @open()
   removed = @removed(period, period.end)
@@ -88,12 +99,16 @@ fn Metric.fold(edit self, now: Moment) {
 
   suspects = @ranked(period).filter(suspect => not removed.has(suspect.2))
 
-  // The least suspect labels that fit together are kept.
-  var gone = removed + suspects.map(suspect => suspect.2)
-  for (_, _, name) in reverse suspects {
-    fewer = gone.filter(other => other != name)
-    if period.count_series(fewer) <= @policy.allowance { gone = fewer }
+  // The protected labels are kept, or if they don't fit together, the least suspect that do.
+  names = suspects.map(suspect => suspect.2)
+  others = names.filter(name => not @policy.protected.has(name))
+  var gone = removed + others
+  if period.count_series(gone) > @policy.allowance {
+    gone = @spare(period, removed + names, names.filter(name => not others.has(name)))
   }
+
+  // So are the least suspect of the others that fit together with those.
+  gone = @spare(period, gone, others)
 
   sizes = "series={series} allowance={@policy.allowance} merged={period.count_series(gone)}"
   for (new, values, label) in suspects {

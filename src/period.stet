@@ -103,6 +103,12 @@ pub fn Period.admit(edit self, labels: [Label], now: Moment) -> List<Label> {
 
 spec fn all_but(names: [Text], spared: Text) -> [Text] { names.filter(name => name != spared) }
 
+// The order in which a fold gives labels up. The protected ones are last, so they're all kept
+// unless they alone exceed the allowance, when there's no other way to keep both it and the total.
+fn protected_last(ranked: [Text], protected: Set<Text>) -> List<Text> {
+  ranked.filter(name => not protected.has(name)) + ranked.filter(name => protected.has(name))
+}
+
 // Chooses which labels to remove, from all that the series have, ranked most responsible first.
 //
 // Removing them one by one until the series fit would take innocent labels too, whenever a removal
@@ -217,6 +223,7 @@ pub fn Period.add(
   take labels: List<Label>,
   amount: Count,
   watcher: Watcher,
+  protected: Set<Text>,
   now: Moment,
 ) {
   require @series.has_room_for(amount)
@@ -247,10 +254,14 @@ pub fn Period.add(
   series_before = @series.counts.size
   if series_before <= @allowance { return }
 
-  culprits = choose_culprits(@series, watcher.rank(@series.label_names()), @allowance)
+  ranked = watcher.rank(@series.label_names())
+  culprits = choose_culprits(@series, protected_last(ranked, protected), @allowance)
   spec stored = @series.counts.keys()
   @series = replace(edit @series, SeriesSet()).without(culprits)
-  note_removals(edit @removals, culprits, watcher, now, series_before, @series.counts.size)
+
+  // EXPLAIN lists a fold's removals in this order, whether or not they're protected.
+  by_rank = ranked.filter(name => culprits.has(name))
+  note_removals(edit @removals, by_rank, watcher, now, series_before, @series.counts.size)
 
   spec removed = @removals.keys().filter(name => not (old @removals).has(name))
   prove every key in stored { sent.has(key) }

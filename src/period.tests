@@ -11,7 +11,7 @@ fn Watched.add(edit self, labels: Str) {
   increment = statsd.parse_datagram("m:1|c|#{labels}").increments[0]
   admitted = @period.admit(increment.labels, @period.start)
   @watcher.observe(admitted)
-  @period.add(admitted, 1, @watcher, @period.start)
+  @period.add(admitted, 1, @watcher, Set(), @period.start)
 }
 
 fn Watched.end_period(edit self) {

@@ -13,6 +13,9 @@ pub data Policy {
   keep: PeriodCount,  // This includes the period that's open.
   calm: PeriodCount,  // For how many periods in a row it has to be calm for a removed label.
   max_metrics: MetricLimit,
+
+  // The labels that a fold passes over. Each metric has the policy, so they share these names.
+  protected: Frozen<Set<Text>> = Frozen.of(Set()),
 }
 
 // For how long a period is kept, from its start.

@@ -10,7 +10,15 @@ import ./statsd
 type Few = Int where 1 <= it <= 4
 type Small = Int where 0 <= it <= 4
 type Name = orders | refunds
-data Choices { allowance: Few, minutes: Few, keep: Few, calm: Few, max_metrics: Few }
+
+data Choices {
+  allowance: Few,
+  minutes: Few,
+  keep: Few,
+  calm: Few,
+  max_metrics: Few,
+  protected: Small,
+}
 
 type Step =
   | send(Name, values: [Small; 3], amount: Small)  // A label with the value 0 is left out.
@@ -20,6 +28,10 @@ type Step =
 
 type Steps = List<Step> where it.size <= 24
 
+fn protecting(names: Str) -> Frozen<Set<Text>> {
+  Frozen.of(Set.of(names.words().map(name => copy name)))
+}
+
 fn Choices.policy(self) -> Policy {
   Policy {
     allowance: 2 * @allowance - 1,
@@ -27,6 +39,7 @@ fn Choices.policy(self) -> Policy {
     keep: [1, 2, 4, 9][@keep - 1],
     calm: @calm,
     max_metrics: @max_metrics,
+    protected: protecting(["", "l0", "l1 a9", "l0 l2 z29", "l0 l1 l2"][@protected]),
   }
 }
 
@@ -174,6 +187,7 @@ test "long histories agree with the model, and meet crowding, removals and resto
     keep: 6,
     calm: each(1, 2, 4),
     max_metrics: 1,
+    protected: protecting(each("", "l0 l1")),
   }
 
   var rng = random.new(1)

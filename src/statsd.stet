@@ -44,12 +44,12 @@ pub fn Batch.split(take self, max_size: Int) -> List<Batch> {
 // A name has no spaces, so that a reader can write it as one word of a query.
 const name_bytes = ascii_set_where(c => c is '!'..='~' and c is not ':' | '|' | ',' | '#')
 
+pub fn is_name(text: Str) -> Bool {
+  1 <= text.size <= max_name_size and text.skip(0, name_bytes) == text.size
+}
+
 fn parse_name(text: Str) -> Text? {
-  if 1 <= text.size <= max_name_size and text.skip(0, name_bytes) == text.size {
-    text
-  } else {
-    none
-  }
+  if is_name(text) { text } else { none }
 }
 
 // A bare name is a label with an empty value.
