@@ -731,6 +731,33 @@ test "a protected label that can stay is kept before a less suspect one that's u
   })
 }
 
+test "no label trades places with a protected one" {
+  with_server(protecting, () => {
+    sent: List<List<Text>> = [in_zones("pod"), in_zones("pod", ["d", "e", "f"]), ["pod:d,zone:eu"]]
+    starts = send_periods(3, period => copy sent[period - 1])
+    _ = next_period()
+    expect removals() == [removal("zone", 2, merged: 3, restored: "{starts[4]}")]
+    expect total("m BY zone")
+      == ["total 11", "unlabeled 0"] + folded(starts, 1, 2, 5) + folded(starts, 3, 3, 1)
+    expect not total("m BY pod").any(line => line.starts_with("folded "))
+  })
+}
+
+test "a label trades places with the highest ranked one that isn't protected" {
+  with_server("--allowance 8 --calm 1 --protect pod", () => {
+    // The four pods are new in each period, and outrank the three orders.
+    starts = send_periods(3, period => {
+      List.filled_by(6, i => "pod:{period}-{i % 4},host:h{i}")
+        + List.filled_by(3, i => "pod:{period}-{i},host:h{i},order:{period}-{i}")
+    })
+
+    expect removals() == [
+      "removed host values=6 new=6 series=9 allowance=8 merged=7 restored={starts[3]}",
+      "removed order values=3 new=3 series=9 allowance=8 merged=6 restored=no",
+    ]
+  })
+}
+
 test "600 protected pods that a deploy renamed are kept, and its order number goes" {
   with_server("--protect pod", () => {
     _ = next_period()

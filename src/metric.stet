@@ -132,9 +132,14 @@ fn Metric.close_period(edit self) {
   claim every name: Text { @shortest_wait(name) >= (old self).shortest_wait(name) - 1 }
 
   // The next suspect is chosen from what this period ended with.
-  claim @recovery.has_chosen_suspect(old @recovery, old @open.value, old @watcher)
+  claim @recovery.has_chosen_suspect(
+    old @recovery,
+    old @open.value,
+    old @watcher,
+    @policy.protected.value,
+  )
 
-  restored = @recovery.end_period(@open.value, @watcher, @policy.calm)
+  restored = @recovery.end_period(@open.value, @watcher, @policy.protected.value, @policy.calm)
   next = @open.next(restored, @watcher.regulars())
   @watcher.end_period()
   @closed.push_back(replace(edit @open, Frozen.of(next)))

@@ -120,7 +120,8 @@ fn Metric.fold(edit self, now: Moment) {
 fn Metric.suspect(self, period: Period) -> Text? {
   previous = @previous(period)
   removed = @removed(previous, previous.end)
-  (try @ranked(previous).first_where(ranked => not removed.has(ranked.2))).2
+  unprotected = @ranked(previous).filter(ranked => not @policy.protected.has(ranked.2))
+  (try unprotected.first_where(ranked => not removed.has(ranked.2))).2
 }
 
 // How many series the period would have had with this label back, or none if it wasn't calm for it.

@@ -163,11 +163,13 @@ fn Recovery.next_trial(
 }
 
 // Ranking is costly, so it's left out if nothing is removed, when there's no label to trade with.
-fn Recovery.next_suspect(self, period: Period, watcher: Watcher) -> Text? {
+fn Recovery.next_suspect(self, period: Period, watcher: Watcher, protected: Set<Text>) -> Text? {
   if period.removals.is_empty() { return none }
   labels = watcher.labels()
   if labels.is_empty() { return @suspect }
-  watcher.highest_ranked(labels.filter(name => not period.removals.has(name)))
+  watcher.highest_ranked(
+    labels.filter(name => not period.removals.has(name) and not protected.has(name))
+  )
 }
 
 // Returns the label that the next period gets back, if any. It's one at a time, because two labels
@@ -176,6 +178,7 @@ pub fn Recovery.end_period(
   edit self,
   period: Period,
   watcher: Watcher,
+  protected: Set<Text>,
   calm_needed: PeriodCount,
 ) -> Text? {
   proved require @is_for(period)
@@ -191,7 +194,7 @@ pub fn Recovery.end_period(
     @trials.has(name) == (period.removals.has(name) and name != result)
   }
 
-  claim @is_fresh() and @has_chosen_suspect(old self, period, watcher)
+  claim @is_fresh() and @has_chosen_suspect(old self, period, watcher, protected)
 
   // A calm period brings a label nearer, or if it's ready, brings some label back.
   claim every name, _ in period.removals {
@@ -226,7 +229,7 @@ pub fn Recovery.end_period(
     }
   }
 
-  @suspect = @next_suspect(period, watcher)
+  @suspect = @next_suspect(period, watcher, protected)
   @trials = trials
   restored
 }

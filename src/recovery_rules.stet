@@ -75,20 +75,24 @@ pub spec fn Recovery.periods_to_go(self, name: Text, calm: PeriodCount) -> Int {
 }
 
 // While any label is removed, the suspect is the one with the most new values among the others that
-// the period had. A period without labels leaves it alone.
+// the period had, apart from the protected ones. A period without labels leaves it alone.
 pub spec fn Recovery.has_chosen_suspect(
   self,
   before: Recovery,
   period: Period,
   watcher: Watcher,
+  protected: Set<Text>,
 ) -> Bool {
   if period.removals.is_empty() { return true }
   if watcher.labels().is_empty() { return @suspect == before.suspect }
-  suspect = @suspect else return every name in watcher.labels() { period.removals.has(name) }
+  suspect = @suspect
+    else return every name in watcher.labels() { period.removals.has(name) or protected.has(name) }
   watcher.labels().has(suspect)
     and not period.removals.has(suspect)
+    and not protected.has(suspect)
     and every name in watcher.labels() {
       period.removals.has(name)
+        or protected.has(name)
         or watcher.estimate(name).new_values <= watcher.estimate(suspect).new_values
     }
 }

@@ -237,6 +237,7 @@ test "labels come back just when the model says, under steady and runaway traffi
     keep: 9,
     calm: each(1, 2, 3),
     max_metrics: 1,
+    protected: protecting(each("", "l1", "l0 l3")),
   }
 
   var rng = random.new(u64(each(0..40))), now = Moment.epoch()
