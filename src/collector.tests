@@ -44,8 +44,9 @@ fn log_of(steps: [Step]) -> (List<Logged>, Moment) {
   (log, at)
 }
 
-fn history_after(log: [Logged], metric: Name, now: Moment) -> History {
-  var collector = Collector(small(), [1; 16], Moment.epoch())
+fn history_after(log: [Logged], metric: Name, now: Moment, protected: [Text] = []) -> History {
+  policy = Policy { ..small(), protected: Frozen.of(Set.of(protected)) }
+  var collector = Collector(policy, [1; 16], Moment.epoch())
   for entry in log { collector.record_batch(entry.sent.batch(), entry.at) }
 
   collector.history(metric.name, now) else []
@@ -95,6 +96,35 @@ test "a metric ends up the same as if it had been alone" (steps: List<Step>) {
   (log, now) = log_of(steps)
   alone = log.filter(entry => entry.sent.metric == :orders)
   expect history_after(log, :orders, now) == history_after(alone, :orders, now)
+}
+
+test "protecting labels changes no period's total, and keeps the allowance" (steps: List<Step>) {
+  (log, now) = log_of(steps)
+  history = history_after(log, :orders, now, label_names[..each(1..4)])
+  expect history.map(kept => (kept.start, kept.series.total))
+    == history_after(log, :orders, now).map(kept => (kept.start, kept.series.total))
+  expect history.all(kept => kept.series.counts.size <= small().allowance)
+}
+
+test "a protected label is only removed if the protected ones alone don't fit" (steps: List<Step>) {
+  (log, now) = log_of(steps)
+  protected = label_names[..each(1, 2)]
+  for period in history_after(log, :orders, now, protected) {
+    if period.removals.any((name, removal) => protected.has(name) and removal.at >= period.start) {
+      sent = sent_between(log, :orders, period.start, period.end)
+      expect Set.of(sent.map(one => copy one.values[..protected.size])).size > small().allowance
+    }
+  }
+}
+
+test "protection changes nothing for a metric that's never sent such a label" (steps: List<Step>) {
+  (whole_log, now) = log_of(steps)
+  var log = copy whole_log
+  for edit entry in log {
+    if entry.sent.metric == :orders { entry.sent.values[0] = 0 }
+  }
+
+  expect history_after(log, :orders, now, ["a"]) == history_after(log, :orders, now)
 }
 
 test "whatever happened, all detail is back after a calm stretch" (steps: List<Step>, calm: Sent) {

@@ -145,6 +145,25 @@ fn the_largest_trials(edit client: Client) {
   check(client.ask("EXPLAIN m0").size == 31, "the removals with the largest trials")
 }
 
+// Near the longest argument that Linux passes on. The first 31 names are those that are sent.
+fn many_protected_names() -> Text { List.filled_by(20_000, n => "l{n}").join(",") }
+
+// The largest folds, with protected labels that just fit and with some that don't.
+fn the_most_protected_labels(edit client: Client) {
+  labels = List.filled_by(10_001, i => List.filled_by(31, n => "l{n}:{i.zero_pad(58)}").join(","))
+  client.send(20_000, i => "fits:1|c|#{labels[i % 10_000]},order:{i}")
+  check(client.ask("EXPLAIN fits").size == 1, "the one label that wasn't protected")
+  check(client.ask("TOTAL fits BY l30").size == 10_003, "the values of a protected label")
+
+  client.send(10_001, i => "over:1|c|#{labels[i]},region:eu")
+  check(client.ask("EXPLAIN over").size == 31, "the removal of protected labels that don't fit")
+  check(client.ask("TOTAL over BY region")[2] == `value "eu" 10001`, "the label that could stay")
+
+  // There's only room for these if they share the names.
+  client.send(99_998, i => "m{i}:1|c")
+  check(client.ask("METRICS").size == 100_000, "the most metrics with protected labels")
+}
+
 fn a_value_that_many_series_share(edit client: Client) {
   url = "x".repeat(2000)
   client.send(10_000, i => "visits:1|c|#host:{i},url:{url}")
@@ -157,6 +176,12 @@ fn main() {
     ["--allowance", "10000", "--max-metrics", "100000"],
     "1G",
     client => the_largest_inputs(edit client),
+  )
+  with_server(
+    ["--allowance", "10000", "--max-metrics", "100000", "--period", "24h"]
+      + ["--protect", many_protected_names()],
+    "1G",
+    client => the_most_protected_labels(edit client),
   )
   with_server(
     ["--allowance", "10000", "--period", "24h"],
