@@ -35,6 +35,9 @@ pub type Metric {
   // Only a removed label is on trial.
   claim @recovery.is_for(@open.value)
 
+  // **Protection.** No label trades places with a protected one.
+  claim @recovery.suspects_none_of(@policy.protected.value)
+
 spec fn is_laid_out(period: Period, policy: Policy) -> Bool {
   period.allowance == policy.allowance and period.end - period.start == policy.period
 }
@@ -84,6 +87,7 @@ pub fn Metric.add(edit self, labels: [Label], amount: Count, now: ClockTime) {
   claim @open.stays_exact(old @open.value, labels, amount)
   claim @open.keeps_combinations(old @open.value, labels, amount)
   claim @open.hid_only_with_cause(old @open.value, labels)
+  claim @open.kept_protected(old @open.value, @open.placed(labels), @policy.protected.value)
   claim identical(@closed, old @closed) and @expires() == (old self).expires()
 
   // Whether a period is calm is judged by the series that were really sent.

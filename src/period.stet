@@ -4,7 +4,8 @@ must not panic
 import ./policy { Allowance }
 import ./selection { Selection }
 import ./series {
-  Count, Label, SeriesSet, count_series, is_unambiguous, removing_only_merges, stripped,
+  Count, Label, SeriesSet, count_kept, count_series, fewer_keys_make_fewer, is_unambiguous,
+  keeping_fewer_only_merges, removing_only_merges, stripped,
 }
 import ./watcher { Estimate, Watcher }
 
@@ -103,19 +104,23 @@ pub fn Period.admit(edit self, labels: [Label], now: Moment) -> List<Label> {
 
 spec fn all_but(names: [Text], spared: Text) -> [Text] { names.filter(name => name != spared) }
 
-// The order in which a fold gives labels up. The protected ones are last, so they're all kept
-// unless they alone exceed the allowance, when there's no other way to keep both it and the total.
-fn protected_last(ranked: [Text], protected: Set<Text>) -> List<Text> {
-  ranked.filter(name => not protected.has(name)) + ranked.filter(name => protected.has(name))
-}
-
 // Chooses which labels to remove, from all that the series have, ranked most responsible first.
 //
 // Removing them one by one until the series fit would take innocent labels too, whenever a removal
 // merges nothing. So this starts with all of them, and spares each that it can, least responsible
 // first. Two labels that run away together, such as an order and its trace, are both left.
-fn choose_culprits(series: SeriesSet, ranked: [Text], allowance: Allowance) -> List<Text> {
-  proved require series.only_uses(ranked) and series.counts.size > allowance
+//
+// The protected labels are spared before any other, so they're all kept unless they alone exceed
+// the allowance. Then there's no other way to keep both it and the total.
+fn choose_culprits(
+  series: SeriesSet,
+  unprotected: [Text],
+  protected: [Text],
+  allowance: Allowance,
+) -> List<Text> {
+  proved require series.only_uses(unprotected + protected) and series.counts.size > allowance
+  proved require every name in protected { not unprotected.has(name) }
+  claim every name in result { unprotected.has(name) or protected.has(name) }
   claim count_series(series.counts.keys(), result) <= allowance
 
   // None of them could be spared, and if the most responsible is enough, it goes alone.
@@ -123,12 +128,19 @@ fn choose_culprits(series: SeriesSet, ranked: [Text], allowance: Allowance) -> L
     count_series(series.counts.keys(), all_but(result, name)) > allowance
   }
 
-  claim if count_series(series.counts.keys(), ranked.first_items(1)) <= allowance {
-    result == ranked.first_items(1)
+  spec highest = (unprotected + protected).first_items(1)
+  claim if count_series(series.counts.keys(), highest) <= allowance { result == highest }
+
+  // A protected one couldn't be spared even with all of the unprotected labels out.
+  claim every name in result {
+    unprotected.has(name)
+      or count_series(series.counts.keys(), unprotected + all_but(result, name)) > allowance
   }
 
   spec keys = series.counts.keys()
   proof series.count_unchanged()
+
+  ranked = unprotected + protected
 
   // Usually the first is enough. The loop would agree, but increments pile up while it runs.
   first = ranked.first_items(1)
@@ -142,7 +154,32 @@ fn choose_culprits(series: SeriesSet, ranked: [Text], allowance: Allowance) -> L
       not culprits.has(tried) or count_series(keys, all_but(culprits, tried)) > allowance
     }
 
+    invariant at < unprotected.size or every each in unprotected { culprits.has(each) }
+    invariant every tried in ranked[at..] {
+      unprotected.has(tried)
+        or not culprits.has(tried)
+        or count_series(keys, unprotected + all_but(culprits, tried)) > allowance
+    }
+
     others = culprits.filter(culprit => culprit != name)
+    prove every tried in ranked {
+      count_series(keys, unprotected + all_but(culprits, tried))
+        <= count_series(keys, unprotected + all_but(others, tried))
+    } by {
+      removing_only_merges(
+        keys,
+        unprotected + all_but(culprits, tried),
+        keys,
+        unprotected + all_but(others, tried),
+      )
+    }
+
+    prove if at >= unprotected.size {
+      count_series(keys, others) <= count_series(keys, unprotected + others)
+    } by {
+      removing_only_merges(keys, others, keys, unprotected + others)
+    }
+
     prove every tried in ranked {
       count_series(keys, all_but(culprits, tried)) <= count_series(keys, all_but(others, tried))
     } by {
@@ -153,6 +190,61 @@ fn choose_culprits(series: SeriesSet, ranked: [Text], allowance: Allowance) -> L
   }
 
   culprits
+}
+
+// The labels that a fold removes. They're in order of rank, as EXPLAIN lists them.
+fn choose_removals(
+  series: SeriesSet,
+  ranked: [Text],
+  protected: Set<Text>,
+  allowance: Allowance,
+) -> List<Text> {
+  proved require series.only_uses(ranked) and series.counts.size > allowance
+
+  spec keys = series.counts.keys()
+  claim count_series(keys, result) <= allowance
+  claim every name in result { count_series(keys, all_but(result, name)) > allowance }
+
+  // If the highest ranked label that isn't protected is enough, it goes alone.
+  spec highest = ranked.filter(name => not protected.has(name)).first_items(1)
+  claim if count_series(keys, highest) <= allowance {
+    every name: Text { result.has(name) == highest.has(name) }
+  }
+
+  // **Protection.** If the protected labels fit by themselves, they're all kept.
+  claim count_kept(keys, protected) > allowance or every name in result { not protected.has(name) }
+
+  unprotected = ranked.filter(name => not protected.has(name))
+  culprits =
+    choose_culprits(series, unprotected, ranked.filter(name => protected.has(name)), allowance)
+  by_rank = ranked.filter(name => culprits.has(name))
+
+  proof series.count_unchanged()
+  proof removing_only_merges(keys, by_rank, keys, culprits)
+  prove every name in by_rank { count_series(keys, all_but(by_rank, name)) > allowance } by {
+    removing_only_merges(keys, all_but(culprits, name), keys, all_but(by_rank, name))
+  }
+
+  prove every name in by_rank {
+    not protected.has(name) or count_kept(keys, protected) > allowance
+  } by {
+    keeping_fewer_only_merges(keys, unprotected + all_but(culprits, name), protected)
+  }
+
+  by_rank
+}
+
+// Protection makes no difference to a fold whose series have no protected label.
+pub proof fn unsent_names_change_no_fold(
+  series: SeriesSet,
+  ranked: [Text],
+  protected: Set<Text>,
+  allowance: Allowance,
+) {
+  require series.only_uses(ranked) and series.counts.size > allowance
+  require every name in ranked { not protected.has(name) }
+  claim choose_removals(series, ranked, protected, allowance)
+    == choose_removals(series, ranked, Set(), allowance)
 }
 
 fn note_removals(
@@ -213,6 +305,19 @@ spec fn Period.removed_no_more_than_needed(self, before: Period, labels: [Label]
   every name in removed { count_series(keys, all_but(removed, name)) > @allowance }
 }
 
+// This increment removed no protected label, unless there would be too many series with no label
+// but the protected ones.
+pub spec fn Period.kept_protected(
+  self,
+  before: Period,
+  labels: [Label],
+  protected: Set<Text>,
+) -> Bool {
+  keys = before.series.counts.keys() + [Frozen.of(stripped(labels, before.removals.keys()))]
+  count_kept(keys, protected) > @allowance
+    or every name, _ in @removals { before.removals.has(name) or not protected.has(name) }
+}
+
 // What an increment may do to a period's detail: it hides a label only for one of the two reasons.
 pub spec fn Period.hid_only_with_cause(self, before: Period, labels: [Label]) -> Bool {
   @placed_only(before, labels) and @removed_no_more_than_needed(before, @placed(labels))
@@ -236,6 +341,7 @@ pub fn Period.add(
   claim @stays_exact(old self, old labels, amount)
   claim @keeps_combinations(old self, old labels, amount)
   claim @removed_no_more_than_needed(old self, old labels)
+  claim @kept_protected(old self, old labels, protected)
 
   // Nothing is removed while there's room for another series.
   claim if old @series.counts.size < @allowance { identical(@removals, old @removals) }
@@ -254,14 +360,10 @@ pub fn Period.add(
   series_before = @series.counts.size
   if series_before <= @allowance { return }
 
-  ranked = watcher.rank(@series.label_names())
-  culprits = choose_culprits(@series, protected_last(ranked, protected), @allowance)
+  culprits = choose_removals(@series, watcher.rank(@series.label_names()), protected, @allowance)
   spec stored = @series.counts.keys()
   @series = replace(edit @series, SeriesSet()).without(culprits)
-
-  // EXPLAIN lists a fold's removals in this order, whether or not they're protected.
-  by_rank = ranked.filter(name => culprits.has(name))
-  note_removals(edit @removals, by_rank, watcher, now, series_before, @series.counts.size)
+  note_removals(edit @removals, culprits, watcher, now, series_before, @series.counts.size)
 
   spec removed = @removals.keys().filter(name => not (old @removals).has(name))
   prove every key in stored { sent.has(key) }
@@ -269,6 +371,10 @@ pub fn Period.add(
   prove every name in removed { count_series(sent, all_but(removed, name)) > @allowance } by {
     prove count_series(stored, all_but(culprits, name)) > @allowance
     removing_only_merges(stored, all_but(culprits, name), sent, all_but(removed, name))
+  }
+
+  prove count_kept(stored, protected) <= count_kept(sent, protected) by {
+    fewer_keys_make_fewer(stored, sent, protected)
   }
 }
 

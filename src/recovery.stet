@@ -195,6 +195,7 @@ pub fn Recovery.end_period(
   }
 
   claim @is_fresh() and @has_chosen_suspect(old self, period, watcher, protected)
+  claim if (old self).suspects_none_of(protected) { @suspects_none_of(protected) }
 
   // A calm period brings a label nearer, or if it's ready, brings some label back.
   claim every name, _ in period.removals {

@@ -36,6 +36,10 @@ pub spec fn Recovery.is_for(self, period: Period) -> Bool {
   @allowance == period.allowance and every name, _ in @trials { period.removals.has(name) }
 }
 
+pub spec fn Recovery.suspects_none_of(self, names: Set<Text>) -> Bool {
+  not (@suspect is some(suspect) and names.has(suspect))
+}
+
 // The open period has had no fold. Most of the suspect's values in it are new, and those are more
 // than twice as many as this label's.
 spec fn Recovery.is_outrun(self, name: Text, period: Period, watcher: Watcher) -> Bool {
@@ -95,6 +99,17 @@ pub spec fn Recovery.has_chosen_suspect(
         or protected.has(name)
         or watcher.estimate(name).new_values <= watcher.estimate(suspect).new_values
     }
+}
+
+// Protection makes no difference to the suspect after a period that had no protected label.
+pub proof fn Recovery.unsent_names_change_no_suspect(
+  self,
+  period: Period,
+  watcher: Watcher,
+  protected: Set<Text>,
+) {
+  require every name in watcher.labels() { not protected.has(name) }
+  claim @next_suspect(period, watcher, protected) == @next_suspect(period, watcher, Set())
 }
 
 // Each trial has gained this increment's series, unless it had it, and nothing else.

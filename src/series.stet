@@ -77,6 +77,51 @@ pub proof fn removing_only_merges(
   pigeonhole(coarse, labels => labels, merged)
 }
 
+spec fn only(labels: [Label], kept: Set<Text>) -> [Label] {
+  labels.filter(label => kept.has(label.name))
+}
+
+// How many series these sets of labels make, if only some names are kept.
+pub spec fn count_kept(keys: [SeriesKey], kept: Set<Text>) -> Int {
+  opaque
+  SpecSet.of(keys.map(labels => only(labels.value, kept))).size()
+}
+
+proof fn stripping_the_rest(labels: [Label], kept: Set<Text>, removed: [Text]) {
+  require every label in labels { kept.has(label.name) or removed.has(label.name) }
+  claim stripped(only(labels, kept), removed) == stripped(labels, removed)
+
+  if labels.size > 0 { stripping_the_rest(labels[..labels.size - 1], kept, removed) }
+}
+
+// Removing at least all of the other names never makes more series than keeping these would.
+pub proof fn keeping_fewer_only_merges(keys: [SeriesKey], removed: [Text], kept: Set<Text>) {
+  require every labels in keys {
+    every label in labels.value { kept.has(label.name) or removed.has(label.name) }
+  }
+
+  claim count_series(keys, removed) <= count_kept(keys, kept)
+
+  fine = SpecSet.of(keys.map(labels => only(labels.value, kept))).keys()
+  coarse = SpecSet.of(keys.map(labels => stripped(labels.value, removed))).keys()
+  merged = fine.map(labels => stripped(labels, removed))
+  prove every labels in keys { merged.has(stripped(labels.value, removed)) } by {
+    stripping_the_rest(labels.value, kept, removed)
+    prove fine.has(only(labels.value, kept))
+  }
+
+  pigeonhole(coarse, labels => labels, merged)
+}
+
+pub proof fn fewer_keys_make_fewer(subset: [SeriesKey], whole: [SeriesKey], kept: Set<Text>) {
+  require every labels in subset { whole.has(labels) }
+  claim count_kept(subset, kept) <= count_kept(whole, kept)
+
+  some_series = SpecSet.of(subset.map(labels => only(labels.value, kept))).keys()
+  all_series = SpecSet.of(whole.map(labels => only(labels.value, kept))).keys()
+  pigeonhole(some_series, labels => labels, all_series)
+}
+
 pub proof fn SeriesSet.count_unchanged(self) {
   claim count_series(@counts.keys(), []) == @counts.size
 }
