@@ -192,6 +192,8 @@ pub fn break_down(periods: History, filter: [Condition], names: [Text]) -> Break
     invariant breakdown.sum() == periods[..at].sum(each => counted_in(each.value, filter))
     invariant breakdown.is_within(at * max_count)
     invariant breakdown.gaps == gaps_in(periods[..at], filter, names)
+
+    // Each combination has what the periods so far counted for it.
     invariant every values: Combination {
       values.size != names.size
         or breakdown.count_of(values)

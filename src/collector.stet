@@ -145,7 +145,7 @@ fn Collector.record_each(edit self, increments: [Increment]) {
 
   for at, increment in increments {
     invariant every name: Text { @has_recorded(old self, name, increments[..at]) }
-    invariant @lines.sum() == old @lines.sum() + at
+    invariant @lines.sum() == old @lines.sum() + at  // Each one is either counted or refused.
 
     @record(increment) catch refusal {
       match refusal {

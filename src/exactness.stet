@@ -64,6 +64,7 @@ proof fn bounds_one_period(period: Period, sent: [Increment], filter: List<Condi
     if meets(filter, one.labels) { meets(fewer, one.labels) }
   }
 
+  // If it can judge them all, both bounds are the truth.
   if is_judgeable(period, filter) { judges_exactly(period, sent, filter) }
 }
 

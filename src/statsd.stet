@@ -27,6 +27,7 @@ pub fn Batch.split(take self, max_size: Int) -> List<Batch> {
 
   var batches = List<Batch>(), next = Batch { increments: [], malformed: @malformed }
   for at, increment in take @increments {
+    // The full batches, and then the one being filled, have the increments so far.
     invariant batches.flat_map(batch => batch.increments) + next.increments
       == (old @increments)[..at]
 
