@@ -145,7 +145,7 @@ fn the_largest_trials(edit client: Client) {
   check(client.ask("EXPLAIN m0").size == 31, "the removals with the largest trials")
 }
 
-// Near the longest argument that Linux passes on. The first 31 names are those that are sent.
+// Near the longest argument that Linux passes on. Only the first 31 names are sent.
 fn many_protected_names() -> Text { List.filled_by(20_000, n => "l{n}").join(",") }
 
 // The largest folds, with protected labels that just fit and with some that don't.
