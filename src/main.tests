@@ -795,3 +795,90 @@ test "a protected name that no sender could use is refused" {
     expect result.exit_code == 2 and result.stderr.contains("--protect")
   })
 }
+
+// The tests below are about a protected label's return. Periods are numbered from 1.
+const one_protected = "--allowance 4 --calm 1 --protect pod"
+
+fn in_both_zones(pods: [Text]) -> List<Text> {
+  pods.flat_map(pod => ["eu", "us"].map(zone => "pod:{pod},zone:{zone}"))
+}
+
+fn letters(names: Str) -> List<Text> { names.words().map(name => copy name) }
+
+fn values(names: [Text], count: Int) -> List<Text> { names.map(name => "value \"{name}\" {count}") }
+
+test "after a deploy, 600 protected pods come back, and the zone that made room stays out" {
+  with_server("--protect pod", () => {
+    old_pods = List.filled_by(600, i => "o{i.zero_pad(3)}")
+    new_pods = List.filled_by(600, i => "n{i.zero_pad(3)}")
+    starts = send_periods(10, period => in_both_zones(match period {
+      1 | 2 => old_pods
+      3 => old_pods + new_pods
+      else => new_pods
+    }))
+
+    expect removals() == [
+      "removed zone values=2 new=2 series=1001 allowance=1000 merged=501 restored=no",
+      "removed pod values=1001 new=401 series=1001 allowance=1000 merged=1 restored={starts[7]}",
+    ]
+    expect total("m BY pod")
+      == ["total 13200"]
+        + values(new_pods, 8)
+        + values(old_pods, 4)
+        + ["unlabeled 0"]
+        + folded(starts, 3, 3, 2400)
+        + folded(starts, 4, 6, 1200)
+  })
+}
+
+test "a protected label comes back before an unprotected one that makes fewer series" {
+  with_server(one_protected, () => {
+    pods = ["a b c", "a b c d e f", "d e f", "d e f", "d e f"]
+    starts = send_periods(5, period => in_both_zones(letters(pods[period - 1])))
+    expect removals() == [
+      removal("zone", 2, merged: 3),
+      "removed pod values=5 new=2 series=5 allowance=4 merged=1 restored={starts[4]}",
+    ]
+    expect total("m BY pod")
+      == ["total 36"]
+        + values(letters("d e f"), 4)
+        + values(letters("a b c"), 2)
+        + ["unlabeled 0"]
+        + folded(starts, 2, 2, 12)
+        + folded(starts, 3, 3, 6)
+  })
+}
+
+test "a label that arrives while a protected one is out gives way to it" {
+  with_server(one_protected, () => {
+    starts = send_periods(5, period => if period == 1 {
+      letters("a b c d e f").map(pod => "pod:{pod}")
+    } else {
+      in_both_zones(letters("d e f"))
+    })
+
+    expect removals() == [
+      removal("pod", 5, merged: 1, restored: "{starts[3]}"),
+      "removed zone values=2 new=0 series=5 allowance=4 merged=3 restored=no",
+    ]
+    expect total("m BY pod")
+      == ["total 30"] + values(letters("d e f"), 6) + ["unlabeled 0"] + folded(starts, 1, 2, 6)
+    expect total("m BY zone")
+      == ["total 30"] + values(letters("eu us"), 3) + ["unlabeled 6"] + folded(starts, 3, 5, 6)
+  })
+}
+
+test "of two protected labels that don't fit together, only the smaller comes back" {
+  with_server(protecting, () => {
+    starts = send_periods(5, period => if period == 1 {
+      letters("a b c d e").map(pod => "pod:{pod}") + List.filled_by(5, i => "status:{i + 1}")
+    } else {
+      letters("a b c").flat_map(pod => [1, 2].map(status => "pod:{pod},status:{status}"))
+    })
+
+    expect removals() == [
+      removal("pod", 5, merged: 1),
+      "removed status values=4 new=4 series=5 allowance=4 merged=1 restored={starts[3]}",
+    ]
+  })
+}
