@@ -154,3 +154,39 @@ test "a batch that there's no memory for is only tallied, and time still passes"
   expect collector.metrics.is_empty()
   expect collector.stats() == Stats { counted: 1, malformed: 2, out_of_memory: 1 }
 }
+
+// The protected labels take three combinations, which fit. The others take whatever values they
+// like.
+test "protected labels that fit are never out for long without a fold" (
+  steps: List<Step>,
+  others: List<[Small; 2]>,
+) {
+  protected = label_names[..each(1, 2)]
+  policy = Policy { ..small(), calm: each(1, 3), protected: Frozen.of(Set.of(protected)) }
+  var collector = Collector(policy, [1; 16], Moment.epoch())
+  (log, end) = log_of(steps)
+  for entry in log { collector.record_batch(entry.sent.batch(), entry.at) }
+
+  var periods_without_fold = 0
+  for period in 1..=12 {
+    now = end.round_down(1m) + 1m * period
+    for at, [b, c] in others + [[0, 0]] {
+      a = 1 + at % 3
+      sent = Sent {
+        metric: :orders,
+        values: [a, if protected.has("b") { a } else { b }, c],
+        amount: 1,
+      }
+
+      collector.record_batch(sent.batch(), now)
+    }
+
+    removals = collector.metrics["orders"].open.removals
+    if periods_without_fold >= policy.calm + protected.size {
+      expect not protected.any(name => removals.has(name))
+    }
+
+    has_fold = removals.any((_, removal) => removal.at == now)
+    periods_without_fold = if has_fold { 0 } else { periods_without_fold + 1 }
+  }
+}

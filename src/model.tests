@@ -127,9 +127,16 @@ fn Metric.suspect(self, period: Period) -> Text? {
 // How many series the period would have had with this label back, or none if it wasn't calm for it.
 fn Metric.calm_series(self, period: Period, name: Text) -> Int? {
   others = @removed(period, period.start).filter(other => other != name)
+  has_fold = @removals.any(removal => period.start <= removal.at < period.end)
+  if @policy.protected.has(name) and not has_fold {
+    alone =
+      period.count_series(others + period.places.filter(each => not @policy.protected.has(each)))
+    if alone <= @policy.allowance { return alone }
+  }
+
   if period.count_series(others) <= @policy.allowance { return period.count_series(others) }
 
-  if @removals.any(removal => period.start <= removal.at < period.end) { return none }
+  if has_fold { return none }
   suspect = try @suspect(period)
   new = @new_values(period, suspect)
   if new <= period.values(suspect).size - new or new <= 2 * @new_values(period, name) {
@@ -150,7 +157,8 @@ fn Metric.close_period(edit self) {
   period = @open()
   ready = @removals.filter(removal => @is_ready(removal))
   first = ready.min_by(removal => {
-    (@calm_series(period, removal.label) else panic("it was calm"), removal.label[..])
+    series = @calm_series(period, removal.label) else panic("it was calm")
+    (if @policy.protected.has(removal.label) { 1 } else { 2 }, series, removal.label[..])
   })
 
   for edit removal in @removals {
