@@ -1,8 +1,7 @@
 # Notes
 
 ## Open questions about the spec
-- **What if the protected labels alone exceed the allowance?** The ticket for `--protect` says that a fold keeps them, but rules 1 and 4 then leave no way to. Those rules win, on just these inputs: the fold keeps the least suspect protected labels that fit together, and removes the other protected ones. It then keeps the least suspect unprotected labels that fit with those. EXPLAIN has the usual `removed` line.
-- **Should a removed protected label push another out to come back?** For now it comes back as any label does. So a steady, unprotected label that it doesn't fit with can keep it out.
+None.
 
 ## Rules that must always hold
 1. Folding a label never changes a metric's total.
@@ -10,18 +9,20 @@
 3. A query grouped by a removed label says which periods can't be broken down. What it does break down is exact, by one label or several and under any filter: the `value`, `unlabeled` and `folded` amounts add up to `total`.
 4. A metric never keeps more series in a period than its allowance.
 5. A label is only removed when its metric exceeds the allowance or its room for label names, and every removal has an explanation.
-6. A removed label comes back after `--calm` calm periods of either kind, when its turn comes, and never sooner.
+6. A removed label comes back after `--calm` calm periods of any kind, when its turn comes, and never sooner.
 7. Nothing that a sender or a reader writes can crash the collector.
 8. Trading places changes no total and no earlier period.
 9. A filtered total is never a guess. In the periods covered, what was counted and truly meets the filter is at least `total`, and at most `total` plus the `unknown` amounts.
 10. The steps' totals add up to the total without EVERY.
 11. Protecting a label changes no metric's total.
 12. A metric that's never sent a protected label gets just the replies that it would without `--protect`.
-13. A fold removes no protected label unless the protected labels alone exceed the allowance, and a protected label is never a period's suspect.
+13. A fold removes no protected label unless the protected labels alone exceed the allowance, and a protected label is never a period's suspect. If they do exceed it, rules 1 and 4 win.
+14. If the protected labels fit together and there's no other fold, a removed one is back within `--calm` whole periods, plus one for each removed protected label.
+15. Without `--protect`, the rules for protected labels change no removal and no return.
 
 ## Other rules that a user would notice
 - The "most responsible" label is the unprotected one with the most values that it didn't have in the metric's previous period. In a metric's first period, as after a restart, every value is new.
-- Things have "calmed down" when the metric would have fit its allowance with the label back, or a trade would have, for `--calm` whole periods in a row. README.md has the rule for a trade.
+- Things have "calmed down" when the metric would have fit its allowance with the label back, or a trade would have, for `--calm` whole periods in a row. README.md has the rules for a trade, and for a protected label.
 - Totals don't survive a restart.
 - An order number in a metric's name leaves no label to fold. Once the collector has its limit of metrics, it refuses new ones, and those that it has lose nothing.
 - There's no allowance in bytes, and rule 2 assumes options that fit the memory. Metrics share one socket and the process's memory, so if datagrams arrive faster than they're read, or memory is 70% full, increments of any metric are lost, and STATS counts the loss.
@@ -35,7 +36,7 @@
 - A period with no increments counts as calm, and is never listed as `folded`. When values are judged new, or a suspect is chosen, periods without any labels are skipped. A label that had no place doesn't count. A protected one does, so there's no suspect after a period that had only protected labels.
 - If labels tie on new values, the one with more values is blamed, and then the first by name. Labels that are ready to come back, and tie on series, go by name.
 - A label that comes back as a period begins isn't that period's suspect, since it was still removed when the last one ended.
-- Too many label names aren't a fold, so a crowded period can still be calm, in either way.
+- Too many label names aren't a fold, so a crowded period can still be calm, in any way.
 - A removal is explained for as long as any period that it affects is kept.
 - Label names get their 32 places in order of arrival. A removed label, and one that was seen in both of the last two periods, keeps its place.
 - A period with too many label names can't be broken down by any label that had no place in it, even one that was never sent. So it's `folded` for such a label in BY, and `unknown` for one in WHERE.

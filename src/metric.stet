@@ -36,6 +36,7 @@ pub type Metric {
   claim @recovery.is_for(@open.value)
 
   // **Protection.** No label trades places with a protected one.
+  claim identical(@recovery.protected, @policy.protected)
   claim @recovery.suspects_none_of(@policy.protected.value)
 
 spec fn is_laid_out(period: Period, policy: Policy) -> Bool {
@@ -76,7 +77,7 @@ pub fn Metric.new(policy: Policy, key: HashKey, now: ClockTime) -> Metric {
     policy,
     open: Frozen.of(Period(now.round_down(policy.period), policy.period, policy.allowance)),
     watcher: Watcher(key),
-    recovery: Recovery(key, policy.allowance),
+    recovery: Recovery(key, policy),
   }
 }
 
@@ -143,7 +144,7 @@ fn Metric.close_period(edit self) {
     @policy.protected.value,
   )
 
-  restored = @recovery.end_period(@open.value, @watcher, @policy.protected.value, @policy.calm)
+  restored = @recovery.end_period(@open.value, @watcher, @policy.calm)
   next = @open.next(restored, @watcher.regulars())
   @watcher.end_period()
   @closed.push_back(replace(edit @open, Frozen.of(next)))

@@ -1,21 +1,27 @@
 // The terms that the claims about when a label comes back use. None of this is run.
 part of metric
 
+// The removed labels that could go before this one, and itself. For a protected label, those are
+// only the protected ones.
+spec fn Metric.line_for(self, name: Text) -> Int {
+  @open.removals.keys().count(other => not @recovery.outranks(name, other))
+}
+
 // The most periods that have to end before a removed label is back, if they're calm. That's its own
 // wait, and one for each other label that could go first.
 spec fn Metric.longest_wait(self, name: Text) -> Int {
-  claim 0 <= result <= @policy.calm + @open.removals.size
+  claim 0 <= result <= @policy.calm + @line_for(name)
   claim (result > 0) == @open.removals.has(name)
 
   if not @open.removals.has(name) { return 0 }
-  @recovery.periods_to_go(name, @policy.calm) + @open.removals.size - 1
+  @recovery.periods_to_go(name, @policy.calm) + @line_for(name) - 1
 }
 
 spec fn Metric.is_calm(self, name: Text) -> Bool { @recovery.is_calm(name, @open.value, @watcher) }
 
 // The longest wait if nothing more is sent. An open period that isn't calm starts the wait again.
 spec fn Metric.longest_silent_wait(self, name: Text) -> Int {
-  if @is_calm(name) { @longest_wait(name) } else { @policy.calm + @open.removals.size }
+  if @is_calm(name) { @longest_wait(name) } else { @policy.calm + @line_for(name) }
 }
 
 // Each label is back, or its wait is shorter by all of the periods that have ended.

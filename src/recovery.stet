@@ -8,7 +8,7 @@ part recovery_rules
 
 import ./hashes { Hashes }
 import ./period { Period }
-import ./policy { Allowance, PeriodCount }
+import ./policy { Allowance, PeriodCount, Policy }
 import ./series { Label }
 import ./watcher { HashKey, Watcher, hash_of }
 
@@ -18,22 +18,26 @@ type Tally { series: Hashes = Hashes(), unfolded: ProofOnly<List<Unfolded>> = pr
   // It never overcounts, so a label that would fit is never kept out.
   claim @series.size() <= @unfolded.size
 
-// `back` counts with one removed label back. `traded` has the suspect out too, if there is one.
+// `back` counts with one removed label back. `traded` also leaves out what would give way to it:
+// every unprotected label if it's protected, and otherwise the suspect, if there is one.
 type Trial { back: Tally = Tally {}, traded: Tally = Tally {}, calm_periods: Size = 0 }
 
 pub type Recovery {
   key: HashKey,
   allowance: Allowance,
+  pub readonly protected: Frozen<Set<Text>>,
 
   // A label's trial begins with the first whole period after its removal.
   trials: Map<Text, Trial> = Map(),
 
-  // The label that a removed one may trade places with.
+  // The label that an unprotected one may trade places with.
   suspect: Text? = none,
 }
   claim every _, trial in @trials { trial.is_complete(@key, @allowance) }
 
-pub fn Recovery.new(key: HashKey, allowance: Allowance) -> Recovery { Recovery { key, allowance } }
+pub fn Recovery.new(key: HashKey, policy: Policy) -> Recovery {
+  Recovery { key, allowance: policy.allowance, protected: policy.protected }
+}
 
 // A series' hash is the sum of its labels' hashes, so each trial only has to add its own label's.
 fn hash_where(key: HashKey, labels: [Label], is_included: fn(Str) -> Bool) -> u64 {
@@ -76,6 +80,7 @@ pub fn Recovery.observe(edit self, labels: [Label], period: Period) {
   if @trials.is_empty() { return }
   others = hash_where(@key, labels, name => not period.hides(name) and name != @suspect)
   shown = others +% hash_where(@key, labels, name => not period.hides(name) and name == @suspect)
+  protected = hash_where(@key, labels, name => @protected.has(name) and not period.hides(name))
   proof hashes_add_up(@key, labels, period, @suspect)
   for removed, edit trial in @trials {
     invariant every name: Text { @trials.has(name) == (old @trials).has(name) }
@@ -85,7 +90,7 @@ pub fn Recovery.observe(edit self, labels: [Label], period: Period) {
         and if _rest.has(name) {
           identical(each, earlier)
         } else {
-          each.has_gained(earlier, labels, period, name, @suspect)
+          each.has_gained(earlier, labels, period, name, @suspect, @protected.value)
         }
     }
 
@@ -96,13 +101,15 @@ pub fn Recovery.observe(edit self, labels: [Label], period: Period) {
       proof_only(back),
       () => shown +% hash_named(@key, labels, removed),
     )
-    if @suspect is none { continue }
-    spec traded = unfold_one(labels, period, removed, @suspect)
+    is_protected = @protected.has(removed)
+    if not is_protected and @suspect is none { continue }
+    staying = if is_protected { protected } else { others }
+    spec traded = unfold_traded(labels, period, removed, @suspect, @protected.value)
     trial.traded.add(
       @key,
       @allowance,
       proof_only(traded),
-      () => others +% hash_named(@key, labels, removed),
+      () => staying +% hash_named(@key, labels, removed),
     )
   }
 }
@@ -112,22 +119,24 @@ fn Recovery.has_seen_fold(self, period: Period) -> Bool {
   period.removals.any((name, _) => not @trials.has(name))
 }
 
-// Whether the open period shows that the suspect is running away, and this label much less so.
+// In a period with no fold, a protected label may always trade. For any other, the period has to
+// show that the suspect is running away, and this label much less so.
 fn Recovery.may_trade(self, name: Str, period: Period, watcher: Watcher) -> Bool {
+  if @has_seen_fold(period) { return false }
+  if @protected.has(name) { return true }
   suspect = watcher.estimate(@suspect else return false)
-  not @has_seen_fold(period)
-    and 2 * suspect.new_values > suspect.values
+  2 * suspect.new_values > suspect.values
     and suspect.new_values > 2 * watcher.estimate(name).new_values
 }
 
-// How many series the open period would have had with this label back. If only a trade makes those
-// fit, they're counted with the suspect out.
+// How many series the open period would have had with this label back. They're counted as after a
+// trade if it's protected, or if only a trade makes them fit.
 fn Recovery.series_with(self, name: Str, period: Period, watcher: Watcher) -> Size {
   proved require @trials.has(name)
 
   Trial { back, traded, .. } = @trials[name]
-  needs_trade = not back.fits(@allowance) and traded.fits(@allowance)
-  if needs_trade and @may_trade(name, period, watcher) {
+  prefers_trade = traded.fits(@allowance) and (@protected.has(name) or not back.fits(@allowance))
+  if prefers_trade and @may_trade(name, period, watcher) {
     traded.series.size()
   } else {
     back.series.size()
@@ -140,16 +149,18 @@ fn Recovery.calm_run(self, name: Str, period: Period, watcher: Watcher) -> Int {
   if @series_with(name, period, watcher) <= @allowance { trial.calm_periods + 1 } else { 0 }
 }
 
-// The one that makes the fewest series goes first.
+// The protected ones go first, and then the one that makes the fewest series.
 fn Recovery.first_ready(self, period: Period, watcher: Watcher, calm_needed: PeriodCount) -> Text? {
   claim if result is some(name) {
-    @calm_run(name, period, watcher) >= calm_needed
+    @calm_run(name, period, watcher) >= calm_needed and every other, _ in @trials {
+      not @outranks(other, name) or @calm_run(other, period, watcher) < calm_needed
+    }
   } else {
     every name, _ in @trials { @calm_run(name, period, watcher) < calm_needed }
   }
 
   ready = @trials.keys().filter(name => @calm_run(name, period, watcher) >= calm_needed)
-  ready.min_by(name => (@series_with(name, period, watcher), name[..]))
+  ready.min_by(name => (not @protected.has(name), @series_with(name, period, watcher), name[..]))
 }
 
 fn Recovery.next_trial(
@@ -178,7 +189,6 @@ pub fn Recovery.end_period(
   edit self,
   period: Period,
   watcher: Watcher,
-  protected: Set<Text>,
   calm_needed: PeriodCount,
 ) -> Text? {
   proved require @is_for(period)
@@ -194,14 +204,15 @@ pub fn Recovery.end_period(
     @trials.has(name) == (period.removals.has(name) and name != result)
   }
 
-  claim @is_fresh() and @has_chosen_suspect(old self, period, watcher, protected)
-  claim if (old self).suspects_none_of(protected) { @suspects_none_of(protected) }
+  claim @is_fresh() and @has_chosen_suspect(old self, period, watcher, @protected.value)
+  claim if (old self).suspects_none_of(@protected.value) { @suspects_none_of(@protected.value) }
 
-  // A calm period brings a label nearer, or if it's ready, brings some label back.
+  // A calm period brings a label nearer, or if it's ready, brings back one that it doesn't outrank.
   claim every name, _ in period.removals {
     before = (old self).periods_to_go(name, calm_needed)
     if (old self).is_calm(name, period, watcher) and name != result {
-      @periods_to_go(name, calm_needed) == max(before - 1, 1) and (before > 1 or result is not none)
+      @periods_to_go(name, calm_needed) == max(before - 1, 1)
+        and (before > 1 or (result is some(first) and not @outranks(name, first)))
     }
   }
 
@@ -230,7 +241,7 @@ pub fn Recovery.end_period(
     }
   }
 
-  @suspect = @next_suspect(period, watcher, protected)
+  @suspect = @next_suspect(period, watcher, @protected.value)
   @trials = trials
   restored
 }

@@ -40,21 +40,30 @@ pub spec fn Recovery.suspects_none_of(self, names: Set<Text>) -> Bool {
   not (@suspect is some(suspect) and names.has(suspect))
 }
 
-// The open period has had no fold. Most of the suspect's values in it are new, and those are more
-// than twice as many as this label's.
-spec fn Recovery.is_outrun(self, name: Text, period: Period, watcher: Watcher) -> Bool {
-  suspect = @suspect else return false
-  new = watcher.estimate(suspect).new_values
-  (every removed, _ in period.removals { @trials.has(removed) })
-    and new > watcher.estimate(suspect).values - new
-    and new > 2 * watcher.estimate(name).new_values
+// An unprotected label never takes a protected one's turn.
+pub spec fn Recovery.outranks(self, name: Text, other: Text) -> Bool {
+  @protected.has(name) and not @protected.has(other)
 }
 
-// Whether the open period has been calm so far, in either way, or isn't a whole one.
+// Most of the suspect's values in the open period are new, and those are more than twice as many as
+// this label's.
+spec fn Recovery.is_outrun(self, name: Text, watcher: Watcher) -> Bool {
+  suspect = @suspect else return false
+  new = watcher.estimate(suspect).new_values
+  new > watcher.estimate(suspect).values - new and new > 2 * watcher.estimate(name).new_values
+}
+
+// The open period has had no fold, and other labels would have to give way to this one.
+spec fn Recovery.has_right_of_way(self, name: Text, period: Period, watcher: Watcher) -> Bool {
+  (every removed, _ in period.removals { @trials.has(removed) })
+    and (@protected.has(name) or @is_outrun(name, watcher))
+}
+
+// Whether the open period has been calm so far, in any way, or isn't a whole one.
 pub spec fn Recovery.is_calm(self, name: Text, period: Period, watcher: Watcher) -> Bool {
   trial = @trials.get(name) else return true
   trial.back.unfolded.size <= @allowance
-    or (@is_outrun(name, period, watcher) and trial.traded.unfolded.size <= @allowance)
+    or (@has_right_of_way(name, period, watcher) and trial.traded.unfolded.size <= @allowance)
 }
 
 // No series of an earlier period is held against a label.
@@ -64,11 +73,11 @@ pub spec fn Recovery.is_fresh(self) -> Bool {
   }
 }
 
-// The series that were counted show that the open period isn't calm, in either way.
+// The series that were counted show that the open period isn't calm, in any way.
 pub spec fn Recovery.has_run_over(self, name: Text, period: Period, watcher: Watcher) -> Bool {
   @trials.get(name) is some(trial)
     and trial.back.series.size() > @allowance
-    and (trial.traded.series.size() > @allowance or not @is_outrun(name, period, watcher))
+    and (trial.traded.series.size() > @allowance or not @has_right_of_way(name, period, watcher))
 }
 
 // How many more calm periods have to end before the label is ready to come back.
@@ -117,7 +126,7 @@ pub spec fn Recovery.has_observed(self, before: Recovery, labels: [Label], perio
   @suspect == before.suspect and every name: Text {
     if @trials.get(name) is some(trial) {
       before.trials.get(name) is some(earlier)
-        and trial.has_gained(earlier, labels, period, name, @suspect)
+        and trial.has_gained(earlier, labels, period, name, @suspect, @protected.value)
     } else {
       not before.trials.has(name)
     }
@@ -127,6 +136,21 @@ pub spec fn Recovery.has_observed(self, before: Recovery, labels: [Label], perio
 spec fn unfold_one(labels: [Label], period: Period, name: Text, out: Text?) -> Unfolded {
   Unfolded {
     shown: labels.filter(label => not period.hides(label.name) and label.name != out),
+    restored: labels.filter(label => label.name == name),
+  }
+}
+
+// The same after a trade, which for a protected label leaves only the protected ones.
+spec fn unfold_traded(
+  labels: [Label],
+  period: Period,
+  name: Text,
+  suspect: Text?,
+  protected: Set<Text>,
+) -> Unfolded {
+  if not protected.has(name) { return unfold_one(labels, period, name, suspect) }
+  Unfolded {
+    shown: labels.filter(label => protected.has(label.name) and not period.hides(label.name)),
     restored: labels.filter(label => label.name == name),
   }
 }
@@ -142,10 +166,13 @@ spec fn Trial.has_gained(
   period: Period,
   name: Text,
   suspect: Text?,
+  protected: Set<Text>,
 ) -> Bool {
   @calm_periods == before.calm_periods
     and @back.unfolded == with_series(before.back.unfolded, unfold_one(labels, period, name, none))
-    and (suspect is none
-      or @traded.unfolded
-        == with_series(before.traded.unfolded, unfold_one(labels, period, name, suspect)))
+    and ((suspect is none and not protected.has(name))
+      or @traded.unfolded == with_series(
+        before.traded.unfolded,
+        unfold_traded(labels, period, name, suspect, protected),
+      ))
 }
