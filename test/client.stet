@@ -66,6 +66,29 @@ pub fn Client.send(edit self, count: Int, line_at: fn(Int) -> Text) {
   @send_datagram(lines)
 }
 
+// Sends a datagram, and doesn't wait for it to be read.
+pub fn Client.post(self, lines: [Text]) {
+  check(Udp.write(@udp, lines.join("\n")) is :sent, "sending")
+}
+
+// Sends `pay:1|c` at a steady rate, whether or not it's read.
+pub fn Client.stream_payments(self, per_second: Int, seconds: Int) {
+  start = Clock.monotonic()
+  for sent in 0..per_second * seconds {
+    due = start + 1s * sent / per_second
+    if Clock.monotonic() < due { _ = tasks.sleep(due - Clock.monotonic()) }
+    @post(["pay:1|c"])
+  }
+
+  _ = tasks.sleep(500ms)
+}
+
+pub fn Client.check_no_loss(self, payments: Int) {
+  check(@stat("out_of_memory") == 0, "increments were refused")
+  check(@stat("dropped_datagrams") == 0, "increments were dropped")
+  check(@ask("TOTAL pay")[0] == "total {payments}", "the total of the payments")
+}
+
 pub fn with_server(flags: [Text], memory: Setting, scenario: fn(edit Client) fails error.Error) {
   program = Env.get("PROGRAM") else panic("PROGRAM isn't set")
   port = settings.port("PORT") else panic("PORT isn't set")
