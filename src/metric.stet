@@ -198,6 +198,9 @@ pub fn Metric.advance(edit self, now: ClockTime) {
   claim if (old self).is_trimmed(now) { @is_trimmed(now) }
   claim terminates
 
+  // **Waking.** It stores the period that ended, and at most one more for a silence of any length.
+  claim @closed.size <= old @closed.size + 2
+
   while @open.end <= now {
     decreases now.micros() - @open.start.micros()
     invariant old @open.start <= @open.start <= max(old @open.start, now)
