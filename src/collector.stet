@@ -15,6 +15,7 @@ pub shared port Shared = Collector {
   record_batch,
   refuse_batch,
   history,
+  stretches,
   estimates,
   name_sizes,
   summaries,
@@ -189,16 +190,25 @@ pub fn Collector.history(edit self, metric: Str, now: ClockTime) -> History? {
   claim if result is some(periods) { periods.last()?.start == @now.round_down(@policy.period) }
   claim @has_only_aged(old self, now)
 
+  @advance(now)
+  (try @metrics.get(metric)).history_at(@now)
+}
+
+// The same, but each silence is one long period that has its removals.
+pub fn Collector.stretches(edit self, metric: Str, now: ClockTime) -> History? {
+  claim identical(active(result else []), (old self).left_at(metric, max(old @now, now)))
+  claim if result is some(periods) { periods.last()?.start == @now.round_down(@policy.period) }
+  claim @has_only_aged(old self, now)
+
   // **Restoring.** Even if the metric is silent, the reader sees each label come back on time.
   claim if result is some(periods) {
     @metrics.get(metric) is some(stored)
       and stored.restores_on_time(periods)
-      and stored.caught_up(@now) is some(current)
-      and identical(periods, current.periods())
+      and identical(periods.last(), some(stored.caught_up(@now).open))
   }
 
   @advance(now)
-  (try @metrics.get(metric)).history_at(@now)
+  (try @metrics.get(metric)).stretches_at(@now)
 }
 
 pub fn Collector.estimates(edit self, metric: Str, now: ClockTime) -> List<Estimate>? {
@@ -216,8 +226,8 @@ pub fn Collector.summaries(edit self, now: ClockTime) -> List<Summary> {
   // Each metric is listed with the removals that are in force now, even if it's silent.
   claim result.map(summary => summary.metric) == @metrics.keys()
   claim every summary in result {
-    if @metrics.get(summary.metric) is some(stored) and stored.caught_up(@now) is some(current) {
-      summary.removed == current.open.removals.size
+    if @metrics.get(summary.metric) is some(stored) {
+      summary.removed == stored.caught_up(@now).open.removals.size
     }
   }
 

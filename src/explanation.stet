@@ -14,7 +14,7 @@ spec fn Story.is_about(self, name: Text, at: Moment) -> Bool {
 fn Story.text(self) -> Text {
   claim tells_of_removal(result, @removal.estimate.label, @removal.at)
 
-  Removal { estimate, at, series_before, series_after } = @removal
+  Removal { estimate, at, series_before, series_after, .. } = @removal
   ending = if @restored is some(moment) { "{moment}" } else { "no" }
   "removed {estimate.label} at={at} values={estimate.values} new={estimate.new_values} "
     + "series={series_before} allowance={@allowance} merged={series_after} restored={ending}"
@@ -37,7 +37,7 @@ fn stories_of(history: History) -> List<Story> {
     next = history.get(index + 1)
     for name, removal in period.removals {
       has_ended = next is some(later) and later.removals.get(name)?.at != removal.at
-      restored: Moment? = if has_ended { period.end } else { none }
+      restored: Moment? = if has_ended { removal.restored else period.end } else { none }
       stories[(name, removal.at)] = Story { removal, allowance: period.allowance, restored }
     }
   }
@@ -89,7 +89,8 @@ spec fn explains(lines: [Text], period: Period, name: Text) -> Bool {
   }
 }
 
-// A line for each removal, oldest first, and then one for each period with too many label names.
+// A line for each removal, oldest first, and then one for each period with too many label names. It
+// needs a history in which each silence is whole.
 pub fn explain(history: History) -> List<Text> {
   // **Explanations.** Each label that a period hides has a line: for its removal, with the time, or
   // else for that period's crowding.

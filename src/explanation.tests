@@ -18,7 +18,7 @@ fn explain_orders(keep: policy.PeriodCount, counts: [Int]) -> List<Text> {
     }
   }
 
-  explain(orders.history())
+  explain(orders.stretches_at(orders.open.start))
 }
 
 fn story(at: Int, restored: Str) -> Text {

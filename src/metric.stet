@@ -10,11 +10,14 @@ import ./selection { Selection }
 import ./series { Count, Label, is_unambiguous }
 import ./watcher { Estimate, HashKey, Watcher }
 
-// A metric's periods, oldest first. They're shared with the metric, and not copied.
+// A metric's periods, oldest first. Those with increments are shared with the metric, and not
+// copied.
 pub type History = List<Frozen<Period>> where it.size <= max_periods
 
 pub type Metric {
   pub readonly policy: Policy,
+
+  // Each is a period with increments, or a whole silence.
   pub readonly closed: Deque<Frozen<Period>> = Deque(),
 
   // The period of the latest increment, which the next one only copies if a reader still holds it.
@@ -25,11 +28,13 @@ pub type Metric {
   // **Periods.** At most `keep` are kept. They follow one another, as the operator laid them out.
   claim @closed.size < @policy.keep
   claim is_laid_out(@open.value, @policy) and @open.start.seconds() <= max_seconds
-  claim @open.start.micros().floor_mod(@policy.period.micros()) == 0
+  claim @open.end - @open.start == @policy.period
   claim every index, period in @closed.items() {
     is_laid_out(period.value, @policy)
-      and period.start.micros() + @policy.period.micros() * (@closed.size - index)
-        == @open.start.micros()
+      and is_kept(period.value, @policy, @open.start)
+      and period.end == (@closed.items().get(index + 1) else @open).start
+      and period.end.micros() + @policy.period.micros() * (@closed.size - 1 - index)
+        <= @open.start.micros()
   }
 
   // Only a removed label is on trial.
@@ -40,11 +45,17 @@ pub type Metric {
   claim @recovery.suspects_none_of(@policy.protected.value)
 
 spec fn is_laid_out(period: Period, policy: Policy) -> Bool {
-  period.allowance == policy.allowance and period.end - period.start == policy.period
+  length = policy.period.micros()
+  period.allowance == policy.allowance
+    and period.start.micros().floor_mod(length) == 0
+    and period.end.micros().floor_mod(length) == 0
+    and period.start < period.end
+    and (period.is_empty() or period.end - period.start == policy.period)
 }
 
+// A silence is kept for as long as its last period would be.
 spec fn is_kept(period: Period, policy: Policy, now: Moment) -> Bool {
-  now.micros() < period.start.micros() + policy.period.micros() * policy.keep
+  now.micros() < period.end.micros() + policy.period.micros() * (policy.keep - 1)
 }
 
 // The periods that aren't too old yet.
@@ -120,10 +131,16 @@ pub fn Metric.add(edit self, labels: [Label], amount: Count, now: ClockTime) {
   })
 }
 
+fn drop_too_old(edit closed: Deque<Frozen<Period>>, policy: Policy, now: ClockTime) {
+  while closed.first() is some(oldest) and oldest.end <= policy.oldest_kept(now) {
+    closed.pop_front()
+  }
+}
+
 fn Metric.close_period(edit self) {
   proved require @open.end.seconds() <= max_seconds
   claim @open.start == old @open.end and @open.is_empty()
-  claim identical(@closed.items(), (old self).periods().last_items(@policy.keep - 1))
+  claim identical(@closed.items(), (old self).periods().last_items(@closed.size))
 
   // A new period hides nothing new, and each label's wait is shorter, or has started again.
   claim every name: Text { not @open.hides(name) or (old @open).removals.has(name) }
@@ -148,7 +165,20 @@ fn Metric.close_period(edit self) {
   next = @open.next(restored, @watcher.regulars())
   @watcher.end_period()
   @closed.push_back(replace(edit @open, Frozen.of(next)))
-  if @closed.size >= @policy.keep { @closed.pop_front() }
+  drop_too_old(edit @closed, @policy, @open.start)
+}
+
+// Closes the open period, which is empty, together with all of the others that have ended since.
+fn Metric.close_silence(edit self, now: ClockTime) {
+  proved require @is_fresh() and @open.end <= now
+
+  start = @open.start
+  end = now.round_down(@policy.period)
+  turns = @recovery.end_silence((end - start).micros() / @policy.period.micros(), @policy.calm)
+  @open.edit_value(open => open.lengthen(end, name => start + @policy.period * try turns.get(name)))
+  next = @open.remainder(end, end + @policy.period)
+  @closed.push_back(replace(edit @open, Frozen.of(next)))
+  drop_too_old(edit @closed, @policy, end)
 }
 
 // Time has dropped the periods that are too old, and changed nothing in the rest.
@@ -176,14 +206,7 @@ pub fn Metric.drop_old_periods(edit self, now: ClockTime) {
   claim @is_trimmed(now) and identical(@left_at(now), (old self).left_at(now))
   claim @is_part_of(old self)
 
-  while @closed.first() is some(oldest) and oldest.start + @policy.retention() <= now {
-    invariant identical(@left_at(now), (old self).left_at(now))
-
-    spec before = @periods()
-    @closed.pop_front()
-    prove not is_kept(before[0].value, @policy, now)
-    prove identical(before, [before[0]] + @periods())
-  }
+  drop_too_old(edit @closed, @policy, now)
 }
 
 spec fn Metric.is_fresh(self) -> Bool { @open.is_empty() and @recovery.is_fresh() }
@@ -191,7 +214,6 @@ spec fn Metric.is_fresh(self) -> Bool { @open.is_empty() and @recovery.is_fresh(
 // Closes every period that has ended.
 pub fn Metric.advance(edit self, now: ClockTime) {
   claim @is_what_remains_of(old self, now)
-  claim identical((old self).caught_up(now), some(self))
   claim @has_recovered(old self) and @has_waited(old self)
   claim (old self).restores_on_time(@periods())
   claim if now < old @open.end { identical(self, old self) } else { @is_fresh() }
@@ -201,54 +223,66 @@ pub fn Metric.advance(edit self, now: ClockTime) {
   // **Waking.** It stores the period that ended, and at most one more for a silence of any length.
   claim @closed.size <= old @closed.size + 2
 
-  while @open.end <= now {
-    decreases now.micros() - @open.start.micros()
-    invariant old @open.start <= @open.start <= max(old @open.start, now)
-    invariant identical(@caught_up(now), (old self).caught_up(now))
-    invariant @has_recovered(old self) and @has_waited(old self)
-    invariant (old self).restores_on_time(@periods())
-    invariant identical(self, old self) or (old @open.end <= now and @is_fresh())
-    invariant identical(@left_at(now), (old self).left_at(now))
-
-    spec before = @periods()
-    @close_period()
-    prove if before.size == @policy.keep { not is_kept(before[0].value, @policy, now) }
-    prove @has_recovered(old self) and @has_waited(old self)
-    prove (old self).is_on_time(@open.value)
-    proof sliding_loses_nothing(before, @open, @policy, now)
-  }
+  if @open.end <= now { @close_period() }
+  if @open.end <= now { @close_silence(now) }
 
   proof @none_is_too_old(now)
   proof rounds_to_start(@open.start, @policy.period, now)
 }
 
-pub fn Metric.history(self) -> History {
-  claim identical(result, @periods())
+// What the metric is once each period that has ended is closed. An increment would find it so.
+pub fn Metric.caught_up(self, now: ClockTime) -> Metric {
+  var later = copy self
+  later.advance(now)
+  later
+}
 
+// The kept periods, in which each silence is one. The first silence may be cut short.
+fn Metric.stretches(self) -> History {
   var periods = @closed.map(period => copy period)
   periods.push(@open)
+  oldest = @policy.oldest_kept(@open.start)
+  if periods[0].start < oldest {
+    periods[0] = Frozen.of(periods[0].remainder(oldest, periods[0].end))
+  }
+
   periods
 }
 
-// If the metric has fallen silent, this includes the empty periods since, which it doesn't store.
-pub fn Metric.history_at(self, now: ClockTime) -> History {
+// This is for EXPLAIN. If the metric has fallen silent, it includes the time since.
+pub fn Metric.stretches_at(self, now: ClockTime) -> History {
   proved require @open.start <= now
   claim identical(active(result), @left_at(now))
   claim result.last()?.start == now.round_down(@policy.period)
 
   // **Restoring.** A reader sees what an increment would find, so each label is back on time.
-  claim @caught_up(now) is some(later) and identical(result, later.periods())
   claim @restores_on_time(result)
 
-  if now < @open.end {
-    proof @none_is_too_old(now)
-    proof rounds_to_start(@open.start, @policy.period, now)
-    return @history()
+  if now < @open.end { @stretches() } else { @caught_up(now).stretches() }
+}
+
+// This is for TOTAL, which needs each period by itself. It has no use for a silence's removals, so
+// the periods of a long one are left blank.
+pub fn Metric.history_at(self, now: ClockTime) -> History {
+  proved require @open.start <= now
+  claim identical(active(result), @left_at(now))
+  claim result.last()?.start == now.round_down(@policy.period)
+
+  var periods = List<Frozen<Period>>()
+  for stretch in take @stretches_at(now) {
+    if stretch.end - stretch.start == @policy.period {
+      periods.push(stretch)
+      continue
+    }
+
+    var start = stretch.start
+    while start < stretch.end {
+      periods.push(Frozen.of(Period(start, @policy.period, @policy.allowance)))
+      start += @policy.period
+    }
   }
 
-  var later = copy self
-  later.advance(now)
-  later.history()
+  periods
 }
 
 pub fn Metric.estimates(self, now: ClockTime) -> List<Estimate> {
@@ -259,19 +293,9 @@ pub fn Metric.series_count(self, now: ClockTime) -> Size {
   if now < @open.end { @open.series.counts.size } else { 0 }
 }
 
-// METRICS asks this of every metric, so it closes no more periods than it has to.
 pub fn Metric.removed_count(self, now: ClockTime) -> Size {
-  claim if @caught_up(now) is some(current) { result == current.open.removals.size }
+  claim result == @caught_up(now).open.removals.size
 
-  proof @silence_removes_nothing(now)
   if now < @open.end or @open.removals.is_empty() { return @open.removals.size }
-  var later = copy self
-  while later.open.end <= now and not later.open.removals.is_empty() {
-    invariant identical(later.caught_up(now), @caught_up(now))
-
-    later.close_period()
-  }
-
-  proof later.silence_removes_nothing(now)
-  later.open.removals.size
+  @caught_up(now).open.removals.size
 }

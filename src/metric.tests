@@ -1,3 +1,4 @@
+import ./explanation { explain }
 import ./period { max_label_names }
 import ./statsd
 
@@ -77,7 +78,7 @@ test "a flood of label names is bounded, and keeps its total" {
 
   for round in 0..3 {
     _ = orders.run_period(500, i => "order_{round}_{i},region:{i % 2}")
-    flooded = orders.history()[steady_periods + round]
+    flooded = orders.stretches()[steady_periods + round]
     expect flooded.series.total == 500 and flooded.hides("order_{round}_499")
     expect flooded.removals.size <= max_label_names
 
@@ -91,7 +92,7 @@ test "a regular label keeps its place, even if a flood of names arrives first" {
   for _ in 0..2 { _ = orders.run_period(1, _ => "error:timeout") }
 
   _ = orders.run_period(100, i => if i < 99 { "order_{i}" } else { "error:timeout" })
-  expect not orders.history()[2].hides("error")
+  expect not orders.stretches()[2].hides("error")
 }
 
 test "a period has room for exactly its limit of names, and the next begins afresh" {
@@ -100,14 +101,41 @@ test "a period has room for exactly its limit of names, and the next begins afre
     _ = orders.run_period(1, _ => List.filled_by(count, i => "n{i}").join(","))
   }
 
-  expect orders.history().map(kept => kept.crowding is not none) == [false, true, false, false]
+  expect orders.stretches().map(kept => kept.crowding is not none) == [false, true, false, false]
 }
 
 test "a reader's history doesn't change under it" {
   var orders = new_metric()
   orders.add([], 5, orders.open.start)
-  held = orders.history()
+  held = orders.stretches()
   _ = orders.run_period(11, i => "order:{i}")
   expect held.map(kept => (kept.series.total, kept.removals.size)) == [(5, 0)]
-  expect orders.history()[0].series.total == 16
+  expect orders.stretches()[0].series.total == 16
+}
+
+type Few = Int where 0 <= it <= 12
+
+// Each round removes some labels, and then some periods end. So the labels' waits differ.
+type Rounds = List<(Few, Few, Few)> where it.size <= 6
+
+test "a silence ends just as its periods would, one at a time" (rounds: Rounds) {
+  protected = Frozen.of(Set.of<Text>(["l2", "l7"]))
+  policy = Policy { ..small(), allowance: 1, keep: each(1, 2, 7, 60), calm: each(1, 4), protected }
+  var skipped = Metric(policy, [1; 16], Moment.epoch()), stepped = copy skipped
+  for (first, count, periods) in rounds {
+    for i in first..=first + count {
+      skipped.add([Label { name: "l{i}", value: "" }], 1, skipped.open.start)
+      stepped.add([Label { name: "l{i}", value: "" }], 1, stepped.open.start)
+    }
+
+    for _ in 0..periods { stepped.advance(stepped.open.end) }
+
+    now = stepped.open.start
+    expect skipped.removed_count(now) == stepped.open.removals.size
+    expect explain(skipped.stretches_at(now)) == explain(stepped.stretches())
+    expect skipped.history_at(now).map(kept => (kept.start, kept.end, kept.series.total))
+      == stepped.stretches().map(kept => (kept.start, kept.end, kept.series.total))
+    skipped.advance(now)
+    expect skipped.open == stepped.open
+  }
 }

@@ -55,29 +55,18 @@ pub spec fn Metric.restores_on_time(self, periods: [Frozen<Period>]) -> Bool {
 }
 
 spec fn Metric.is_on_time(self, period: Period) -> Bool {
-  elapsed = period.start.micros() - @open.start.micros()
   every name: Text {
-    if period.removals.has(name) {
-      @open.removals.has(name) and elapsed < @policy.period.micros() * @longest_silent_wait(name)
+    earliest = @open.start.micros() + @policy.period.micros() * @shortest_wait(name)
+    latest = @open.start.micros() + @policy.period.micros() * @longest_silent_wait(name)
+    if period.removals.get(name) is some(removal) {
+      @open.removals.has(name)
+        and if removal.restored is some(moment) {
+          earliest <= moment.micros() <= latest
+        } else {
+          period.end.micros() <= latest
+        }
     } else {
-      elapsed >= @policy.period.micros() * @shortest_wait(name)
+      earliest <= period.start.micros()
     }
   }
-}
-
-// A claim can't make a call that edits, so this works on a copy. To a proof, it's none if the call
-// doesn't return.
-fn Metric.a_period_later(self) -> Metric? {
-  proved require @open.end.seconds() <= max_seconds
-
-  var later = copy self
-  later.close_period()
-  later
-}
-
-// What the metric is once each period that has ended is closed. An increment would find it so.
-pub spec fn Metric.caught_up(self, now: ClockTime) -> Metric? {
-  decreases max(now.micros() - @open.start.micros(), 0)
-
-  if now < @open.end { self } else { (try @a_period_later()).caught_up(now) }
 }

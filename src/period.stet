@@ -1,4 +1,5 @@
-// What one metric counted in one period, and which labels were removed to fit its allowance.
+// What one metric counted in one period, and which labels were removed to fit its allowance. A
+// silence of any length is one long, empty Period.
 must not panic
 
 import ./policy { Allowance }
@@ -12,7 +13,14 @@ import ./watcher { Estimate, Watcher }
 pub const max_label_names = 32
 
 // Why a label was removed. Labels that had to go together have the same time and numbers of series.
-pub data Removal { estimate: Estimate, at: Moment, series_before: Size, series_after: Size }
+pub data Removal {
+  estimate: Estimate,
+  at: Moment,
+  series_before: Size,
+  series_after: Size,
+  // This is only set in a silence, which a label may not stay out for all of.
+  restored: Moment? = none,
+}
 
 // The first label that a period had no room for, as when an order number is in a label's name.
 pub data Crowding { label: Text, at: Moment }
@@ -397,4 +405,18 @@ pub fn Period.next(self, restored: Str?, regulars: [Text]) -> Period {
   removals = @removals.filter((name, _) => name != restored)
   names = Set.of(@names.keys().filter(name => removals.has(name) or regulars.has(name)))
   Period { start: @end, end: @end + (@end - @start), allowance: @allowance, removals, names }
+}
+
+// Draws an empty period out into a silence that lasts until `end`.
+pub fn Period.lengthen(edit self, end: Moment, restored: fn(Str) -> Moment?) {
+  @end = end
+  for name, edit removal in @removals { removal.restored = restored(name) }
+}
+
+// What a silence has come to by `start`, as an empty period that lasts until `end`.
+pub fn Period.remainder(self, start: Moment, end: Moment) -> Period {
+  removals =
+    @removals.filter((_, removal) => not (removal.restored is some(moment) and moment <= start))
+  names = Set.of(@names.keys().filter(name => removals.has(name)))
+  Period { start, end, allowance: @allowance, removals, names }
 }

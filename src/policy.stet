@@ -18,8 +18,10 @@ pub data Policy {
   protected: Frozen<Set<Text>> = Frozen.of(Set()),
 }
 
-// For how long a period is kept, from its start.
-pub fn Policy.retention(self) -> Duration { @period * @keep }
+// The start of the oldest period that's still kept.
+pub fn Policy.oldest_kept(self, now: Moment) -> Moment {
+  now.round_down(@period) - @period * (@keep - 1)
+}
 
 pub const max_seconds = 475_000_000_000
 

@@ -245,3 +245,35 @@ pub fn Recovery.end_period(
   @trials = trials
   restored
 }
+
+// The label that's next to come back after `passed` silent periods, and how many it stays out for
+// in all. They're all calm and have no series, so only protection and names decide the order.
+fn Recovery.next_in_silence(self, passed: Size, calm_needed: PeriodCount) -> (Text, Int)? {
+  (turn, _, first) = try @trials
+    .map(
+      (name, trial) => (
+        max(calm_needed - trial.calm_periods, passed + 1),
+        not @protected.has(name),
+        name[..],
+      )
+    )
+    .min()
+  (first, turn)
+}
+
+// Does what `end_period` would for each of `count` silent periods, in a time that doesn't depend on
+// how many they are. Returns the labels that came back, and how many each stayed out for.
+pub fn Recovery.end_silence(edit self, count: Size, calm_needed: PeriodCount) -> Map<Text, Size> {
+  var turns = Map<Text, Size>(), passed: Size = 0
+  while @next_in_silence(passed, calm_needed) is some((name, turn)) and turn <= count {
+    @trials.swap_remove(name)
+    turns[name] = turn
+    passed = turn
+  }
+
+  for _, edit trial in @trials {
+    trial.calm_periods = min(trial.calm_periods + count, calm_needed)
+  }
+
+  turns
+}

@@ -139,7 +139,8 @@ fn compare(policy: Policy, steps: [Step]) -> Set<Text> {
         == plain.labels(metric.name).map(lines => framed(lines))
       history = asked.history(metric.name, now)
       explanation_lines = plain.explain(metric.name)
-      expect history.map(kept => explain(kept)) == explanation_lines.map(lines => framed(lines))
+      expect asked.stretches(metric.name, now).map(kept => explain(kept))
+        == explanation_lines.map(lines => framed(lines))
       explained.extend(explanation_lines else [])
       for names in ["l0", "l1", "l2", "a9", "l1,l0", "l2,a9,l0,l1"] {
         by = names.split(',').map(name => copy name)
@@ -257,7 +258,7 @@ test "labels come back just when the model says, under steady and runaway traffi
 
     now += policy.period
     plain.wait_until(now)
-    expect real.history("m", now).map(kept => explain(kept))
+    expect real.stretches("m", now).map(kept => explain(kept))
       == plain.explain("m").map(expected => framed(expected))
     expect metrics(real.summaries(now)) == framed(plain.list_metrics())
   }

@@ -60,7 +60,7 @@ fn answer(
       connection.send(reply.value)
     }
     :explain(metric) => {
-      history = Shared.history(metric, now) else return connection.send(unknown_metric)
+      history = Shared.stretches(metric, now) else return connection.send(unknown_metric)
       connection.send(cores.compute(() => replies.explain(history)) else busy)
     }
     :labels(metric) => {

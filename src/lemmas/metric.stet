@@ -1,21 +1,6 @@
 // Facts that the proofs about a metric's periods use.
 part of metric
 
-// An empty period can be added, and one that's too old dropped.
-proof fn sliding_loses_nothing(
-  periods: [Frozen<Period>],
-  next: Frozen<Period>,
-  policy: Policy,
-  now: Moment,
-) {
-  require periods.size > 0 and next.is_empty()
-
-  spec kept = still_kept(active(periods), policy, now)
-  claim identical(still_kept(active(periods + [next]), policy, now), kept)
-  claim is_kept(periods[0].value, policy, now)
-    or identical(still_kept(active(periods[1..] + [next]), policy, now), kept)
-}
-
 proof fn rounds_to_start(start: Moment, length: policy.PeriodLength, now: ClockTime) {
   require start.micros().floor_mod(length.micros()) == 0
   claim if start <= now { start <= now.round_down(length) }
@@ -53,13 +38,4 @@ proof fn rounds_past(start: Moment, count: Int, length: policy.PeriodLength, now
 
   spec boundary = start.micros() + length.micros() * count
   claim if boundary <= now.micros() { boundary <= now.round_down(length).micros() }
-}
-
-proof fn Metric.silence_removes_nothing(self, now: ClockTime) {
-  decreases max(now.micros() - @open.start.micros(), 0)
-  claim if @open.removals.is_empty() and @caught_up(now) is some(later) {
-    later.open.removals.is_empty()
-  }
-
-  if @open.end <= now and @a_period_later() is some(next) { next.silence_removes_nothing(now) }
 }
