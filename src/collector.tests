@@ -1,4 +1,5 @@
 // Compares the collector with a model that keeps every increment whole, and never folds anything.
+import runtime
 import ./breakdown { break_down, total_of }
 import ./series { Combination }
 import ./statsd
@@ -189,4 +190,47 @@ test "protected labels that fit are never out for long without a fold" (
     has_fold = removals.any((_, removal) => removal.at == now)
     periods_without_fold = if has_fold { 0 } else { periods_without_fold + 1 }
   }
+}
+
+// How much work a call takes. No increment is read until a call of the collector has returned.
+fn work_of(call: fn()) -> Int {
+  before = runtime.read(:test_steps) else panic("a test counts its steps")
+  call()
+  (runtime.read(:test_steps) else panic("a test counts its steps")) - before
+}
+
+type LabelCount = Int where 0 <= it <= 31
+type PeriodsSince = Int where 0 <= it < 1440
+
+// A collector whose one metric lost this many labels, and has been silent since.
+fn after_silence(labels: LabelCount, calm: policy.PeriodCount, periods: PeriodsSince) -> Collector {
+  var collector = Collector(Policy { ..small(), keep: 1440, calm }, [1; 16], Moment.epoch())
+  for value in 0..4 {
+    line = "orders:1|c|#{List.filled_by(labels, n => "l{n}:{value}").join(",")}"
+    collector.record_batch(statsd.parse_datagram(line), Moment.epoch())
+  }
+
+  collector.advance(Moment.epoch() + 1m * periods)
+  collector
+}
+
+test "listing a metric holds up counting no longer for its labels or its silence" (
+  labels: LabelCount,
+  calm: policy.PeriodCount,
+  periods: PeriodsSince,
+) {
+  var plain = after_silence(0, calm, 0), silent = after_silence(labels, calm, periods)
+  expect work_of(() => { _ = silent.summaries(silent.now) })
+    <= 3 * work_of(() => { _ = plain.summaries(plain.now) })
+}
+
+test "waking holds up counting no longer after a long silence than after 40 periods" (
+  labels: LabelCount,
+  more: PeriodsSince,
+) {
+  calm = each(1, 8, 1440)
+  batch = statsd.parse_datagram("orders:1|c")
+  var short = after_silence(labels, calm, 40), long = after_silence(labels, calm, max(more, 40))
+  expect work_of(() => long.record_batch(batch, long.now))
+    <= 2 * work_of(() => short.record_batch(batch, short.now))
 }
