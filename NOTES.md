@@ -20,6 +20,7 @@ None.
 14. If the protected labels fit together and there's no other fold, a removed one is back within `--calm` whole periods, plus one for each removed protected label.
 15. Without `--protect`, the rules for protected labels change no removal and no return.
 16. The memory that a metric takes when it wakes doesn't grow with the length of its silence.
+17. METRICS answers promptly however long metrics have been silent, and counting carries on meanwhile.
 
 ## Other rules that a user would notice
 - The "most responsible" label is the unprotected one with the most values that it didn't have in the metric's previous period. In a metric's first period, as after a restart, every value is new.

@@ -4,7 +4,7 @@ must only panic explicitly
 part collector_rules
 
 import ./exactness { stands_for }
-import ./metric { History, Metric, active, still_kept }
+import ./metric { History, Metric, Removed, active, still_kept }
 import ./period { Period }
 import ./policy { ClockTime, Policy }
 import ./series { Label, max_count }
@@ -32,7 +32,7 @@ pub data Stats {
 }
 
 // One metric's open period.
-pub data Summary { metric: Text, series: Size, removed: Size }
+pub data Summary { metric: Text, series: Size, removed: Removed }
 
 pub type Collector {
   policy: Policy,
@@ -227,7 +227,7 @@ pub fn Collector.summaries(edit self, now: ClockTime) -> List<Summary> {
   claim result.map(summary => summary.metric) == @metrics.keys()
   claim every summary in result {
     if @metrics.get(summary.metric) is some(stored) {
-      summary.removed == stored.caught_up(@now).open.removals.size
+      summary.removed.count() == stored.caught_up(@now).open.removals.size
     }
   }
 
@@ -235,7 +235,7 @@ pub fn Collector.summaries(edit self, now: ClockTime) -> List<Summary> {
   @metrics.map((name, metric) => Summary {
     metric: name,
     series: metric.series_count(@now),
-    removed: metric.removed_count(@now),
+    removed: metric.removed(@now),
   })
 }
 

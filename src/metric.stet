@@ -22,8 +22,10 @@ pub type Metric {
 
   // The period of the latest increment, which the next one only copies if a reader still holds it.
   pub readonly open: Frozen<Period>,
-  watcher: Watcher,
-  recovery: Recovery,
+
+  // These are shared so that METRICS can read a silent metric's on another core.
+  watcher: Frozen<Watcher>,
+  recovery: Frozen<Recovery>,
 }
   // **Periods.** At most `keep` are kept. They follow one another, as the operator laid them out.
   claim @closed.size < @policy.keep
@@ -87,8 +89,8 @@ pub fn Metric.new(policy: Policy, key: HashKey, now: ClockTime) -> Metric {
   Metric {
     policy,
     open: Frozen.of(Period(now.round_down(policy.period), policy.period, policy.allowance)),
-    watcher: Watcher(key),
-    recovery: Recovery(key, policy),
+    watcher: Frozen.of(Watcher(key)),
+    recovery: Frozen.of(Recovery(key, policy)),
   }
 }
 
@@ -103,7 +105,7 @@ pub fn Metric.add(edit self, labels: [Label], amount: Count, now: ClockTime) {
   claim identical(@closed, old @closed) and @expires() == (old self).expires()
 
   // Whether a period is calm is judged by the series that were really sent.
-  claim @recovery.has_observed(old @recovery, @open.placed(labels), old @open.value)
+  claim @recovery.has_observed(old @recovery.value, @open.placed(labels), old @open.value)
 
   // Only a fold makes a label wait longer.
   claim if identical(@open.removals, old @open.removals) {
@@ -125,9 +127,9 @@ pub fn Metric.add(edit self, labels: [Label], amount: Count, now: ClockTime) {
       selection.ignores_other_labels(labels, admitted)
     }
 
-    @watcher.observe(admitted)
-    @recovery.observe(admitted, open)
-    open.add(admitted, amount, @watcher, @policy.protected.value, now)
+    @watcher.edit_value(watcher => watcher.observe(admitted))
+    @recovery.edit_value(recovery => recovery.observe(admitted, open))
+    open.add(admitted, amount, @watcher.value, @policy.protected.value, now)
   })
 }
 
@@ -155,15 +157,16 @@ fn Metric.close_period(edit self) {
 
   // The next suspect is chosen from what this period ended with.
   claim @recovery.has_chosen_suspect(
-    old @recovery,
+    old @recovery.value,
     old @open.value,
-    old @watcher,
+    old @watcher.value,
     @policy.protected.value,
   )
 
-  restored = @recovery.end_period(@open.value, @watcher, @policy.calm)
+  restored =
+    @recovery.edit_value(recovery => recovery.end_period(@open.value, @watcher.value, @policy.calm))
   next = @open.next(restored, @watcher.regulars())
-  @watcher.end_period()
+  @watcher.edit_value(watcher => watcher.end_period())
   @closed.push_back(replace(edit @open, Frozen.of(next)))
   drop_too_old(edit @closed, @policy, @open.start)
 }
@@ -174,7 +177,8 @@ fn Metric.close_silence(edit self, now: ClockTime) {
 
   start = @open.start
   end = now.round_down(@policy.period)
-  turns = @recovery.end_silence((end - start).micros() / @policy.period.micros(), @policy.calm)
+  count = (end - start).micros() / @policy.period.micros()
+  turns = @recovery.edit_value(recovery => recovery.end_silence(count, @policy.calm))
   @open.edit_value(open => open.lengthen(end, name => start + @policy.period * try turns.get(name)))
   next = @open.remainder(end, end + @policy.period)
   @closed.push_back(replace(edit @open, Frozen.of(next)))
@@ -293,9 +297,23 @@ pub fn Metric.series_count(self, now: ClockTime) -> Size {
   if now < @open.end { @open.series.counts.size } else { 0 }
 }
 
-pub fn Metric.removed_count(self, now: ClockTime) -> Size {
-  claim result == @caught_up(now).open.removals.size
+// How many labels a metric has out. Some of a silent one's may have come back, and working that out
+// for every metric would stop the counting. So that's left for `count`, which can run on any core.
+pub type Removed = known(Size) | silent(Box<Metric>, now: ClockTime)
 
-  if now < @open.end or @open.removals.is_empty() { return @open.removals.size }
-  @caught_up(now).open.removals.size
+pub fn Metric.removed(self, now: ClockTime) -> Removed {
+  claim result.count() == @caught_up(now).open.removals.size
+
+  if now < @open.end or @open.removals.is_empty() { return :known(@open.removals.size) }
+  :silent(
+    Box.of(Metric { policy: @policy, open: @open, watcher: @watcher, recovery: @recovery }),
+    now,
+  )
+}
+
+pub fn Removed.count(self) -> Size {
+  match self {
+    :known(count) => count
+    :silent(metric, now) => metric.caught_up(now).open.removals.size
+  }
 }

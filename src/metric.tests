@@ -131,7 +131,7 @@ test "a silence ends just as its periods would, one at a time" (rounds: Rounds) 
     for _ in 0..periods { stepped.advance(stepped.open.end) }
 
     now = stepped.open.start
-    expect skipped.removed_count(now) == stepped.open.removals.size
+    expect skipped.removed(now).count() == stepped.open.removals.size
     expect explain(skipped.stretches_at(now)) == explain(stepped.stretches())
     expect skipped.history_at(now).map(kept => (kept.start, kept.end, kept.series.total))
       == stepped.stretches().map(kept => (kept.start, kept.end, kept.series.total))

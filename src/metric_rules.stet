@@ -17,7 +17,9 @@ spec fn Metric.longest_wait(self, name: Text) -> Int {
   @recovery.periods_to_go(name, @policy.calm) + @line_for(name) - 1
 }
 
-spec fn Metric.is_calm(self, name: Text) -> Bool { @recovery.is_calm(name, @open.value, @watcher) }
+spec fn Metric.is_calm(self, name: Text) -> Bool {
+  @recovery.is_calm(name, @open.value, @watcher.value)
+}
 
 // The longest wait if nothing more is sent. An open period that isn't calm starts the wait again.
 spec fn Metric.longest_silent_wait(self, name: Text) -> Int {
@@ -36,7 +38,7 @@ spec fn Metric.has_recovered(self, before: Metric) -> Bool {
 // The fewest periods that have to end before a removed label may be back, if nothing more is sent.
 spec fn Metric.shortest_wait(self, name: Text) -> Int {
   if not @open.removals.has(name) { return 0 }
-  if @recovery.has_run_over(name, @open.value, @watcher) { return @policy.calm + 1 }
+  if @recovery.has_run_over(name, @open.value, @watcher.value) { return @policy.calm + 1 }
   @recovery.periods_to_go(name, @policy.calm)
 }
 

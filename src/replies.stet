@@ -169,11 +169,14 @@ pub fn memory_for_metrics(name_sizes: [Size]) -> Int {
   bytes
 }
 
-pub fn metrics(take summaries: List<Summary>) -> Text {
+pub fn metrics(summaries: [Summary]) -> Text {
   claim never panics
 
-  summaries.sort_by(each => each.metric[..])
-  listing(summaries.map(each => "metric {each.metric} series={each.series} removed={each.removed}"))
+  var lines = summaries.map(
+    each => "metric {each.metric} series={each.series} removed={each.removed.count()}"
+  )
+  lines.sort()  // That's by name, since the space after one is less than any of its characters.
+  listing(lines)
 }
 
 pub fn stats(lines: Stats, dropped_datagrams: Int?) -> Text {

@@ -40,7 +40,8 @@ pub fn handle_connection(
   }
 }
 
-// Work on a whole history goes to another core, or increments would be dropped while it ran.
+// Work on a whole history or on every metric goes to another core, or increments would be dropped
+// while it ran.
 fn answer(
   edit connection: listener.Connection,
   asked: Request,
@@ -69,7 +70,8 @@ fn answer(
     }
     :metrics => {
       connection.reserve_memory(replies.memory_for_metrics(Shared.name_sizes()))
-      connection.send(replies.metrics(Shared.summaries(now)))
+      summaries = Shared.summaries(now)
+      connection.send(cores.compute(() => replies.metrics(summaries)) else busy)
     }
     :stats => connection.send(replies.stats(Shared.stats(), ingest.dropped_datagrams(increments)))
   }
