@@ -1,7 +1,7 @@
 # Notes
 
 ## Open questions about the spec
-None.
+- **What if unread replies and the traffic don't fit the memory together?** The ticket says that a request that waits costs no increments, but counting on would take the process over its limit, and could end it. Rule 7 wins, on just these inputs: increments are also refused while the whole process, with its unread replies, is at 90% of the limit.
 
 ## Rules that must always hold
 1. Folding a label never changes a metric's total.
@@ -21,6 +21,7 @@ None.
 15. Without `--protect`, the rules for protected labels change no removal and no return.
 16. The memory that a metric takes when it wakes doesn't grow with the length of its silence.
 17. METRICS answers promptly however long metrics have been silent, and counting carries on meanwhile.
+18. Neither a metric's silence nor a request that waits makes the collector refuse increments that it would otherwise count, unless rule 7 needs it.
 
 ## Other rules that a user would notice
 - The "most responsible" label is the unprotected one with the most values that it didn't have in the metric's previous period. In a metric's first period, as after a restart, every value is new.
@@ -29,6 +30,7 @@ None.
 - An order number in a metric's name leaves no label to fold. Once the collector has its limit of metrics, it refuses new ones, and those that it has lose nothing.
 - There's no allowance in bytes, and rule 2 assumes options that fit the memory. Metrics share one socket and the process's memory, so if datagrams arrive faster than they're read, or memory is 70% full, increments of any metric are lost, and STATS counts the loss.
 - A line is `malformed` if it isn't a counter, has a sample rate or another extra field, or gives one label two values. The other lines of its datagram still count.
+- A TOTAL that had to wait for memory tells of the periods as they are after the wait.
 - A request of more than 1,024 bytes is a `bad_request`.
 - The order of labels doesn't matter, and a bare label such as `#canary` has the empty value.
 - A metric can count up to 10^15 in one period. An increment that would take it further is refused as `overflow`.

@@ -2,6 +2,7 @@
 must only panic explicitly
 
 import net
+import runtime
 import sockets { Datagrams }
 import tasks
 import server/config
@@ -33,6 +34,10 @@ pub fn dropped_datagrams(socket: net.Socket) -> Int? {
   if Datagrams.get_option(socket, :dropped) is :ok(:number(count)) { count } else { none }
 }
 
+// Replies that wait for their readers aren't in the 70% that the collector may fill. If there are
+// very many, filling that as well would take the process over its limit.
+fn is_within_limit() -> Bool { runtime.reserve(0, is_lasting: false) is not none }
+
 fn record(datagram: [u8], now: ClockTime) {
   // **Memory.** Only a few increments are recorded for each time that there's found to be room.
   claim before Shared.record_batch(recorded, _) {
@@ -42,7 +47,7 @@ fn record(datagram: [u8], now: ClockTime) {
   }
 
   for batch in statsd.parse_datagram(datagram).split(increments_per_check) {
-    if config.has_memory_for_growth() {
+    if config.has_memory_for_growth() and is_within_limit() {
       Shared.record_batch(batch, now)
     } else {
       Shared.refuse_batch(batch, now)

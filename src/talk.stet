@@ -3,12 +3,13 @@ must only panic explicitly
 
 import cores
 import net
+import tasks
 import server/listener
 import ./collector { Shared }
 import ./ingest
 import ./policy { Allowance, ClockTime, PeriodLength }
 import ./replies
-import ./request { Request }
+import ./request { Request, TotalQuery }
 import ./steady_clock { SteadyClock }
 
 const max_line_size = 1024
@@ -36,45 +37,108 @@ pub fn handle_connection(
 
     // A bad line closes the connection, since the client may be speaking some other protocol.
     asked = request.parse(line, period) else return connection.send("ERR bad_request\n")
-    answer(edit connection, asked, increments, clock.now())
+    answer(edit connection, asked, increments, clock)
   }
 }
 
 // Work on a whole history or on every metric goes to another core, or increments would be dropped
-// while it ran.
+// while it ran. A period can't be freed while a request holds it, so each function below that gets
+// some returns before there's any wait for memory or for the reader.
 fn answer(
   edit connection: listener.Connection,
   asked: Request,
   increments: net.Socket,
-  now: ClockTime,
+  clock: SteadyClock,
 ) {
   match asked {
-    :total(query) => {
-      history = Shared.history(query.metric, now) else return connection.send(unknown_metric)
-      memory = cores.compute(() => replies.memory_for_total(history, query))
-        else return connection.send(busy)
-      connection.reserve_memory(memory)
-
-      // A plain Text would be copied back to this core, which would read no increments meanwhile.
-      reply = cores.compute(() => Frozen.of(replies.total(history, query)))
-        else return connection.send(busy)
-      connection.send(reply.value)
-    }
-    :explain(metric) => {
-      history = Shared.stretches(metric, now) else return connection.send(unknown_metric)
-      connection.send(cores.compute(() => replies.explain(history)) else busy)
-    }
+    :total(query) => send_total(edit connection, query, clock)
+    :explain(metric) => connection.send(explanation(metric, clock.now()))
     :labels(metric) => {
-      estimates = Shared.estimates(metric, now) else return connection.send(unknown_metric)
+      estimates = Shared.estimates(metric, clock.now()) else return connection.send(unknown_metric)
       connection.send(replies.labels(estimates))
     }
     :metrics => {
       connection.reserve_memory(replies.memory_for_metrics(Shared.name_sizes()))
-      summaries = Shared.summaries(now)
-      connection.send(cores.compute(() => replies.metrics(summaries)) else busy)
+      connection.send(listing(clock.now()))
     }
     :stats => connection.send(replies.stats(Shared.stats(), ingest.dropped_datagrams(increments)))
   }
+}
+
+fn explanation(metric: Str, now: ClockTime) -> Text {
+  claim never uses network.io
+
+  stretches = Shared.stretches(metric, now) else return unknown_metric
+  cores.compute(() => replies.explain(stretches)) else busy
+}
+
+fn listing(now: ClockTime) -> Text {
+  claim never uses network.io
+
+  summaries = Shared.summaries(now)
+  cores.compute(() => replies.metrics(summaries)) else busy
+}
+
+// A plain Text is copied back to this core, which reads no increments meanwhile. So a large reply
+// comes back in a Frozen.
+type Attempt = small(Text) | large(Frozen<Text>) | needs_memory(Int)
+
+// Copying this much takes a few milliseconds.
+const piece_size = 8 << 20
+
+fn send_total(edit connection: listener.Connection, query: TotalQuery, clock: SteadyClock) {
+  connection.flush()  // Otherwise `reserve_at_once` might have to.
+  var reserved = 0
+  loop {
+    match take attempt_total(edit connection, query, reserved, clock.now()) {
+      :small(reply) => return connection.send(reply)
+      :large(reply) => return connection.send(thaw(reply))
+      :needs_memory(bytes) => {
+        connection.reserve_memory(bytes)
+        reserved = bytes
+      }
+    }
+  }
+}
+
+fn attempt_total(
+  edit connection: listener.Connection,
+  query: TotalQuery,
+  reserved: Int,
+  now: ClockTime,
+) -> Attempt {
+  claim never uses network.io except [reserve_at_once]
+
+  history = Shared.history(query.metric, now) else return :small(unknown_metric)
+  bytes = cores.compute(() => replies.memory_for_total(history, query)) else return :small(busy)
+
+  // The estimate is rough, so a reply that grew a little while it waited doesn't wait again.
+  if bytes - bytes / 8 > reserved and not reserve_at_once(edit connection, bytes) {
+    return :needs_memory(bytes)
+  }
+
+  cores.compute(() => {
+    reply = replies.total(history, query)
+    if reply.size <= piece_size { Attempt.small(reply) } else { Attempt.large(Frozen.of(reply)) }
+  }) else :small(busy)
+}
+
+fn reserve_at_once(edit connection: listener.Connection, bytes: Int) -> Bool {
+  tasks.limit_waits(0s, () => connection.reserve_memory(bytes)) catch _ { return false }
+  true
+}
+
+// A Frozen counts toward the memory at which increments are refused, so it can't wait for a reader.
+// This copies it into the connection's own memory, and lets increments in between the pieces.
+fn thaw(take reply: Frozen<Text>) -> List<u8> {
+  var bytes = List<u8>()
+  bytes.reserve(reply.size)
+  for piece in reply.bytes.chunks(piece_size) {
+    bytes.extend(piece)
+    _ = tasks.sleep(1ms)
+  }
+
+  bytes
 }
 
 pub fn send_goodbye(socket: net.Conn, reason: listener.EndReason) {

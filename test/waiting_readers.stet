@@ -1,4 +1,5 @@
 // Keeps the built server's memory nearly full with steady traffic, while readers wait.
+import tasks
 import ./client { Client, check, wait_for_next_period, with_server }
 
 // Each period's values are new, and have 1,000 bytes each.
@@ -22,7 +23,26 @@ fn send_while_waiting(edit client: Client, readers: Int, requests: Str) {
   check(client.stat("out_of_memory") == 0, "increments were refused during {requests.cut('\n').0}")
 }
 
+// The replies take half of the memory, so the collector mustn't take its usual 70% as well.
+fn a_flood_beside_unread_replies(edit client: Client) {
+  client.send(2000, i => "m:1|c|#url:{i}".pad_end(1000, 'x'))
+  waiting = List.filled_by(16, _ => client.another_reader())
+  for reader in waiting {
+    reader.add("TOTAL m BY url\n".bytes)
+    _ = tasks.sleep(100ms)
+  }
+
+  client.send(30_000, i => "flood{i / 1000}:1|c|#url:{i}".pad_end(2000, 'x'))
+  check(client.stat("out_of_memory") > 0, "the refusals of a flood")
+  check(client.ask("TOTAL m")[0] == "total 2000", "a total after the flood")
+}
+
 fn main() {
+  with_server(
+    ["--period", "24h", "--allowance", "10000"],
+    "64M",
+    client => a_flood_beside_unread_replies(edit client),
+  )
   with_server(["--period", "1s", "--keep", "7", "--allowance", "10000"], "64M", client => {
     send_urls(edit client, 8, 4000)
     check(client.stat("out_of_memory") == 0, "the traffic should fit")
