@@ -304,3 +304,26 @@ test "the memory that's reserved for the most steps covers a few copies of their
   expect reply.starts_with("OK 5760\n") and sum_of_lines(reply, ["folded"]) == 1440 * max_count
   expect memory_for_total(history, query) >= 4 * reply.size
 }
+
+// Each period gets the next 1,000 of this many values, which then start again.
+fn rotating(values: Int, periods: Int) -> History {
+  policy = Policy { allowance: 1000, period: 1s, keep: 300, calm: 3, max_metrics: 1 }
+  var real = Collector(policy, [1; 16], Moment.epoch())
+  for period in 0..periods {
+    lines = List.filled_by(1000, i => "m:1|c|#d:{(1000 * period + i) % values}")
+    real.record_batch(statsd.parse_datagram(lines.join("\n")), Moment.from_seconds(period))
+  }
+
+  real.history("m", Moment.from_seconds(periods)) else []
+}
+
+test "17,000 values that recur over 150 periods need no more memory than their reply does" {
+  set_time_limit(120s)
+  history = rotating(17_000, 150)
+  query = TotalQuery { metric: "m", by: ["d"] }
+  counts = List.filled_by(17_000, d => (if d < 14_000 { -9 } else { -8 }, "{d}")).sorted()
+  lines = total(history, query).lines().map(line => copy line)
+  expect lines[1] == "total 150000" and lines.last() == "unlabeled 0"
+  expect lines[3..lines.size - 1] == counts.map(((count, d)) => "value \"{d}\" {-count}")
+  expect memory_for_total(history, query) < 4 << 20
+}
