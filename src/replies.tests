@@ -327,3 +327,17 @@ test "17,000 values that recur over 150 periods need no more memory than their r
   expect lines[3..lines.size - 1] == counts.map(((count, d)) => "value \"{d}\" {-count}")
   expect memory_for_total(history, query) < 4 << 20
 }
+
+type Thousands = Int where 1 <= it <= 70
+
+test "the memory that's reserved goes by the reply, however often its values recur" (
+  thousands: Thousands,
+  more_periods: Thousands,
+) {
+  set_time_limit(120s)
+  once = rotating(1000 * thousands, thousands)
+  again = rotating(1000 * thousands, thousands + more_periods)
+  query = TotalQuery { metric: "m", by: ["d"] }
+  expect memory_for_total(again, query) == memory_for_total(once, query)
+  expect_fair_reservation(again, query)
+}
