@@ -22,6 +22,7 @@
 16. The memory that a metric takes when it wakes doesn't grow with the length of its silence.
 17. METRICS answers promptly however long metrics have been silent, and counting carries on meanwhile.
 18. Neither a metric's silence nor a request that waits makes the collector refuse increments that it would otherwise count, unless rule 7 needs it.
+19. Whether a breakdown fits the memory goes by the size of its reply, however many periods repeat its values.
 
 ## Other rules that a user would notice
 - The "most responsible" label is the unprotected one with the most values that it didn't have in the metric's previous period. In a metric's first period, as after a restart, every value is new.

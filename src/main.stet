@@ -59,13 +59,14 @@ fn main() {
   _serving = serving.begin()
   socket = ingest.listen(options.ingest)
   clock = SteadyClock()
-  with Shared = Collector(options.policy(), random_key(), clock.now()) {
+  key = random_key()
+  with Shared = Collector(options.policy(), key, clock.now()) {
     has_listened = listener.serve(
       options.query.host,
       options.query.port,
       talk.options(options.allowance),
       port => Console.line("listening on {options.query.line_with_port(port)}"),
-      connection => talk.handle_connection(edit connection, socket, clock, options.period),
+      connection => talk.handle_connection(edit connection, socket, clock, options.period, key),
       talk.send_goodbye,
       background: () => ingest.run(socket, clock),
     )

@@ -9,9 +9,10 @@ import ./explanation
 import ./filter { can_judge, keeps }
 import ./metric { History }
 import ./request { Names, TotalQuery }
+import ./sample { Sample }
 import ./series { Combination, Label, value_of }
 import ./steps { blocks_of }
-import ./watcher { Estimate }
+import ./watcher { Estimate, HashKey }
 
 fn listing(lines: [Text]) -> Text {
   var reply = "OK {lines.size}\n"
@@ -35,24 +36,22 @@ fn memory_for_value_line(labels: [Label], names: Names) -> Int {
   memory_for_line(text_size) + 32 * (names.size - 1)
 }
 
-// Nothing is reserved for the estimate itself, so past this it may count a combination again.
-pub const max_remembered_values = 16_384
-
-// The estimate remembers this in place of a combination, and it's none if there are no values. A
-// collision only leaves one line out of the estimate, so the key needn't be secret.
-fn fingerprint(labels: [Label], names: [Text]) -> u64? {
+// The estimate samples these in place of combinations, and it's none if there are no values. The
+// key is secret, or a sender could choose values that no sample keeps.
+fn fingerprint(labels: [Label], names: [Text], key: HashKey) -> u64? {
   var hash: u64? = none
   for at, name in names {
     value = value_of(labels, name) else continue
-    hash = siphash.siphash13([0; 16], (hash else 0) +% u64(at), value)
+    hash = siphash.siphash13(key, (hash else 0) +% u64(at), value)
   }
 
   hash
 }
 
-fn memory_for_values(periods: History, query: TotalQuery) -> Int {
+// Nothing is reserved for the estimate itself, so it can't remember every combination.
+fn memory_for_values(periods: History, query: TotalQuery, key: HashKey) -> Int {
   if query.by.is_empty() { return 0 }
-  var bytes = 0, seen = Set<u64>()
+  var lines = Sample()
   for period in periods {
     if not can_judge(period.value, query.filter) or not can_split(period.value, query.by) {
       continue
@@ -60,28 +59,26 @@ fn memory_for_values(periods: History, query: TotalQuery) -> Int {
 
     for labels, _ in period.series.counts {
       if not keeps(query.filter, labels.value) { continue }
-      if fingerprint(labels.value, query.by) is some(hash) and seen.add(hash) {
-        bytes = bytes.saturating_add(memory_for_value_line(labels.value, query.by))
+      if fingerprint(labels.value, query.by, key) is some(hash) {
+        lines.add(hash, () => memory_for_value_line(labels.value, query.by))
       }
-
-      if seen.size == max_remembered_values { seen.clear() }
     }
   }
 
-  bytes
+  lines.sum()
 }
 
 // This is for a step's few other lines, which add up when there are many steps.
 const memory_per_step = 1024
 
 // Roughly the most memory that `total` needs. An estimate too large for an Int is refused anyway.
-pub fn memory_for_total(history: History, query: TotalQuery) -> Int {
+pub fn memory_for_total(history: History, query: TotalQuery, key: HashKey) -> Int {
   claim never panics
 
   blocks = blocks_of(history, query)
   var bytes = if query.step is none { 0 } else { blocks.size * memory_per_step }
   for periods in blocks {
-    bytes = bytes.saturating_add(memory_for_values(periods, query))
+    bytes = bytes.saturating_add(memory_for_values(periods, query, key))
   }
 
   bytes

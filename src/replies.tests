@@ -81,7 +81,7 @@ fn expect_fair_reservation(history: History, query: TotalQuery) {
     reply.lines().count(line => line.starts_with("total "))
   }
 
-  for_values = memory_for_total(history, query) - 1024 * steps
+  for_values = memory_for_total(history, query, [1; 16]) - 1024 * steps
   expect 3 * sizes.sum()
     <= for_values
     <= sizes.sum(size => 128 + 4 * size + 32 * (query.by.size - 1))
@@ -273,7 +273,7 @@ test "the memory that's reserved for a reply covers a few copies of it, even wit
 
   history = real.history(name, Moment.epoch()) else []
   query = TotalQuery { metric: name, by: ["url"] }
-  expect memory_for_total(history, query) >= 3 * total(history, query).size
+  expect memory_for_total(history, query, [1; 16]) >= 3 * total(history, query).size
   expect memory_for_metrics(real.name_sizes()) >= 4 * metrics(real.summaries(Moment.epoch())).size
 }
 
@@ -302,7 +302,7 @@ test "the memory that's reserved for the most steps covers a few copies of their
   query = TotalQuery { metric: "m", by: ["order"], step: 1s }
   reply = total(history, query)
   expect reply.starts_with("OK 5760\n") and sum_of_lines(reply, ["folded"]) == 1440 * max_count
-  expect memory_for_total(history, query) >= 4 * reply.size
+  expect memory_for_total(history, query, [1; 16]) >= 4 * reply.size
 }
 
 // Each period gets the next 1,000 of this many values, which then start again.
@@ -325,7 +325,7 @@ test "17,000 values that recur over 150 periods need no more memory than their r
   lines = total(history, query).lines().map(line => copy line)
   expect lines[1] == "total 150000" and lines.last() == "unlabeled 0"
   expect lines[3..lines.size - 1] == counts.map(((count, d)) => "value \"{d}\" {-count}")
-  expect memory_for_total(history, query) < 4 << 20
+  expect memory_for_total(history, query, [1; 16]) < 4 << 20
 }
 
 type Thousands = Int where 1 <= it <= 70
@@ -338,6 +338,6 @@ test "the memory that's reserved goes by the reply, however often its values rec
   once = rotating(1000 * thousands, thousands)
   again = rotating(1000 * thousands, thousands + more_periods)
   query = TotalQuery { metric: "m", by: ["d"] }
-  expect memory_for_total(again, query) == memory_for_total(once, query)
+  expect memory_for_total(again, query, [1; 16]) == memory_for_total(once, query, [1; 16])
   expect_fair_reservation(again, query)
 }

@@ -10,7 +10,9 @@ import ./ingest
 import ./policy { Allowance, ClockTime, PeriodLength }
 import ./replies
 import ./request { Request, TotalQuery }
+import ./sample
 import ./steady_clock { SteadyClock }
+import ./watcher { HashKey }
 
 const max_line_size = 1024
 const busy = "ERR busy\n"
@@ -21,7 +23,7 @@ pub fn options(allowance: Allowance) -> listener.Options {
   listener.Options {
     shutdown_timeout: 4s,
     files_per_connection: 0,
-    memory_per_connection: (20 << 10) + replies.max_remembered_values * 48 + allowance * 64,
+    memory_per_connection: (20 << 10) + sample.capacity * 48 + allowance * 64,
   }
 }
 
@@ -30,6 +32,7 @@ pub fn handle_connection(
   increments: net.Socket,
   clock: SteadyClock,
   period: PeriodLength,
+  key: HashKey,
 ) {
   loop {
     connection.mark_idle()  // A shutdown doesn't wait for a connection that is between requests.
@@ -37,7 +40,7 @@ pub fn handle_connection(
 
     // A bad line closes the connection, since the client may be speaking some other protocol.
     asked = request.parse(line, period) else return connection.send("ERR bad_request\n")
-    answer(edit connection, asked, increments, clock)
+    answer(edit connection, asked, increments, clock, key)
   }
 }
 
@@ -49,9 +52,10 @@ fn answer(
   asked: Request,
   increments: net.Socket,
   clock: SteadyClock,
+  key: HashKey,
 ) {
   match asked {
-    :total(query) => send_total(edit connection, query, clock)
+    :total(query) => send_total(edit connection, query, clock, key)
     :explain(metric) => connection.send(explanation(metric, clock.now()))
     :labels(metric) => {
       estimates = Shared.estimates(metric, clock.now()) else return connection.send(unknown_metric)
@@ -86,11 +90,16 @@ type Attempt = small(Text) | large(Frozen<Text>) | needs_memory(Int)
 // Copying this much takes a few milliseconds.
 const piece_size = 8 << 20
 
-fn send_total(edit connection: listener.Connection, query: TotalQuery, clock: SteadyClock) {
+fn send_total(
+  edit connection: listener.Connection,
+  query: TotalQuery,
+  clock: SteadyClock,
+  key: HashKey,
+) {
   connection.flush()  // Otherwise `reserve_at_once` might have to.
   var reserved = 0
   loop {
-    match take attempt_total(edit connection, query, reserved, clock.now()) {
+    match take attempt_total(edit connection, query, reserved, clock.now(), key) {
       :small(reply) => return connection.send(reply)
       :large(reply) => return connection.send(thaw(reply))
       :needs_memory(bytes) => {
@@ -106,11 +115,13 @@ fn attempt_total(
   query: TotalQuery,
   reserved: Int,
   now: ClockTime,
+  key: HashKey,
 ) -> Attempt {
   claim never uses network.io except [reserve_at_once]
 
   history = Shared.history(query.metric, now) else return :small(unknown_metric)
-  bytes = cores.compute(() => replies.memory_for_total(history, query)) else return :small(busy)
+  bytes =
+    cores.compute(() => replies.memory_for_total(history, query, key)) else return :small(busy)
 
   // The estimate is rough, so a reply that grew a little while it waited doesn't wait again.
   if bytes - bytes / 8 > reserved and not reserve_at_once(edit connection, bytes) {
