@@ -127,8 +127,12 @@ pub fn Metric.add(edit self, labels: [Label], amount: Count, now: ClockTime) {
       selection.ignores_other_labels(labels, admitted)
     }
 
-    @watcher.edit_value(watcher => watcher.observe(admitted))
-    @recovery.edit_value(recovery => recovery.observe(admitted, open))
+    // Editing a Frozen takes time, even if nothing changes.
+    if not admitted.is_empty() { @watcher.edit_value(watcher => watcher.observe(admitted)) }
+    if not open.removals.is_empty() {
+      @recovery.edit_value(recovery => recovery.observe(admitted, open))
+    }
+
     open.add(admitted, amount, @watcher.value, @policy.protected.value, now)
   })
 }
