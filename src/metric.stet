@@ -1,7 +1,7 @@
 // One metric's recent periods.
 must not panic
 
-part metric_rules, lemmas/metric
+part past, metric_rules, lemmas/metric
 
 import ./period { Period }
 import ./policy { ClockTime, Policy, max_periods, max_seconds }
@@ -29,15 +29,12 @@ pub type Metric {
 }
   // **Periods.** At most `keep` are kept. They follow one another, as the operator laid them out.
   claim @closed.size < @policy.keep
-  claim is_laid_out(@open.value, @policy) and @open.start.seconds() <= max_seconds
-  claim @open.end - @open.start == @policy.period
-  claim every index, period in @closed.items() {
-    is_laid_out(period.value, @policy)
-      and is_kept(period.value, @policy, @open.start)
-      and period.end == (@closed.items().get(index + 1) else @open).start
-      and period.end.micros() + @policy.period.micros() * (@closed.size - 1 - index)
-        <= @open.start.micros()
-  }
+  claim is_laid_out(@open.value, @policy) and is_single(@open.value, @policy)
+  claim lead_up_to(@closed.items(), @policy, @open.start)
+  claim every period in @closed.items() { is_kept(period.value, @policy, @open.start) }
+
+  // A label doesn't come back during the open period.
+  claim every _, removal in @open.removals { removal.restored is none }
 
   // Only a removed label is on trial.
   claim @recovery.is_for(@open.value)
@@ -45,30 +42,6 @@ pub type Metric {
   // **Protection.** No label trades places with a protected one.
   claim identical(@recovery.protected, @policy.protected)
   claim @recovery.suspects_none_of(@policy.protected.value)
-
-spec fn is_laid_out(period: Period, policy: Policy) -> Bool {
-  length = policy.period.micros()
-  period.allowance == policy.allowance
-    and period.start.micros().floor_mod(length) == 0
-    and period.end.micros().floor_mod(length) == 0
-    and period.start < period.end
-    and (period.is_empty() or period.end - period.start == policy.period)
-}
-
-// A silence is kept for as long as its last period would be.
-spec fn is_kept(period: Period, policy: Policy, now: Moment) -> Bool {
-  now.micros() < period.end.micros() + policy.period.micros() * (policy.keep - 1)
-}
-
-// The periods that aren't too old yet.
-pub spec fn still_kept(periods: [Frozen<Period>], policy: Policy, now: Moment) -> [Frozen<Period>] {
-  periods.filter(period => is_kept(period.value, policy, now))
-}
-
-// The periods that had any increment.
-pub spec fn active(periods: [Frozen<Period>]) -> [Frozen<Period>] {
-  periods.filter(period => period.series.counts.size > 0)
-}
 
 pub spec fn Metric.periods(self) -> [Frozen<Period>] { @closed.items() + [@open] }
 
@@ -121,6 +94,12 @@ pub fn Metric.add(edit self, labels: [Label], amount: Count, now: ClockTime) {
       label => not before.hides(label.name),
     )
 
+    proof filter_same(
+      admitted,
+      label => @recovery.protected.has(label.name) and not open.hides(label.name),
+      label => @recovery.protected.has(label.name) and not before.hides(label.name),
+    )
+
     prove every selection: Selection {
       if selection.is_shown_by(open) { selection.picks(admitted) == selection.picks(labels) }
     } by {
@@ -137,20 +116,17 @@ pub fn Metric.add(edit self, labels: [Label], amount: Count, now: ClockTime) {
   })
 }
 
-fn drop_too_old(edit closed: Deque<Frozen<Period>>, policy: Policy, now: ClockTime) {
-  while closed.first() is some(oldest) and oldest.end <= policy.oldest_kept(now) {
-    closed.pop_front()
-  }
-}
-
 fn Metric.close_period(edit self) {
   proved require @open.end.seconds() <= max_seconds
   claim @open.start == old @open.end and @open.is_empty()
   claim identical(@closed.items(), (old self).periods().last_items(@closed.size))
+  claim every later: Moment {
+    later < @open.start or identical(@left_at(later), (old self).left_at(later))
+  }
 
   // A new period hides nothing new, and each label's wait is shorter, or has started again.
   claim every name: Text { not @open.hides(name) or (old @open).removals.has(name) }
-  claim @recovery.is_fresh()
+  claim @recovery.is_fresh() and @recovery.tries_all_of(@open.value)
 
   claim every name, _ in @open.removals {
     @longest_wait(name) < (old self).longest_silent_wait(name)
@@ -170,23 +146,100 @@ fn Metric.close_period(edit self) {
   restored =
     @recovery.edit_value(recovery => recovery.end_period(@open.value, @watcher.value, @policy.calm))
   next = @open.next(restored, @watcher.regulars())
+  spec names = @open.removals.keys()
+  prove identical(next.removals.keys(), names.filter(name => name != restored))
+  prove every name: Text {
+    next.removals.keys().count(other => not @recovery.outranks(name, other))
+        + (if restored is some(first) and not @recovery.outranks(name, first) { 1 } else { 0 })
+      <= (old self).line_for(name)
+  } by {
+    @recovery.line_shortens(name, restored, names)
+  }
+
   @watcher.edit_value(watcher => watcher.end_period())
   @closed.push_back(replace(edit @open, Frozen.of(next)))
-  drop_too_old(edit @closed, @policy, @open.start)
+  drop_too_old(edit @closed, @policy, proof_only(@open.start), @open.start)
 }
 
 // Closes the open period, which is empty, together with all of the others that have ended since.
 fn Metric.close_silence(edit self, now: ClockTime) {
-  proved require @is_fresh() and @open.end <= now
+  proved require @is_fresh() and @recovery.tries_all_of(@open.value) and @open.end <= now
+  claim @open.start == now.round_down(@policy.period) and @is_fresh()
+  claim identical(@left_at(now), (old self).left_at(now))
+  claim @closed.size <= old @closed.size + 1
+  claim @has_recovered(old self) and @has_waited(old self)
+  claim every period in @periods() {
+    period.end <= old @open.start or (old self).is_on_time(period.value)
+  }
+
+  claim every period in @periods() {
+    period.end > old @open.start or (old @closed).items().has(period)
+  }
 
   start = @open.start
   end = now.round_down(@policy.period)
+  proof rounds_to_start(@open.end, @policy.period, now)
+  proof whole_periods(start, end, @policy.period)
   count = (end - start).micros() / @policy.period.micros()
-  turns = @recovery.edit_value(recovery => recovery.end_silence(count, @policy.calm))
+  names: ProofOnly<List<Text>> = proof_only(@open.removals.keys())
+  turns = @recovery.edit_value(recovery => recovery.end_silence(count, @policy.calm, names))
   @open.edit_value(open => open.lengthen(end, name => start + @policy.period * try turns.get(name)))
   next = @open.remainder(end, end + @policy.period)
+  prove every name, turn in turns {
+    @open.removals.get(name)?.restored is some(moment)
+      and moment.micros() == start.micros() + @policy.period.micros() * turn
+      and moment <= end
+  }
+
+  prove every name, removal in @open.removals { turns.has(name) or removal.restored is none }
+  prove every name, removal in next.removals { not turns.has(name) and removal.restored is none }
+  prove identical(next.removals.keys(), names.filter(name => not turns.has(name))) by {
+    filter_same(names, name => next.removals.has(name), name => not turns.has(name))
+  }
+
+  prove every name: Text {
+    next.removals.keys().count(other => not @recovery.outranks(name, other))
+        + @recovery.gone_ahead(name, turns, names)
+      == (old self).line_for(name)
+  } by {
+    @recovery.line_moves_up(name, turns, names)
+  }
+
+  proof next_is_laid_out(next, @policy, now)
+  spec silence = @open
   @closed.push_back(replace(edit @open, Frozen.of(next)))
-  drop_too_old(edit @closed, @policy, end)
+  proof empty_periods_add_nothing((old @closed).items(), silence)
+  proof empty_periods_add_nothing((old @closed).items(), old @open)
+  drop_too_old(edit @closed, @policy, proof_only(end), end)
+  proof empty_periods_add_nothing(@closed.items(), @open)
+
+  prove every name: Text {
+    @open.removals.has(name) == ((old @open).removals.has(name) and not turns.has(name))
+  }
+
+  prove every name, _ in (old @open).removals {
+    (old self).longest_silent_wait(name) == (old self).longest_wait(name)
+      and (old self).shortest_wait(name) == (old @recovery).periods_to_go(name, @policy.calm)
+  }
+
+  prove every name, _ in @open.removals {
+    @longest_silent_wait(name) == @longest_wait(name)
+      and @shortest_wait(name) == @recovery.periods_to_go(name, @policy.calm)
+  }
+
+  prove every name, _ in @open.removals {
+    @longest_wait(name) + count <= (old self).longest_wait(name)
+  }
+
+  prove every name: Text {
+    @shortest_wait(name) + count >= (old self).shortest_wait(name)
+  }
+
+  prove every name, turn in turns {
+    (old self).shortest_wait(name) <= turn <= (old self).longest_silent_wait(name)
+  }
+
+  proof @silence_was_on_time(old self, silence.value, turns, count)
 }
 
 // Time has dropped the periods that are too old, and changed nothing in the rest.
@@ -214,7 +267,7 @@ pub fn Metric.drop_old_periods(edit self, now: ClockTime) {
   claim @is_trimmed(now) and identical(@left_at(now), (old self).left_at(now))
   claim @is_part_of(old self)
 
-  drop_too_old(edit @closed, @policy, now)
+  drop_too_old(edit @closed, @policy, proof_only(@open.start), now)
 }
 
 spec fn Metric.is_fresh(self) -> Bool { @open.is_empty() and @recovery.is_fresh() }
@@ -231,8 +284,22 @@ pub fn Metric.advance(edit self, now: ClockTime) {
   // **Waking.** It stores the period that ended, and at most one more for a silence of any length.
   claim @closed.size <= old @closed.size + 2
 
-  if @open.end <= now { @close_period() }
-  if @open.end <= now { @close_silence(now) }
+  proof @is_on_time_so_far()
+  if @open.end <= now {
+    @close_period()
+    prove @has_recovered(old self) and @has_waited(old self)
+    prove (old self).is_on_time(@open.value)
+    prove (old self).restores_on_time(@periods())
+    if @open.end <= now {
+      spec silent = self
+      @close_silence(now)
+      prove every period in @periods() {
+        period.end <= silent.open.start or (old self).is_on_time(period.value)
+      } by {
+        silent.is_on_time_since(old self, period.value)
+      }
+    }
+  }
 
   proof @none_is_too_old(now)
   proof rounds_to_start(@open.start, @policy.period, now)
@@ -240,18 +307,40 @@ pub fn Metric.advance(edit self, now: ClockTime) {
 
 // What the metric is once each period that has ended is closed. An increment would find it so.
 pub fn Metric.caught_up(self, now: ClockTime) -> Metric {
+  claim never panics
+  claim terminates
+
   var later = copy self
   later.advance(now)
   later
 }
 
+// They end with the open period, and reach no further back than what's kept.
+spec fn Metric.shows_all_that_is_kept(self, periods: [Frozen<Period>]) -> Bool {
+  periods.size > 0
+    and identical(periods[periods.size - 1], @open)
+    and lead_up_to(periods, @policy, @open.end)
+    and periods[0].start.micros() == max(
+      @periods()[0].start.micros(),
+      @open.start.micros() - @policy.period.micros() * (@policy.keep - 1),
+    )
+}
+
 // The kept periods, in which each silence is one. The first silence may be cut short.
 fn Metric.stretches(self) -> History {
+  claim identical(active(result), active(@periods()))
+  claim @shows_all_that_is_kept(result)
+  claim identical(result[1..], @periods()[1..])
+  claim identical(result[0], @periods()[0]) or result[0].is_remainder_of(@periods()[0].value)
+
   var periods = @closed.map(period => copy period)
   periods.push(@open)
-  oldest = @policy.oldest_kept(@open.start)
-  if periods[0].start < oldest {
-    periods[0] = Frozen.of(periods[0].remainder(oldest, periods[0].end))
+  if periods[0].start + @policy.retention() < @open.start {
+    prove @closed.size > 0
+    proof cut_at_oldest_kept(periods[0].value, @policy, @open.start)
+    periods[0] = Frozen.of(periods[0].remainder(@open.start - @policy.retention(), periods[0].end))
+    prove identical(periods, [periods[0]] + @periods()[1..])
+    prove identical(@periods(), [@periods()[0]] + @periods()[1..])
   }
 
   periods
@@ -264,9 +353,19 @@ pub fn Metric.stretches_at(self, now: ClockTime) -> History {
   claim result.last()?.start == now.round_down(@policy.period)
 
   // **Restoring.** A reader sees what an increment would find, so each label is back on time.
-  claim @restores_on_time(result)
+  claim @restores_on_time(result) and @caught_up(now).shows_all_that_is_kept(result)
 
-  if now < @open.end { @stretches() } else { @caught_up(now).stretches() }
+  if now < @open.end {
+    proof @none_is_too_old(now)
+    proof rounds_to_start(@open.start, @policy.period, now)
+    proof @is_on_time_so_far()
+    proof @stretches_are_on_time(self)
+    return @stretches()
+  }
+
+  later = @caught_up(now)
+  proof @stretches_are_on_time(later)
+  later.stretches()
 }
 
 // This is for TOTAL, which needs each period by itself. It has no use for a silence's removals, so
@@ -275,22 +374,9 @@ pub fn Metric.history_at(self, now: ClockTime) -> History {
   proved require @open.start <= now
   claim identical(active(result), @left_at(now))
   claim result.last()?.start == now.round_down(@policy.period)
+  claim are_singles(result, @policy, now.round_down(@policy.period) + @policy.period)
 
-  var periods = List<Frozen<Period>>()
-  for stretch in take @stretches_at(now) {
-    if stretch.end - stretch.start == @policy.period {
-      periods.push(stretch)
-      continue
-    }
-
-    var start = stretch.start
-    while start < stretch.end {
-      periods.push(Frozen.of(Period(start, @policy.period, @policy.allowance)))
-      start += @policy.period
-    }
-  }
-
-  periods
+  one_by_one(@stretches_at(now), @policy)
 }
 
 pub fn Metric.estimates(self, now: ClockTime) -> List<Estimate> {
@@ -301,6 +387,10 @@ pub fn Metric.series_count(self, now: ClockTime) -> Size {
   if now < @open.end { @open.series.counts.size } else { 0 }
 }
 
+fn Metric.without_past(self) -> Metric {
+  Metric { policy: @policy, open: @open, watcher: @watcher, recovery: @recovery }
+}
+
 // How many labels a metric has out. Some of a silent one's may have come back, and working that out
 // for every metric would stop the counting. So that's left for `count`, which can run on any core.
 pub type Removed = known(Size) | silent(Box<Metric>, now: ClockTime)
@@ -309,10 +399,8 @@ pub fn Metric.removed(self, now: ClockTime) -> Removed {
   claim result.count() == @caught_up(now).open.removals.size
 
   if now < @open.end or @open.removals.is_empty() { return :known(@open.removals.size) }
-  :silent(
-    Box.of(Metric { policy: @policy, open: @open, watcher: @watcher, recovery: @recovery }),
-    now,
-  )
+  proof @has_no_need_of_the_past(now)
+  :silent(Box.of(@without_past()), now)
 }
 
 pub fn Removed.count(self) -> Size {

@@ -53,7 +53,7 @@ spec fn Metric.has_waited(self, before: Metric) -> Bool {
 // From the open period on, and with nothing more sent, no label is out for longer than its wait,
 // and none is back too soon.
 pub spec fn Metric.restores_on_time(self, periods: [Frozen<Period>]) -> Bool {
-  every period in periods { period.start < @open.start or @is_on_time(period.value) }
+  every period in periods { period.end <= @open.start or @is_on_time(period.value) }
 }
 
 spec fn Metric.is_on_time(self, period: Period) -> Bool {

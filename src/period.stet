@@ -271,6 +271,7 @@ fn note_removals(
     (old removals).get(name) == removal
       or (removal.estimate.label == name
         and removal.at == at
+        and removal.restored is none
         and removal.series_before == series_before
         and removal.series_after == series_after)
   }
@@ -351,6 +352,10 @@ pub fn Period.add(
   claim @removed_no_more_than_needed(old self, old labels)
   claim @kept_protected(old self, old labels, protected)
 
+  claim every name, removal in @removals {
+    removal.restored is none or (old @removals).get(name) == removal
+  }
+
   // Nothing is removed while there's room for another series.
   claim if old @series.counts.size < @allowance { identical(@removals, old @removals) }
 
@@ -409,14 +414,40 @@ pub fn Period.next(self, restored: Str?, regulars: [Text]) -> Period {
 
 // Draws an empty period out into a silence that lasts until `end`.
 pub fn Period.lengthen(edit self, end: Moment, restored: fn(Str) -> Moment?) {
+  claim @end == end and identical(@removals.keys(), (old @removals).keys())
+  claim every name, removal in @removals { removal.restored == restored(name) }
+
   @end = end
   for name, edit removal in @removals { removal.restored = restored(name) }
 }
 
+pub fn Removal.is_over_by(self, moment: Moment) -> Bool {
+  @restored is some(restored) and restored <= moment
+}
+
+// It's the later part of a silence, with just the removals that last into that.
+pub spec fn Period.is_remainder_of(self, silence: Period) -> Bool {
+  silence.start <= @start and @end == silence.end and @has_what_is_left_of(silence)
+}
+
+pub spec fn Period.has_what_is_left_of(self, silence: Period) -> Bool {
+  identical(@removals.keys(), silence.removals.keys().filter(name => @removals.has(name)))
+    and every name: Text {
+      @removals.get(name)
+        == if silence.removals.get(name) is some(removal) and not removal.is_over_by(@start) {
+          some(removal)
+        } else {
+          none
+        }
+    }
+}
+
 // What a silence has come to by `start`, as an empty period that lasts until `end`.
 pub fn Period.remainder(self, start: Moment, end: Moment) -> Period {
-  removals =
-    @removals.filter((_, removal) => not (removal.restored is some(moment) and moment <= start))
+  claim result.start == start and result.end == end and result.allowance == @allowance
+  claim result.is_empty() and result.has_what_is_left_of(self)
+
+  removals = @removals.filter((_, removal) => not removal.is_over_by(start))
   names = Set.of(@names.keys().filter(name => removals.has(name)))
   Period { start, end, allowance: @allowance, removals, names }
 }

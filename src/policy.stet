@@ -18,10 +18,8 @@ pub data Policy {
   protected: Frozen<Set<Text>> = Frozen.of(Set()),
 }
 
-// The start of the oldest period that's still kept.
-pub fn Policy.oldest_kept(self, now: Moment) -> Moment {
-  now.round_down(@period) - @period * (@keep - 1)
-}
+// For how long a period is kept, from its end.
+pub fn Policy.retention(self) -> Duration { @period * (@keep - 1) }
 
 pub const max_seconds = 475_000_000_000
 

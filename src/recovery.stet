@@ -249,6 +249,16 @@ pub fn Recovery.end_period(
 // The label that's next to come back after `passed` silent periods, and how many it stays out for
 // in all. They're all calm and have no series, so only protection and names decide the order.
 fn Recovery.next_in_silence(self, passed: Size, calm_needed: PeriodCount) -> (Text, Int)? {
+  claim (result is none) == @trials.is_empty()
+  claim if result is some((first, turn)) {
+    @trials.has(first)
+      and turn == max(@periods_to_go(first, calm_needed), passed + 1)
+      and every name, _ in @trials {
+        own = max(@periods_to_go(name, calm_needed), passed + 1)
+        turn < own or (turn == own and not @outranks(name, first))
+      }
+  }
+
   (turn, _, first) = try @trials
     .map(
       (name, trial) => (
@@ -263,12 +273,63 @@ fn Recovery.next_in_silence(self, passed: Size, calm_needed: PeriodCount) -> (Te
 
 // Does what `end_period` would for each of `count` silent periods, in a time that doesn't depend on
 // how many they are. Returns the labels that came back, and how many each stayed out for.
-pub fn Recovery.end_silence(edit self, count: Size, calm_needed: PeriodCount) -> Map<Text, Size> {
+pub fn Recovery.end_silence(
+  edit self,
+  count: Size,
+  calm_needed: PeriodCount,
+  removed: ProofOnly<List<Text>>,
+) -> Map<Text, Size> {
+  proved require @is_fresh() and every name, _ in @trials { removed.has(name) }
+  claim terminates
+  claim @is_fresh()
+  claim every name: Text {
+    (old @trials).has(name) == (@trials.has(name) or result.has(name))
+  }
+
+  // A label isn't back before it's ready, and then only waits for those that it doesn't outrank.
+  claim every name, turn in result {
+    ready = (old self).periods_to_go(name, calm_needed)
+    not @trials.has(name)
+      and ready <= turn <= count
+      and turn < ready + @gone_ahead(name, result, removed)
+  }
+
+  claim every name, _ in @trials {
+    ready = (old self).periods_to_go(name, calm_needed)
+    @periods_to_go(name, calm_needed) == max(ready - count, 1)
+      and count < ready + @gone_ahead(name, result, removed)
+  }
+
   var turns = Map<Text, Size>(), passed: Size = 0
   while @next_in_silence(passed, calm_needed) is some((name, turn)) and turn <= count {
+    decreases @trials.size
+    invariant passed <= count
+    invariant every each: Text {
+      (old @trials).has(each) == (@trials.has(each) or turns.has(each))
+    }
+
+    invariant every each, its_turn in turns {
+      ready = (old self).periods_to_go(each, calm_needed)
+      not @trials.has(each)
+        and ready <= its_turn <= count
+        and its_turn < ready + @gone_ahead(each, turns, removed)
+    }
+
+    invariant every each, trial in @trials {
+      identical((old @trials).get(each), some(trial))
+        and passed < (old self).periods_to_go(each, calm_needed) + @gone_ahead(each, turns, removed)
+    }
+
+    spec before = turns
     @trials.swap_remove(name)
     turns[name] = turn
     passed = turn
+    prove every each: Text {
+      @gone_ahead(each, turns, removed)
+        >= @gone_ahead(each, before, removed) + if @outranks(each, name) { 0 } else { 1 }
+    } by {
+      @one_more_gone(each, name, before, turns, removed)
+    }
   }
 
   for _, edit trial in @trials {

@@ -36,6 +36,11 @@ pub spec fn Recovery.is_for(self, period: Period) -> Bool {
   @allowance == period.allowance and every name, _ in @trials { period.removals.has(name) }
 }
 
+// None of the period's removals was made during it.
+pub spec fn Recovery.tries_all_of(self, period: Period) -> Bool {
+  every name, _ in period.removals { @trials.has(name) }
+}
+
 pub spec fn Recovery.suspects_none_of(self, names: Set<Text>) -> Bool {
   not (@suspect is some(suspect) and names.has(suspect))
 }
@@ -43,6 +48,49 @@ pub spec fn Recovery.suspects_none_of(self, names: Set<Text>) -> Bool {
 // An unprotected label never takes a protected one's turn.
 pub spec fn Recovery.outranks(self, name: Text, other: Text) -> Bool {
   @protected.has(name) and not @protected.has(other)
+}
+
+// How many of the removed labels have had their turns, apart from those that this one outranks.
+pub spec fn Recovery.gone_ahead(self, name: Text, turns: Map<Text, Size>, removed: [Text]) -> Int {
+  removed.count(other => turns.has(other) and not @outranks(name, other))
+}
+
+proof fn Recovery.one_more_gone(
+  self,
+  name: Text,
+  gone: Text,
+  before: Map<Text, Size>,
+  after: Map<Text, Size>,
+  removed: [Text],
+) {
+  require not before.has(gone)
+  require every other: Text { after.has(other) == (before.has(other) or other == gone) }
+  claim @gone_ahead(name, after, removed)
+    >= @gone_ahead(name, before, removed)
+      + if removed.has(gone) and not @outranks(name, gone) { 1 } else { 0 }
+
+  if removed.size > 0 {
+    @one_more_gone(name, gone, before, after, removed[..removed.size - 1])
+  }
+}
+
+pub proof fn Recovery.line_shortens(self, name: Text, restored: Text?, removed: [Text]) {
+  spec has_gone_ahead =
+    restored is some(first) and removed.has(first) and not @outranks(name, first)
+  claim removed.filter(other => other != restored).count(other => not @outranks(name, other))
+      + Int(has_gone_ahead)
+    <= removed.count(other => not @outranks(name, other))
+
+  if removed.size > 0 { @line_shortens(name, restored, removed[..removed.size - 1]) }
+}
+
+// Those that are left in line, and those that have gone, are all that there were.
+pub proof fn Recovery.line_moves_up(self, name: Text, turns: Map<Text, Size>, removed: [Text]) {
+  claim removed.filter(other => not turns.has(other)).count(other => not @outranks(name, other))
+      + @gone_ahead(name, turns, removed)
+    == removed.count(other => not @outranks(name, other))
+
+  if removed.size > 0 { @line_moves_up(name, turns, removed[..removed.size - 1]) }
 }
 
 // Most of the suspect's values in the open period are new, and those are more than twice as many as
@@ -55,8 +103,7 @@ spec fn Recovery.is_outrun(self, name: Text, watcher: Watcher) -> Bool {
 
 // The open period has had no fold, and other labels would have to give way to this one.
 spec fn Recovery.has_right_of_way(self, name: Text, period: Period, watcher: Watcher) -> Bool {
-  (every removed, _ in period.removals { @trials.has(removed) })
-    and (@protected.has(name) or @is_outrun(name, watcher))
+  @tries_all_of(period) and (@protected.has(name) or @is_outrun(name, watcher))
 }
 
 // Whether the open period has been calm so far, in any way, or isn't a whole one.
