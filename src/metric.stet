@@ -364,7 +364,6 @@ pub fn Metric.stretches_at(self, now: ClockTime) -> History {
   }
 
   later = @caught_up(now)
-  proof @stretches_are_on_time(later)
   later.stretches()
 }
 

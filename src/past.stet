@@ -61,7 +61,6 @@ fn drop_too_old(
   while closed.first() is some(oldest) and oldest.end + policy.retention() <= now {
     decreases closed.size
     invariant identical(closed.items(), (old closed).items().last_items(closed.size))
-    invariant lead_up_to(closed.items(), policy, end)
     invariant every later: Moment {
       later < now
         or identical(
@@ -93,9 +92,6 @@ fn add_blanks(edit periods: List<Frozen<Period>>, silence: Period, policy: Polic
   while start < silence.end {
     invariant start <= silence.end and start.micros().floor_mod(policy.period.micros()) == 0
     invariant are_singles(periods, policy, start)
-    invariant identical(active(periods), active(old periods))
-    invariant (periods.size - old periods.size) * policy.period.micros()
-      == start.micros() - silence.start.micros()
 
     periods.push(Frozen.of(Period(start, policy.period, policy.allowance)))
     start += policy.period

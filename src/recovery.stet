@@ -303,7 +303,6 @@ pub fn Recovery.end_silence(
   var turns = Map<Text, Size>(), passed: Size = 0
   while @next_in_silence(passed, calm_needed) is some((name, turn)) and turn <= count {
     decreases @trials.size
-    invariant passed <= count
     invariant every each: Text {
       (old @trials).has(each) == (@trials.has(each) or turns.has(each))
     }

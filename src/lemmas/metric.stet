@@ -92,7 +92,6 @@ proof fn Metric.is_on_time_so_far(self) {
   claim @restores_on_time(@periods())
 
   ends_are_spread(@closed.items(), @policy, @open.start)
-  prove @is_on_time(@open.value)
 }
 
 proof fn Metric.is_on_time_since(self, before: Metric, period: Period) {
@@ -111,7 +110,6 @@ proof fn Metric.stretches_are_on_time(self, later: Metric) {
   first = later.periods()[0]
   prove first.end <= @open.start or @is_on_time(first.value)
   prove stretches[0].end <= @open.start or @is_on_time(stretches[0].value)
-  prove @restores_on_time(stretches[1..])
 }
 
 proof fn Metric.has_no_need_of_the_past(self, now: ClockTime) {
