@@ -18,11 +18,10 @@
 12. A metric that's never sent a protected label gets just the replies that it would without `--protect`.
 13. A fold removes no protected label unless the protected labels alone exceed the allowance, and a protected label is never a period's suspect. If they do exceed it, rules 1 and 4 win.
 14. If the protected labels fit together and there's no other fold, a removed one is back within `--calm` whole periods, plus one for each removed protected label.
-15. Without `--protect`, the rules for protected labels change no removal and no return.
-16. The memory that a metric takes when it wakes doesn't grow with the length of its silence.
-17. METRICS answers promptly however long metrics have been silent, and counting carries on meanwhile.
-18. Neither a metric's silence nor a request that waits makes the collector refuse increments that it would otherwise count, unless rule 7 needs it.
-19. Whether a breakdown fits the memory goes by the size of its reply, however many periods repeat its values.
+15. The memory that a metric takes when it wakes doesn't grow with the length of its silence.
+16. METRICS answers promptly however long metrics have been silent, and counting carries on meanwhile.
+17. Neither a metric's silence nor a request that waits makes the collector refuse increments that it would otherwise count, unless rule 7 needs it.
+18. Whether a breakdown fits the memory goes by the size of its reply, however many periods repeat its values.
 
 ## Other rules that a user would notice
 - The "most responsible" label is the unprotected one with the most values that it didn't have in the metric's previous period. In a metric's first period, as after a restart, every value is new.

@@ -4,7 +4,7 @@ must only panic explicitly
 part collector_rules
 
 import ./exactness { stands_for }
-import ./metric { History, Metric, Removed, active, still_kept }
+import ./metric { History, Metric, Removed, active, are_singles, still_kept }
 import ./period { Period }
 import ./policy { ClockTime, Policy }
 import ./series { Label, max_count }
@@ -190,6 +190,12 @@ pub fn Collector.history(edit self, metric: Str, now: ClockTime) -> History? {
   claim if result is some(periods) { periods.last()?.start == @now.round_down(@policy.period) }
   claim @has_only_aged(old self, now)
 
+  // No silent period is left out.
+  claim if result is some(periods) {
+    are_singles(periods, @policy, @now.round_down(@policy.period) + @policy.period)
+      and periods.first()?.start == @metrics.get(metric)?.stretches_at(@now).first()?.start
+  }
+
   @advance(now)
   (try @metrics.get(metric)).history_at(@now)
 }
@@ -204,7 +210,7 @@ pub fn Collector.stretches(edit self, metric: Str, now: ClockTime) -> History? {
   claim if result is some(periods) {
     @metrics.get(metric) is some(stored)
       and stored.restores_on_time(periods)
-      and identical(periods.last(), some(stored.caught_up(@now).open))
+      and stored.caught_up(@now).shows_all_that_is_kept(periods)
   }
 
   @advance(now)

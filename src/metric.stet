@@ -120,6 +120,10 @@ fn Metric.close_period(edit self) {
   proved require @open.end.seconds() <= max_seconds
   claim @open.start == old @open.end and @open.is_empty()
   claim identical(@closed.items(), (old self).periods().last_items(@closed.size))
+  claim every period in (old self).periods().first_items(old @closed.size + 1 - @closed.size) {
+    not is_kept(period.value, @policy, @open.start)
+  }
+
   claim every later: Moment {
     later < @open.start or identical(@left_at(later), (old self).left_at(later))
   }
@@ -316,7 +320,7 @@ pub fn Metric.caught_up(self, now: ClockTime) -> Metric {
 }
 
 // They end with the open period, and reach no further back than what's kept.
-spec fn Metric.shows_all_that_is_kept(self, periods: [Frozen<Period>]) -> Bool {
+pub spec fn Metric.shows_all_that_is_kept(self, periods: [Frozen<Period>]) -> Bool {
   periods.size > 0
     and identical(periods[periods.size - 1], @open)
     and lead_up_to(periods, @policy, @open.end)
@@ -374,6 +378,7 @@ pub fn Metric.history_at(self, now: ClockTime) -> History {
   claim identical(active(result), @left_at(now))
   claim result.last()?.start == now.round_down(@policy.period)
   claim are_singles(result, @policy, now.round_down(@policy.period) + @policy.period)
+  claim result.first()?.start == @stretches_at(now).first()?.start
 
   one_by_one(@stretches_at(now), @policy)
 }

@@ -49,6 +49,10 @@ fn drop_too_old(
   claim identical(closed.items(), (old closed).items().last_items(closed.size))
   claim lead_up_to(closed.items(), policy, end)
   claim every period in closed.items() { is_kept(period.value, policy, now) }
+  claim every period in (old closed).items().first_items(old closed.size - closed.size) {
+    not is_kept(period.value, policy, now)
+  }
+
   claim if end <= now { closed.size < policy.keep }
   claim every later: Moment {
     later < now
@@ -61,6 +65,10 @@ fn drop_too_old(
   while closed.first() is some(oldest) and oldest.end + policy.retention() <= now {
     decreases closed.size
     invariant identical(closed.items(), (old closed).items().last_items(closed.size))
+    invariant every at in 0..old closed.size - closed.size {
+      not is_kept((old closed).items()[at].value, policy, now)
+    }
+
     invariant every later: Moment {
       later < now
         or identical(
@@ -85,6 +93,7 @@ fn add_blanks(edit periods: List<Frozen<Period>>, silence: Period, policy: Polic
   proved require are_singles(periods, policy, silence.start)
   claim are_singles(periods, policy, silence.end)
   claim identical(active(periods), active(old periods))
+  claim periods.first()?.start == ((old periods).first()?.start else silence.start)
   claim (periods.size - old periods.size) * policy.period.micros()
     == silence.end.micros() - silence.start.micros()
 
@@ -92,6 +101,8 @@ fn add_blanks(edit periods: List<Frozen<Period>>, silence: Period, policy: Polic
   while start < silence.end {
     invariant start <= silence.end and start.micros().floor_mod(policy.period.micros()) == 0
     invariant are_singles(periods, policy, start)
+    invariant (periods.first()?.start else start)
+      == ((old periods).first()?.start else silence.start)
 
     periods.push(Frozen.of(Period(start, policy.period, policy.allowance)))
     start += policy.period
@@ -110,7 +121,7 @@ fn one_by_one(stretches: History, policy: Policy) -> History {
   proved require last.end.micros() - stretches[0].start.micros()
     <= policy.period.micros() * policy.keep
   claim identical(active(result), active(stretches))
-  claim are_singles(result, policy, last.end) and result.size > 0
+  claim are_singles(result, policy, last.end) and result.first()?.start == stretches[0].start
 
   var periods = List<Frozen<Period>>()
   for at, stretch in stretches {
@@ -120,7 +131,7 @@ fn one_by_one(stretches: History, policy: Policy) -> History {
     invariant identical(active(periods), active(stretches[..at]))
     invariant periods.size * policy.period.micros()
       == reached.micros() - stretches[0].start.micros()
-    invariant at <= periods.size
+    invariant at <= periods.size and (periods.first()?.start else reached) == stretches[0].start
 
     if stretch.end == stretch.start + policy.period {
       periods.push(stretch)
