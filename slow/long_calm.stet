@@ -8,7 +8,7 @@ fn main() {
     "32M",
     client => {
       remove_long_labels(edit client, 4)
-      wake_after(client, 4, 400s, seconds: 12, total: 33)
+      wake_after(edit client, 4, 400s, seconds: 12, total: 33)
     },
   )
 }

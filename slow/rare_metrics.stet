@@ -5,6 +5,6 @@ import /test/silence { wake_after }
 fn main() {
   with_server(["--period", "1s", "--keep", "1440"], "64M", client => {
     client.send(999, i => "m{i}:1|c")
-    wake_after(client, 999, 400s, seconds: 12, total: 2)
+    wake_after(edit client, 999, 400s, seconds: 12, total: 2)
   })
 }

@@ -21,6 +21,7 @@ fn main() {
         client.stream_payments(100, 35)
       },
     )
+    client.reconnect()
     client.check_no_loss(3500)
   })
 }

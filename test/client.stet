@@ -14,6 +14,9 @@ pub fn check(is_right: Bool, what: Str) {
 
 pub fn Client.another_reader(self) -> net.Conn { net.connect("127.0.0.1", @port) }
 
+// The server hangs up on a reader that has asked nothing for a minute.
+pub fn Client.reconnect(edit self) { @tcp = @another_reader() }
+
 // Returns the lines after `OK n`.
 pub fn Client.ask(self, request: Str) -> List<Text> {
   @tcp.add("{request}\n".bytes)

@@ -11,8 +11,9 @@ pub fn remove_long_labels(edit client: Client, metrics: Int) {
 }
 
 // One datagram wakes them all, while another metric is counted for some seconds.
-pub fn wake_after(client: Client, metrics: Int, silence: Duration, seconds: Int, total: Int) {
+pub fn wake_after(edit client: Client, metrics: Int, silence: Duration, seconds: Int, total: Int) {
   _ = tasks.sleep(silence - 1s)
+  client.reconnect()
   _ = tasks.all(
     () => client.stream_payments(10_000, seconds),
     () => {
@@ -35,7 +36,7 @@ fn main() {
       "64M",
       client => {
         remove_long_labels(edit client, 250)
-        wake_after(client, 250, 12s, seconds: 3, total: 33)
+        wake_after(edit client, 250, 12s, seconds: 3, total: 33)
       },
     )
   }

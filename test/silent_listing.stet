@@ -7,6 +7,7 @@ pub fn list_after(edit client: Client, metrics: Int, silence: Duration, seconds:
   labels = List.filled_by(3, value => List.filled_by(31, n => "l{n}:{value}").join(","))
   client.send(3 * metrics, i => "m{i / 3}:1|c|#{labels[i % 3]}")
   _ = tasks.sleep(silence)
+  client.reconnect()
   _ = tasks.all(
     () => client.stream_payments(10_000, seconds),
     () => {
