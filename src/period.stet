@@ -31,8 +31,8 @@ pub type Period {
   pub readonly allowance: Allowance,
   pub readonly series: SeriesSet = SeriesSet(),
 
-  // The removals in force, by label. Some may have been made in an earlier period, and a silence has
-  // all of those that it began with.
+  // The removals in force, by label. Some may have been made in an earlier period, and a silence
+  // has all of those that it began with.
   pub readonly removals: Map<Text, Removal> = Map(),
 
   // The label names that have a place. Once there's `crowding`, all others are removed.
