@@ -1,8 +1,5 @@
 # Notes
 
-## Open questions about the spec
-- **What if unread replies and the traffic don't fit the memory together?** The ticket says that a request that waits costs no increments, but counting on would take the process over its limit, and could end it. Rule 7 wins, on just these inputs: increments are also refused while the whole process, with its unread replies, is at 90% of the limit.
-
 ## Rules that must always hold
 1. Folding a label never changes a metric's total.
 2. One metric's explosion never costs another metric its detail.
@@ -10,7 +7,7 @@
 4. A metric never keeps more series in a period than its allowance.
 5. A label is only removed when its metric exceeds the allowance or its room for label names, and every removal has an explanation.
 6. A removed label comes back after `--calm` calm periods of any kind, when its turn comes, and never sooner.
-7. Nothing that a sender or a reader writes can crash the collector.
+7. Nothing that a sender or a reader writes can crash the collector. That comes before counting, so increments are refused while the whole process, with its unread replies, is at 90% of its memory limit.
 8. Trading places changes no total and no earlier period.
 9. A filtered total is never a guess. In the periods covered, what was counted and truly meets the filter is at least `total`, and at most `total` plus the `unknown` amounts.
 10. The steps' totals add up to the total without EVERY.
@@ -33,7 +30,7 @@
 - A TOTAL that had to wait for memory tells of the periods as they are after the wait.
 - A request of more than 1,024 bytes is a `bad_request`.
 - The order of labels doesn't matter, and a bare label such as `#canary` has the empty value.
-- A metric can count up to 10^15 in one period. An increment that would take it further is refused as `overflow`.
+- A metric can count up to 10^15 in one period. A single amount over 10^15 is `malformed`. Only a valid amount that would take its period's total past 10^15 is `overflow`.
 - An increment belongs to the period in which it's read. Periods start at multiples of their length since 1970, in UTC. Setting the system's clock while the server runs doesn't move them.
 - FROM and TO take in the whole of each period that the range overlaps. TO itself is outside the range, and has to be after FROM.
 - A metric with no increments in any kept period is forgotten, along with its removals, but only once it has been silent for a whole period.
