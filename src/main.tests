@@ -1,7 +1,7 @@
 // A scene runs the real main on a simulated network and clock. Those here are about options,
 // connections and shutting down, and scenes/ has the others, by subject.
 import server/scenarios { checkpoint, send_sigterm, write_bytes }
-import ./scenes/client { ingest_port }
+import ./scenes/client { ingest_port, reply_to }
 
 with scenarios
 
@@ -14,6 +14,13 @@ test "a line that isn't a request closes the connection" {
   with_server("", () => {
     reply = write_bytes("reader", "{each("EAT orders", "a".repeat(2000))}\nTOTAL orders\n", 1s)
     expect reply.bytes() == "ERR bad_request\n" and reply.is_closed()
+  })
+}
+
+test "a request may have 1,024 bytes before its newline, and no more" {
+  with_server("", () => {
+    expect reply_to("METRICS".pad_end(1024)) == "OK 0\n"
+    expect reply_to("METRICS".pad_end(1025)) == "ERR bad_request\n"
   })
 }
 

@@ -54,6 +54,10 @@ pub data Periods { first: Moment }
 
 pub fn Periods.start(self, number: Int) -> Moment { @first + 1m * (number - 1) }
 
+pub fn Periods.wait_for(self, number: Int) {
+  wait(@start(number) - Moment.from_ms(checkpoint().at))
+}
+
 // The start and the end of one period, or of several, as a reply gives them.
 pub fn Periods.span(self, first: Int, last: Int? = none) -> Text {
   "{@start(first)} {@start((last else first) + 1)}"
@@ -68,8 +72,9 @@ pub fn Periods.folded(self, first: Int, last: Int, count: Int) -> List<Text> {
 pub fn send_periods(count: Int, label_sets_in: fn(Int) -> List<Text>) -> Periods {
   periods = Periods { first: next_period() }
   for number in 1..=count {
-    if number > 1 { _ = next_period() }
-    emit_each("m", label_sets_in(number))
+    if number > 1 { periods.wait_for(number) }
+    label_sets = label_sets_in(number)
+    if not label_sets.is_empty() { emit_each("m", label_sets) }
   }
 
   periods

@@ -39,6 +39,15 @@ test "every line is accounted for, and a refused one changes no total" {
   })
 }
 
+test "an amount over 10^15 is malformed, and only one that takes a total past that overflows" {
+  with_server("", () => {
+    emit("a:1000000000000001|c\nb:1000000000000000|c\nb:1|c")
+    expect ask("STATS")[..4] == ["counted 1", "malformed 1", "too_many_metrics 0", "overflow 1"]
+    expect reply_to("TOTAL a") == "ERR unknown_metric\n"
+    expect total("b") == ["total 1000000000000000"]
+  })
+}
+
 test "a full collector refuses new metrics, and keeps counting the others" {
   with_server("--max-metrics 1", () => {
     emit("orders:2|c\nrefunds:1|c\norders:3|c")

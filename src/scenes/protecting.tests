@@ -65,6 +65,13 @@ test "a protected name may be repeated, or never sent" {
   })
 }
 
+test "the last --protect counts, and its list may start with a dash" {
+  with_server("--allowance 4 --protect zone --protect=-pod", () => {
+    _ = send_periods(1, _ => five_series("-pod"))
+    expect removals() == [removal("zone", values: 2, allowance: 4, merged: 3)]
+  })
+}
+
 test "a protected label can be crowded out" {
   with_server(protecting, () => {
     start = next_period()

@@ -110,6 +110,16 @@ test "a period in which the suspect is steady breaks the run" {
   })
 }
 
+test "silent periods and a trade count toward the same run, and the suspect outlasts the silence" {
+  with_server("--allowance 10", () => {
+    periods = send_periods(5, period => if period is 2 | 3 { [] } else { hosts() + orders(period) })
+    expect removals() == [
+      removal("host", values: 6, allowance: 10, merged: 6, restored: periods.start(5)),
+      removal("order", values: 5, allowance: 10, merged: 6),
+    ]
+  })
+}
+
 test "there's no trade that wouldn't fit" {
   with_server(trading, () => {
     _ = send_periods(9, period => hosts(11) + orders(period))
