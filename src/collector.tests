@@ -3,43 +3,20 @@ import runtime
 import ./breakdown { break_down, total_of }
 import ./series { Combination }
 import ./statsd
+import ./traffic { Name, Sent, Small, Step, Values, batch_of, label_names }
 
 fn small() -> Policy {
   Policy { allowance: 3, period: 1m, keep: 4, calm: 1, max_metrics: 2 }
 }
 
-const label_names: List<Text> = ["a", "b", "c"]
-
-type Name = orders | refunds
-type Small = Int where 0 <= it <= 4
-
-// A label with the value 0 is left out.
-data Sent { metric: Name, values: [Small; 3], amount: Small }
-type Step = send(Sent) | burst(Sent) | pause(half_minutes: Small)
 data Logged { sent: Sent, at: Moment }
 
-fn Sent.batch(self) -> Batch {
-  var line = "{@metric.name}:{@amount}|c|#"
-  for index, value in @values {
-    if value > 0 { line.add("{label_names[index]}:{value},") }
-  }
-
-  statsd.parse_datagram(line)
-}
-
-// The increments of the steps, and the time at which they end. A burst varies one label.
+// The increments of the steps, and the time at which they end.
 fn log_of(steps: [Step]) -> (List<Logged>, Moment) {
   var log = List<Logged>(), at = Moment.epoch()
   for step in steps {
-    match step {
-      :send(sent) => log.push(Logged { sent, at })
-      :burst(sent) => for value in 1..=4 {
-        var varied = sent
-        varied.values[sent.amount % 3] = value
-        log.push(Logged { sent: varied, at })
-      }
-      :pause(half_minutes) => at += 30s * half_minutes
-    }
+    if step is :pause(half_periods) { at += small().period * half_periods / 2 }
+    for sent in step.sent() { log.push(Logged { sent, at }) }
   }
 
   (log, at)
@@ -48,7 +25,7 @@ fn log_of(steps: [Step]) -> (List<Logged>, Moment) {
 fn history_after(log: [Logged], metric: Name, now: Moment, protected: [Text] = []) -> History {
   policy = Policy { ..small(), protected: Frozen.of(Set.of(protected)) }
   var collector = Collector(policy, [1; 16], Moment.epoch())
-  for entry in log { collector.record_batch(entry.sent.batch(), entry.at) }
+  for entry in log { collector.record_batch(batch_of([entry.sent]), entry.at) }
 
   collector.history(metric.name, now) else []
 }
@@ -59,7 +36,11 @@ fn sent_between(log: [Logged], metric: Name, start: Moment, end: Moment) -> List
     .map(entry => entry.sent)
 }
 
-fn count_series(sent: [Sent]) -> Size { Set.of(sent.map(one => one.values)).size }
+fn count_series(sent: [Sent], names: [Text]) -> Size {
+  Set.of(sent.map(one => names.map(name => copy one.labels.get(name)))).size
+}
+
+fn names_in(sent: [Sent]) -> List<Text> { Set.of(sent.flat_map(one => one.labels.keys())).keys() }
 
 test "totals and breakdowns agree with the model" (steps: List<Step>, metric: Name) {
   (log, now) = log_of(steps)
@@ -67,18 +48,19 @@ test "totals and breakdowns agree with the model" (steps: List<Step>, metric: Na
   kept = sent_between(log, metric, now.round_down(1m) - 3m, now + 1m)
   expect total_of(history) == kept.sum(one => one.amount)
 
-  for index in 0..label_names.size {
-    parts = break_down(history, [], label_names[index..index + 1])
+  for name in label_names {
+    parts = break_down(history, [], [name])
     for gap in parts.gaps {
       expect gap.total == sent_between(log, metric, gap.start, gap.end).sum(one => one.amount)
     }
 
     clear = log.filter(entry => not parts.gaps.any(gap => gap.start <= entry.at < gap.end))
     sent = sent_between(clear, metric, now.round_down(1m) - 3m, now + 1m)
-    for value in 0..=4 {
-      found: Combination = ["{value}"]
-      reported = if value == 0 { parts.unlabeled } else { parts.by_values.get(found) else 0 }
-      expect reported == sent.filter(one => one.values[index] == value).sum(one => one.amount)
+    expect parts.unlabeled == sent.filter(one => not one.labels.has(name)).sum(one => one.amount)
+    for value in List.filled_by(8, i => "{i}") {
+      found: Combination = [value]
+      expect (parts.by_values.get(found) else 0)
+        == sent.filter(one => one.labels.get(name) == value).sum(one => one.amount)
     }
   }
 }
@@ -88,7 +70,8 @@ test "a period fits its allowance, and only removes a label if it has to" (steps
   for period in history_after(log, :orders, now) {
     expect period.series.counts.size <= small().allowance
     if period.removals.any((_, removal) => removal.at >= period.start) {
-      expect count_series(sent_between(log, :orders, period.start, period.end)) > small().allowance
+      sent = sent_between(log, :orders, period.start, period.end)
+      expect count_series(sent, names_in(sent)) > small().allowance
     }
   }
 }
@@ -113,7 +96,7 @@ test "a protected label is only removed if the protected ones alone don't fit" (
   for period in history_after(log, :orders, now, protected) {
     if period.removals.any((name, removal) => protected.has(name) and removal.at >= period.start) {
       sent = sent_between(log, :orders, period.start, period.end)
-      expect Set.of(sent.map(one => copy one.values[..protected.size])).size > small().allowance
+      expect count_series(sent, protected) > small().allowance
     }
   }
 }
@@ -122,24 +105,31 @@ test "protection changes nothing for a metric that's never sent such a label" (s
   (whole_log, now) = log_of(steps)
   var log = copy whole_log
   for edit entry in log {
-    if entry.sent.metric == :orders { entry.sent.values[0] = 0 }
+    if entry.sent.metric == :orders { entry.sent.labels.swap_remove("l0") }
   }
 
-  expect history_after(log, :orders, now, ["a"]) == history_after(log, :orders, now)
+  expect history_after(log, :orders, now, ["l0"]) == history_after(log, :orders, now)
 }
 
-test "whatever happened, all detail is back after a calm stretch" (steps: List<Step>, calm: Sent) {
+test "whatever happened, all detail is back after a calm stretch" (
+  steps: List<Step>,
+  metric: Name,
+  values: Values,
+  amount: Small,
+) {
+  calm = Sent(metric, values, amount)
   (stormy, end) = log_of(steps)
 
   // That's the rest of one period, and then one for each label.
-  periods = 1 + label_names.size
+  names = names_in(sent_between(stormy, metric, Moment.epoch(), end + 1m) + [calm])
+  periods = 1 + names.size
   log = stormy + List.filled_by(periods + 1, i => Logged { sent: calm, at: end + 1m * i })
-  history = history_after(log, calm.metric, end + 1m * periods)
-  expect label_names.all(name => not history[history.size - 1].hides(name))
+  history = history_after(log, metric, end + 1m * periods)
+  expect (label_names + names).all(name => not history[history.size - 1].hides(name))
 }
 
 test "an earlier time counts in the open period, and a far later one forgets everything" {
-  sent = Sent { metric: :orders, values: [1, 0, 0], amount: 1 }
+  sent = Sent(:orders, [1, 0, 0], 1)
   start = Moment.from_seconds(600)
   log = [Logged { sent, at: start }, Logged { sent, at: start - 5m }]
   expect history_after(log, :orders, start).map(kept => (kept.start, kept.series.total))
@@ -166,20 +156,15 @@ test "protected labels that fit are never out for long without a fold" (
   policy = Policy { ..small(), calm: each(1, 3), protected: Frozen.of(Set.of(protected)) }
   var collector = Collector(policy, [1; 16], Moment.epoch())
   (log, end) = log_of(steps)
-  for entry in log { collector.record_batch(entry.sent.batch(), entry.at) }
+  for entry in log { collector.record_batch(batch_of([entry.sent]), entry.at) }
 
   var periods_without_fold = 0
   for period in 1..=12 {
     now = end.round_down(1m) + 1m * period
     for at, [b, c] in others + [[0, 0]] {
       a = 1 + at % 3
-      sent = Sent {
-        metric: :orders,
-        values: [a, if protected.has("b") { a } else { b }, c],
-        amount: 1,
-      }
-
-      collector.record_batch(sent.batch(), now)
+      sent = Sent(:orders, [a, if protected.has("l1") { a } else { b }, c], 1)
+      collector.record_batch(batch_of([sent]), now)
     }
 
     removals = collector.metrics["orders"].open.removals

@@ -6,10 +6,9 @@ import ./policy { Policy }
 import ./request { StepLength }
 import ./series { max_count }
 import ./statsd
+import ./traffic { Name, Small, Step, batch_of }
 
 type Few = Int where 1 <= it <= 4
-type Small = Int where 0 <= it <= 4
-type Name = orders | refunds
 
 data Choices {
   allowance: Few,
@@ -19,12 +18,6 @@ data Choices {
   max_metrics: Few,
   protected: Small,
 }
-
-type Step =
-  | send(Name, values: [Small; 3], amount: Small)  // A label with the value 0 is left out.
-  | flood_values(Name, kind: Small)
-  | flood_names(Name, kind: Small)
-  | pause(half_periods: Small)
 
 type Steps = List<Step> where it.size <= 24
 
@@ -40,27 +33,6 @@ fn Choices.policy(self) -> Policy {
     calm: @calm,
     max_metrics: @max_metrics,
     protected: protecting(["", "l0", "l1 a9", "l0 l2 z29", "l0 l1 l2"][@protected]),
-  }
-}
-
-fn Step.lines(self) -> List<Text> {
-  match self {
-    :send(metric, values, amount) => {
-      labels = List.filled_by(3, i => if values[i] == 0 { "" } else { "l{i}:{values[i]}" })
-      ["{metric.name}:{amount}|c|#{labels.join(",")}"]
-    }
-
-    // One label runs away, alone or with a second.
-    :flood_values(metric, kind) => {
-      List.filled_by(8, i => "{metric.name}:1|c|#l{kind % 3}:{i},l{kind / 2}:{i}")
-    }
-
-    // From 29 to 33 names, which arrive before the usual labels or after them.
-    :flood_names(metric, kind) => {
-      prefix = if kind % 2 == 0 { "a" } else { "z" }
-      ["{metric.name}:1|c|#l0:1,{List.filled_by(28 + kind, i => "{prefix}{i}").join(",")}"]
-    }
-    :pause(_) => []
   }
 }
 
@@ -125,8 +97,7 @@ fn compare(policy: Policy, steps: [Step]) -> Set<Text> {
       now += policy.period * half_periods / 2
       plain.wait_until(now)
     } else {
-      batch = statsd.parse_datagram(step.lines().join("\n"))
-      expect batch.malformed == 0
+      batch = batch_of(step.sent())
       real.record_batch(batch, now)
       for increment in batch.increments { plain.record(increment) }
     }
