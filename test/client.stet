@@ -5,7 +5,7 @@ import net
 import settings
 import tasks
 
-// It sends a datagram only once the one before it was read, so that the system drops none.
+// `lines_sent` is how many lines `send_datagram` expects the server to have read.
 pub data Client { udp: net.Socket, tcp: net.Conn, port: net.Port, lines_sent: Int = 0 }
 
 pub fn check(is_right: Bool, what: Str) {
@@ -44,8 +44,14 @@ pub fn Client.stat(self, name: Str) -> Int {
   line[name.size + 1..].to_int() else panic("{name} isn't a number")
 }
 
-pub fn Client.send_datagram(edit self, lines: [Text]) {
+// Sends a datagram, and doesn't wait for it to be read.
+pub fn Client.post(self, lines: [Text]) {
   check(Udp.write(@udp, lines.join("\n")) is :sent, "sending")
+}
+
+// Sends a datagram, and waits until it has been read, so that the system drops none.
+pub fn Client.send_datagram(edit self, lines: [Text]) {
+  @post(lines)
   @lines_sent += lines.size
   deadline = Clock.monotonic() + 30s
   while @stat("counted") + @stat("out_of_memory") < @lines_sent {
@@ -53,6 +59,7 @@ pub fn Client.send_datagram(edit self, lines: [Text]) {
   }
 }
 
+// Sends any number of lines, in as few datagrams as will hold them.
 pub fn Client.send(edit self, count: Int, line_at: fn(Int) -> Text) {
   var lines = List<Text>(), size = 0
   for i in 0..count {
@@ -67,11 +74,6 @@ pub fn Client.send(edit self, count: Int, line_at: fn(Int) -> Text) {
   }
 
   @send_datagram(lines)
-}
-
-// Sends a datagram, and doesn't wait for it to be read.
-pub fn Client.post(self, lines: [Text]) {
-  check(Udp.write(@udp, lines.join("\n")) is :sent, "sending")
 }
 
 // Sends `pay:1|c` at a steady rate, whether or not it's read.

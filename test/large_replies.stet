@@ -1,5 +1,6 @@
 // Runs the built server with the largest requests for TOTAL, and with replies that don't fit.
 import ./client { Client, check, wait_for_next_period, with_server }
+import ./labels { numbered, wide_labels }
 
 // Sends the same lines once in each of some periods of a second.
 fn send_periods(edit client: Client, periods: Int, lines: [Text]) {
@@ -28,7 +29,7 @@ fn sum_of(lines: [Text], kind: Str) -> Int {
 
 // The largest allowance, with the most labels in each series, in BY and in the filter.
 fn the_largest_requests(edit client: Client) {
-  lines = List.filled_by(10_000, i => "m:1|c|#{List.filled_by(32, n => "l{n}:{i}").join(",")}")
+  lines = List.filled_by(10_000, i => "m:1|c|#{wide_labels(numbered(32), "{i}")}")
   send_periods(edit client, 3, lines)
 
   // 184 values fit.

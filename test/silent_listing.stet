@@ -1,10 +1,11 @@
 // Asks the built server for METRICS while many are silent. slow/ has the same with longer silences.
 import tasks
 import ./client { Client, check, with_server }
+import ./labels { numbered, wide_labels }
 
 // With an allowance of 2, each metric loses its 31 labels, and then falls silent.
 pub fn list_after(edit client: Client, metrics: Int, silence: Duration, seconds: Int) {
-  labels = List.filled_by(3, value => List.filled_by(31, n => "l{n}:{value}").join(","))
+  labels = List.filled_by(3, value => wide_labels(numbered(31), "{value}"))
   client.send(3 * metrics, i => "m{i / 3}:1|c|#{labels[i % 3]}")
   _ = tasks.sleep(silence)
   client.reconnect()
