@@ -4,7 +4,7 @@ must only panic explicitly
 part collector_rules
 
 import ./exactness { stands_for }
-import ./metric { History, Metric, Removed, active, are_singles, still_kept }
+import ./metric { History, Metric, Removed, Stretches, active, are_singles, still_kept }
 import ./period { Period }
 import ./policy { ClockTime, Policy }
 import ./series { Label, max_count }
@@ -193,24 +193,23 @@ pub fn Collector.history(edit self, metric: Str, now: ClockTime) -> History? {
   // No silent period is left out.
   claim if result is some(periods) {
     are_singles(periods, @policy, @now.round_down(@policy.period) + @policy.period)
-      and periods.first()?.start == @metrics.get(metric)?.stretches_at(@now).first()?.start
+      and periods.first()?.start == @metrics.get(metric)?.stretches_at(@now).all.first()?.start
   }
 
   @advance(now)
   (try @metrics.get(metric)).history_at(@now)
 }
 
-// The same, but each silence is one long period that has its removals.
-pub fn Collector.stretches(edit self, metric: Str, now: ClockTime) -> History? {
-  claim identical(active(result else []), (old self).left_at(metric, max(old @now, now)))
-  claim if result is some(periods) { periods.last()?.start == @now.round_down(@policy.period) }
+pub fn Collector.stretches(edit self, metric: Str, now: ClockTime) -> Stretches? {
+  claim identical(active(result?.all else []), (old self).left_at(metric, max(old @now, now)))
+  claim if result is some(kept) { kept.all.last()?.start == @now.round_down(@policy.period) }
   claim @has_only_aged(old self, now)
 
   // **Restoring.** Even if the metric is silent, the reader sees each label come back on time.
-  claim if result is some(periods) {
+  claim if result is some(kept) {
     @metrics.get(metric) is some(stored)
-      and stored.restores_on_time(periods)
-      and stored.caught_up(@now).shows_all_that_is_kept(periods)
+      and stored.restores_on_time(kept.all)
+      and stored.caught_up(@now).shows_all_that_is_kept(kept.all)
   }
 
   @advance(now)

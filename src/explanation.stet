@@ -1,7 +1,7 @@
 // Tells the story of every removal that affects a period that's still kept.
 must not panic
 
-import ./metric { History }
+import ./metric { Stretches }
 import ./period { Period, Removal, max_label_names }
 
 // `restored` is when the first period without the removal began.
@@ -22,19 +22,19 @@ fn Story.text(self) -> Text {
 
 // A label can be restored as a period begins and removed again within it, so the time tells its
 // removals apart.
-fn stories_of(history: History) -> List<Story> {
-  claim every period in history {
+fn stories_of(stretches: Stretches) -> List<Story> {
+  claim every period in stretches.all {
     every name, removal in period.removals { result.any(story => story.is_about(name, removal.at)) }
   }
 
   var stories = Map<(Text, Moment), Story>()
-  for index, period in history {
+  for index, period in stretches.all {
     invariant every key, story in stories { story.is_about(key.0, key.1) }
-    invariant every done in history[..index] {
+    invariant every done in stretches.all[..index] {
       every name, removal in done.removals { stories.has((name, removal.at)) }
     }
 
-    next = history.get(index + 1)
+    next = stretches.all.get(index + 1)
     for name, removal in period.removals {
       has_ended = next is some(later) and later.removals.get(name)?.at != removal.at
       restored: Moment? = if has_ended { removal.restored else period.end } else { none }
@@ -50,14 +50,14 @@ spec fn tells_of_removal(line: Text, name: Text, at: Moment) -> Bool {
   line.starts_with("removed {name} at={at} ")
 }
 
-fn removal_lines(history: History) -> List<Text> {
-  claim every period in history {
+fn removal_lines(stretches: Stretches) -> List<Text> {
+  claim every period in stretches.all {
     every name, removal in period.removals {
       result.any(line => tells_of_removal(line, name, removal.at))
     }
   }
 
-  stories_of(history).map(story => story.text())
+  stories_of(stretches).map(story => story.text())
 }
 
 spec fn tells_of_crowding(line: Text, period: Period) -> Bool {
@@ -73,12 +73,12 @@ fn crowding_text(period: Period) -> Text? {
   "crowded {crowding.label} at={crowding.at} limit={max_label_names} until={period.end}"
 }
 
-fn crowding_lines(history: History) -> List<Text> {
-  claim every period in history {
+fn crowding_lines(stretches: Stretches) -> List<Text> {
+  claim every period in stretches.all {
     period.crowding is none or result.any(line => tells_of_crowding(line, period.value))
   }
 
-  history.filter_map(period => crowding_text(period.value))
+  stretches.all.filter_map(period => crowding_text(period.value))
 }
 
 spec fn explains(lines: [Text], period: Period, name: Text) -> Bool {
@@ -89,16 +89,15 @@ spec fn explains(lines: [Text], period: Period, name: Text) -> Bool {
   }
 }
 
-// A line for each removal, oldest first, and then one for each period with too many label names. It
-// needs a history in which each silence is whole.
-pub fn explain(history: History) -> List<Text> {
+// A line for each removal, oldest first, and then one for each period with too many label names.
+pub fn explain(stretches: Stretches) -> List<Text> {
   // **Explanations.** Each label that a period hides has a line: for its removal, with the time, or
   // else for that period's crowding.
-  claim every period in history {
+  claim every period in stretches.all {
     every name: Text {
       if period.hides(name) { explains(result, period.value, name) }
     }
   }
 
-  removal_lines(history) + crowding_lines(history)
+  removal_lines(stretches) + crowding_lines(stretches)
 }

@@ -10,14 +10,18 @@ import ./selection { Selection }
 import ./series { Count, Label, is_unambiguous }
 import ./watcher { Estimate, HashKey, Watcher }
 
-// A metric's periods, oldest first. Those with increments are shared with the metric, and not
-// copied.
+// A metric's periods one by one, oldest first, as TOTAL reads them. Those with increments are
+// shared with the metric, and not copied. A silent one may be a blank, which lacks its removals.
 pub type History = List<Frozen<Period>> where it.size <= max_periods
+
+// A metric's past as it's stored, oldest first, and as EXPLAIN reads it. A stretch is one period,
+// or a whole silence, and has all of its removals.
+pub type Stretches { pub readonly all: List<Frozen<Period>> }
 
 pub type Metric {
   pub readonly policy: Policy,
 
-  // Each is a period with increments, or a whole silence.
+  // Each is a stretch: one period, or a whole silence.
   pub readonly closed: Deque<Frozen<Period>> = Deque(),
 
   // The period of the latest increment, which the next one only copies if a reader still holds it.
@@ -330,12 +334,13 @@ pub spec fn Metric.shows_all_that_is_kept(self, periods: [Frozen<Period>]) -> Bo
     )
 }
 
-// The kept periods, in which each silence is one. The first silence may be cut short.
-fn Metric.stretches(self) -> History {
-  claim identical(active(result), active(@periods()))
-  claim @shows_all_that_is_kept(result)
-  claim identical(result[1..], @periods()[1..])
-  claim identical(result[0], @periods()[0]) or result[0].is_remainder_of(@periods()[0].value)
+// All that's kept. If the first stretch is a silence, it may be cut short.
+fn Metric.stretches(self) -> Stretches {
+  claim identical(active(result.all), active(@periods()))
+  claim @shows_all_that_is_kept(result.all)
+  claim identical(result.all[1..], @periods()[1..])
+  claim identical(result.all[0], @periods()[0])
+    or result.all[0].is_remainder_of(@periods()[0].value)
 
   var periods = @closed.map(period => copy period)
   periods.push(@open)
@@ -347,17 +352,17 @@ fn Metric.stretches(self) -> History {
     prove identical(@periods(), [@periods()[0]] + @periods()[1..])
   }
 
-  periods
+  Stretches { all: periods }
 }
 
-// This is for EXPLAIN. If the metric has fallen silent, it includes the time since.
-pub fn Metric.stretches_at(self, now: ClockTime) -> History {
+// If the metric has fallen silent, this includes the time since.
+pub fn Metric.stretches_at(self, now: ClockTime) -> Stretches {
   proved require @open.start <= now
-  claim identical(active(result), @left_at(now))
-  claim result.last()?.start == now.round_down(@policy.period)
+  claim identical(active(result.all), @left_at(now))
+  claim result.all.last()?.start == now.round_down(@policy.period)
 
   // **Restoring.** A reader sees what an increment would find, so each label is back on time.
-  claim @restores_on_time(result) and @caught_up(now).shows_all_that_is_kept(result)
+  claim @restores_on_time(result.all) and @caught_up(now).shows_all_that_is_kept(result.all)
 
   if now < @open.end {
     proof @none_is_too_old(now)
@@ -371,16 +376,15 @@ pub fn Metric.stretches_at(self, now: ClockTime) -> History {
   later.stretches()
 }
 
-// This is for TOTAL, which needs each period by itself. It has no use for a silence's removals, so
-// the periods of a long one are left blank.
+// TOTAL has no use for a silence's removals, so the periods of a long one are left blank.
 pub fn Metric.history_at(self, now: ClockTime) -> History {
   proved require @open.start <= now
   claim identical(active(result), @left_at(now))
   claim result.last()?.start == now.round_down(@policy.period)
   claim are_singles(result, @policy, now.round_down(@policy.period) + @policy.period)
-  claim result.first()?.start == @stretches_at(now).first()?.start
+  claim result.first()?.start == @stretches_at(now).all.first()?.start
 
-  one_by_one(@stretches_at(now), @policy)
+  one_by_one(@stretches_at(now).all, @policy)
 }
 
 pub fn Metric.estimates(self, now: ClockTime) -> List<Estimate> {

@@ -78,7 +78,7 @@ test "a flood of label names is bounded, and keeps its total" {
 
   for round in 0..3 {
     _ = orders.run_period(500, i => "order_{round}_{i},region:{i % 2}")
-    flooded = orders.stretches()[steady_periods + round]
+    flooded = orders.stretches().all[steady_periods + round]
     expect flooded.series.total == 500 and flooded.hides("order_{round}_499")
     expect flooded.removals.size <= max_label_names
 
@@ -92,7 +92,7 @@ test "a regular label keeps its place, even if a flood of names arrives first" {
   for _ in 0..2 { _ = orders.run_period(1, _ => "error:timeout") }
 
   _ = orders.run_period(100, i => if i < 99 { "order_{i}" } else { "error:timeout" })
-  expect not orders.stretches()[2].hides("error")
+  expect not orders.stretches().all[2].hides("error")
 }
 
 test "a period has room for exactly its limit of names, and the next begins afresh" {
@@ -101,16 +101,17 @@ test "a period has room for exactly its limit of names, and the next begins afre
     _ = orders.run_period(1, _ => List.filled_by(count, i => "n{i}").join(","))
   }
 
-  expect orders.stretches().map(kept => kept.crowding is not none) == [false, true, false, false]
+  expect orders.stretches().all.map(kept => kept.crowding is not none)
+    == [false, true, false, false]
 }
 
 test "a reader's history doesn't change under it" {
   var orders = new_metric()
   orders.add([], 5, orders.open.start)
-  held = orders.stretches()
+  held = orders.stretches().all
   _ = orders.run_period(11, i => "order:{i}")
   expect held.map(kept => (kept.series.total, kept.removals.size)) == [(5, 0)]
-  expect orders.stretches()[0].series.total == 16
+  expect orders.stretches().all[0].series.total == 16
 }
 
 type Few = Int where 0 <= it <= 12
@@ -134,7 +135,7 @@ test "a silence ends just as its periods would, one at a time" (rounds: Rounds) 
     expect skipped.removed(now).count() == stepped.open.removals.size
     expect explain(skipped.stretches_at(now)) == explain(stepped.stretches())
     expect skipped.history_at(now).map(kept => (kept.start, kept.end, kept.series.total))
-      == stepped.stretches().map(kept => (kept.start, kept.end, kept.series.total))
+      == stepped.stretches().all.map(kept => (kept.start, kept.end, kept.series.total))
     skipped.advance(now)
     expect skipped.open == stepped.open
   }

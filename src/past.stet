@@ -114,7 +114,7 @@ pub spec fn are_singles(periods: [Frozen<Period>], policy: Policy, end: Moment) 
 }
 
 // Splits each silence into its periods.
-fn one_by_one(stretches: History, policy: Policy) -> History {
+fn one_by_one(stretches: [Frozen<Period>], policy: Policy) -> History {
   proved require stretches.size > 0
   spec last = stretches[stretches.size - 1]
   proved require lead_up_to(stretches, policy, last.end) and is_single(last.value, policy)

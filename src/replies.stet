@@ -7,7 +7,7 @@ import ./breakdown { break_down, can_split, total_of, unknown_in }
 import ./collector { Stats, Summary }
 import ./explanation
 import ./filter { can_judge, keeps }
-import ./metric { History }
+import ./metric { History, Stretches }
 import ./request { Names, TotalQuery }
 import ./sample { Sample }
 import ./series { Combination, Label, value_of }
@@ -148,10 +148,10 @@ pub fn labels(estimates: [Estimate]) -> Text {
   listing(estimates.map(each => "label {each.label} values={each.values} new={each.new_values}"))
 }
 
-pub fn explain(history: History) -> Text {
+pub fn explain(stretches: Stretches) -> Text {
   claim never panics
 
-  listing(explanation.explain(history))
+  listing(explanation.explain(stretches))
 }
 
 // Roughly the most memory that `metrics` and its summaries need.

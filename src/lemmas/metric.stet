@@ -104,9 +104,9 @@ proof fn Metric.is_on_time_since(self, before: Metric, period: Period) {
 
 proof fn Metric.stretches_are_on_time(self, later: Metric) {
   require @restores_on_time(later.periods())
-  claim @restores_on_time(later.stretches())
+  claim @restores_on_time(later.stretches().all)
 
-  stretches = later.stretches()
+  stretches = later.stretches().all
   first = later.periods()[0]
   prove first.end <= @open.start or @is_on_time(first.value)
   prove stretches[0].end <= @open.start or @is_on_time(stretches[0].value)
