@@ -37,7 +37,7 @@ fn stories_of(stretches: Stretches) -> List<Story> {
     next = stretches.all.get(index + 1)
     for name, removal in period.removals {
       has_ended = next is some(later) and later.removals.get(name)?.at != removal.at
-      restored: Moment? = if has_ended { removal.restored else period.end } else { none }
+      restored: Moment? = if has_ended { period.end_of(removal) } else { none }
       stories[(name, removal.at)] = Story { removal, allowance: period.allowance, restored }
     }
   }

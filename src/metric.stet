@@ -3,7 +3,7 @@ must not panic
 
 part past, metric_rules, lemmas/metric
 
-import ./period { Period }
+import ./period { Extent, Period }
 import ./policy { ClockTime, Policy, max_periods, max_seconds }
 import ./recovery { Recovery }
 import ./selection { Selection }
@@ -38,7 +38,7 @@ pub type Metric {
   claim every period in @closed.items() { is_kept(period.value, @policy, @open.start) }
 
   // A label doesn't come back during the open period.
-  claim every _, removal in @open.removals { removal.restored is none }
+  claim every _, removal in @open.removals { removal.extent is :whole }
 
   // Only a removed label is on trial.
   claim @recovery.is_for(@open.value)
@@ -191,16 +191,19 @@ fn Metric.close_silence(edit self, now: ClockTime) {
   count = (end - start).micros() / @policy.period.micros()
   names: ProofOnly<List<Text>> = proof_only(@open.removals.keys())
   turns = @recovery.edit_value(recovery => recovery.end_silence(count, @policy.calm, names))
-  @open.edit_value(open => open.lengthen(end, name => start + @policy.period * try turns.get(name)))
+  @open.edit_value(open => open.lengthen(end, name => {
+    if turns.get(name) is some(turn) { Extent.until(start + @policy.period * turn) } else { :whole }
+  }))
+
   next = @open.remainder(end, end + @policy.period)
   prove every name, turn in turns {
-    @open.removals.get(name)?.restored is some(moment)
+    @open.removals.get(name)?.extent is some(:until(moment))
       and moment.micros() == start.micros() + @policy.period.micros() * turn
       and moment <= end
   }
 
-  prove every name, removal in @open.removals { turns.has(name) or removal.restored is none }
-  prove every name, removal in next.removals { not turns.has(name) and removal.restored is none }
+  prove every name, removal in @open.removals { turns.has(name) or removal.extent is :whole }
+  prove every name, removal in next.removals { not turns.has(name) and removal.extent is :whole }
   prove identical(next.removals.keys(), names.filter(name => not turns.has(name))) by {
     filter_same(names, name => next.removals.has(name), name => not turns.has(name))
   }

@@ -62,7 +62,7 @@ spec fn Metric.is_on_time(self, period: Period) -> Bool {
     latest = @open.start.micros() + @policy.period.micros() * @longest_silent_wait(name)
     if period.removals.get(name) is some(removal) {
       @open.removals.has(name)
-        and if removal.restored is some(moment) {
+        and if removal.extent is :until(moment) {
           earliest <= moment.micros() <= latest
         } else {
           period.end.micros() <= latest

@@ -12,14 +12,17 @@ import ./watcher { Estimate, Watcher }
 
 pub const max_label_names = 32
 
+// How much of its Period a removal covers. A label only comes back as a period begins, so it's only
+// in a silence that a removal can end partway.
+pub type Extent = whole | until(Moment)
+
 // Why a label was removed. Labels that had to go together have the same time and numbers of series.
 pub data Removal {
   estimate: Estimate,
   at: Moment,
   series_before: Size,
   series_after: Size,
-  // This is only set in a silence, which a label may not stay out for all of.
-  restored: Moment? = none,
+  extent: Extent = :whole,
 }
 
 // The first label that a period had no room for, as when an order number is in a label's name.
@@ -272,7 +275,7 @@ fn note_removals(
     (old removals).get(name) == removal
       or (removal.estimate.label == name
         and removal.at == at
-        and removal.restored is none
+        and removal.extent is :whole
         and removal.series_before == series_before
         and removal.series_after == series_after)
   }
@@ -354,7 +357,7 @@ pub fn Period.add(
   claim @kept_protected(old self, old labels, protected)
 
   claim every name, removal in @removals {
-    removal.restored is none or (old @removals).get(name) == removal
+    removal.extent is :whole or (old @removals).get(name) == removal
   }
 
   // Nothing is removed while there's room for another series.
@@ -414,16 +417,24 @@ pub fn Period.next(self, restored: Str?, regulars: [Text]) -> Period {
 }
 
 // Draws an empty period out into a silence that lasts until `end`.
-pub fn Period.lengthen(edit self, end: Moment, restored: fn(Str) -> Moment?) {
+pub fn Period.lengthen(edit self, end: Moment, extent_of: fn(Str) -> Extent) {
   claim @end == end and identical(@removals.keys(), (old @removals).keys())
-  claim every name, removal in @removals { removal.restored == restored(name) }
+  claim every name, removal in @removals { removal.extent == extent_of(name) }
 
   @end = end
-  for name, edit removal in @removals { removal.restored = restored(name) }
+  for name, edit removal in @removals { removal.extent = extent_of(name) }
+}
+
+// The label is out until then. Whether it's back after that is for the next Period to say.
+pub fn Period.end_of(self, removal: Removal) -> Moment {
+  match removal.extent {
+    :whole => @end
+    :until(restored) => restored
+  }
 }
 
 pub fn Removal.is_over_by(self, moment: Moment) -> Bool {
-  @restored is some(restored) and restored <= moment
+  @extent is :until(restored) and restored <= moment
 }
 
 // It's the later part of a silence, with just the removals that last into that.

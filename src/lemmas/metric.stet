@@ -148,9 +148,10 @@ proof fn Metric.silence_was_on_time(
   require every name, removal in silence.removals {
     if turns.get(name) is some(turn) {
       before.shortest_wait(name) <= turn <= before.longest_silent_wait(name)
-        and removal.restored?.micros() == start + length * turn
+        and removal.extent is :until(moment)
+        and moment.micros() == start + length * turn
     } else {
-      removal.restored is none
+      removal.extent is :whole
     }
   }
 
