@@ -18,9 +18,15 @@ type Tally { series: Hashes = Hashes(), unfolded: ProofOnly<List<Unfolded>> = pr
   // It never overcounts, so a label that would fit is never kept out.
   claim @series.size() <= @unfolded.size
 
-// `back` counts with one removed label back. `traded` also leaves out what would give way to it:
-// every unprotected label if it's protected, and otherwise the suspect, if there is one.
-type Trial { back: Tally = Tally {}, traded: Tally = Tally {}, calm_periods: Size = 0 }
+// The series that the open period would have with one removed label back, in each of the ways that
+// it could be calm for that label.
+type Trial {
+  back: Tally = Tally {},    // With nothing else changed.
+  traded: Tally = Tally {},  // With the suspect out. It's only for an unprotected label.
+  // With all unprotected ones out. It's only for a protected one.
+  protected_only: Tally = Tally {},
+  calm_periods: Size = 0,
+}
 
 pub type Recovery {
   key: HashKey,
@@ -94,23 +100,27 @@ pub fn Recovery.observe(edit self, labels: [Label], period: Period) {
         }
     }
 
-    spec back = unfold_one(labels, period, removed, none)
     trial.back.add(
       @key,
       @allowance,
-      proof_only(back),
+      proof_only(unfold_one(labels, period, removed, none)),
       () => shown +% hash_named(@key, labels, removed),
     )
-    is_protected = @protected.has(removed)
-    if not is_protected and @suspect is none { continue }
-    staying = if is_protected { protected } else { others }
-    spec traded = unfold_traded(labels, period, removed, @suspect, @protected.value)
-    trial.traded.add(
-      @key,
-      @allowance,
-      proof_only(traded),
-      () => staying +% hash_named(@key, labels, removed),
-    )
+    if @protected.has(removed) {
+      trial.protected_only.add(
+        @key,
+        @allowance,
+        proof_only(unfold_protected(labels, period, removed, @protected.value)),
+        () => protected +% hash_named(@key, labels, removed),
+      )
+    } else if @suspect is not none {
+      trial.traded.add(
+        @key,
+        @allowance,
+        proof_only(unfold_one(labels, period, removed, @suspect)),
+        () => others +% hash_named(@key, labels, removed),
+      )
+    }
   }
 }
 
@@ -119,28 +129,31 @@ fn Recovery.has_seen_fold(self, period: Period) -> Bool {
   period.removals.any((name, _) => not @trials.has(name))
 }
 
-// In a period with no fold, a protected label may always trade. For any other, the period has to
-// show that the suspect is running away, and this label much less so.
+// The period has had no fold, and shows that the suspect is running away, and this label much less
+// so.
 fn Recovery.may_trade(self, name: Str, period: Period, watcher: Watcher) -> Bool {
   if @has_seen_fold(period) { return false }
-  if @protected.has(name) { return true }
   suspect = watcher.estimate(@suspect else return false)
   2 * suspect.new_values > suspect.values
     and suspect.new_values > 2 * watcher.estimate(name).new_values
 }
 
-// How many series the open period would have had with this label back. They're counted as after a
-// trade if it's protected, or if only a trade makes them fit.
+// How many series the open period would have had with this label back, by the count that it's
+// judged on.
 fn Recovery.series_with(self, name: Str, period: Period, watcher: Watcher) -> Size {
   proved require @trials.has(name)
 
-  Trial { back, traded, .. } = @trials[name]
-  prefers_trade = traded.fits(@allowance) and (@protected.has(name) or not back.fits(@allowance))
-  if prefers_trade and @may_trade(name, period, watcher) {
-    traded.series.size()
-  } else {
-    back.series.size()
+  Trial { back, traded, protected_only, .. } = @trials[name]
+  if @protected.has(name) {
+    // The unprotected labels would have to make room for it, so they don't count against it.
+    if protected_only.fits(@allowance) and not @has_seen_fold(period) {
+      return protected_only.series.size()
+    }
+  } else if not back.fits(@allowance) {
+    if traded.fits(@allowance) and @may_trade(name, period, watcher) { return traded.series.size() }
   }
+
+  back.series.size()
 }
 
 // How many periods in a row have been calm, if the open one ends now.

@@ -29,7 +29,9 @@ spec fn Tally.is_complete(self, key: HashKey, allowance: Int) -> Bool {
 }
 
 spec fn Trial.is_complete(self, key: HashKey, allowance: Int) -> Bool {
-  @back.is_complete(key, allowance) and @traded.is_complete(key, allowance)
+  @back.is_complete(key, allowance)
+    and @traded.is_complete(key, allowance)
+    and @protected_only.is_complete(key, allowance)
 }
 
 pub spec fn Recovery.is_for(self, period: Period) -> Bool {
@@ -101,22 +103,30 @@ spec fn Recovery.is_outrun(self, name: Text, watcher: Watcher) -> Bool {
   new > watcher.estimate(suspect).values - new and new > 2 * watcher.estimate(name).new_values
 }
 
-// The open period has had no fold, and other labels would have to give way to this one.
-spec fn Recovery.has_right_of_way(self, name: Text, period: Period, watcher: Watcher) -> Bool {
-  @tries_all_of(period) and (@protected.has(name) or @is_outrun(name, watcher))
+// The open period has had no fold, and the suspect would have to give way to this label.
+spec fn Recovery.can_replace_suspect(self, name: Text, period: Period, watcher: Watcher) -> Bool {
+  @tries_all_of(period) and not @protected.has(name) and @is_outrun(name, watcher)
+}
+
+// The open period has had no fold, and every unprotected label would have to give way to this one.
+spec fn Recovery.has_right_of_way(self, name: Text, period: Period) -> Bool {
+  @tries_all_of(period) and @protected.has(name)
 }
 
 // Whether the open period has been calm so far, in any way, or isn't a whole one.
 pub spec fn Recovery.is_calm(self, name: Text, period: Period, watcher: Watcher) -> Bool {
   trial = @trials.get(name) else return true
   trial.back.unfolded.size <= @allowance
-    or (@has_right_of_way(name, period, watcher) and trial.traded.unfolded.size <= @allowance)
+    or (@can_replace_suspect(name, period, watcher) and trial.traded.unfolded.size <= @allowance)
+    or (@has_right_of_way(name, period) and trial.protected_only.unfolded.size <= @allowance)
 }
 
 // No series of an earlier period is held against a label.
 pub spec fn Recovery.is_fresh(self) -> Bool {
   every _, trial in @trials {
-    trial.back.unfolded.size == 0 and trial.traded.unfolded.size == 0
+    trial.back.unfolded.size == 0
+      and trial.traded.unfolded.size == 0
+      and trial.protected_only.unfolded.size == 0
   }
 }
 
@@ -124,7 +134,8 @@ pub spec fn Recovery.is_fresh(self) -> Bool {
 pub spec fn Recovery.has_run_over(self, name: Text, period: Period, watcher: Watcher) -> Bool {
   @trials.get(name) is some(trial)
     and trial.back.series.size() > @allowance
-    and (trial.traded.series.size() > @allowance or not @has_right_of_way(name, period, watcher))
+    and (trial.traded.series.size() > @allowance or not @can_replace_suspect(name, period, watcher))
+    and (trial.protected_only.series.size() > @allowance or not @has_right_of_way(name, period))
 }
 
 // How many more calm periods have to end before the label is ready to come back.
@@ -180,6 +191,7 @@ pub spec fn Recovery.has_observed(self, before: Recovery, labels: [Label], perio
   }
 }
 
+// The series of one increment, with the label `name` back, and any label `out` left out.
 spec fn unfold_one(labels: [Label], period: Period, name: Text, out: Text?) -> Unfolded {
   Unfolded {
     shown: labels.filter(label => not period.hides(label.name) and label.name != out),
@@ -187,15 +199,13 @@ spec fn unfold_one(labels: [Label], period: Period, name: Text, out: Text?) -> U
   }
 }
 
-// The same after a trade, which for a protected label leaves only the protected ones.
-spec fn unfold_traded(
+// The same, with only the protected labels beside it.
+spec fn unfold_protected(
   labels: [Label],
   period: Period,
   name: Text,
-  suspect: Text?,
   protected: Set<Text>,
 ) -> Unfolded {
-  if not protected.has(name) { return unfold_one(labels, period, name, suspect) }
   Unfolded {
     shown: labels.filter(label => protected.has(label.name) and not period.hides(label.name)),
     restored: labels.filter(label => label.name == name),
@@ -217,9 +227,14 @@ spec fn Trial.has_gained(
 ) -> Bool {
   @calm_periods == before.calm_periods
     and @back.unfolded == with_series(before.back.unfolded, unfold_one(labels, period, name, none))
-    and ((suspect is none and not protected.has(name))
-      or @traded.unfolded == with_series(
-        before.traded.unfolded,
-        unfold_traded(labels, period, name, suspect, protected),
-      ))
+    and if protected.has(name) {
+      @protected_only.unfolded == with_series(
+        before.protected_only.unfolded,
+        unfold_protected(labels, period, name, protected),
+      )
+    } else {
+      suspect is none
+        or @traded.unfolded
+          == with_series(before.traded.unfolded, unfold_one(labels, period, name, suspect))
+    }
 }
