@@ -162,7 +162,16 @@ fn Recovery.calm_run(self, name: Str, period: Period, watcher: Watcher) -> Int {
   if @series_with(name, period, watcher) <= @allowance { trial.calm_periods + 1 } else { 0 }
 }
 
-// The protected ones go first, and then the one that makes the fewest series.
+// The order in which ready labels come back: the protected ones first, then the one that makes the
+// fewest series, and then by name.
+data ReturnOrder { is_unprotected: Bool, series: Size, name: Str }
+
+ReturnOrder is Ordered
+
+fn Recovery.return_order(self, name: Str, series: Size) -> ReturnOrder {
+  ReturnOrder { is_unprotected: not @protected.has(name), series, name }
+}
+
 fn Recovery.first_ready(self, period: Period, watcher: Watcher, calm_needed: PeriodCount) -> Text? {
   claim if result is some(name) {
     @calm_run(name, period, watcher) >= calm_needed and every other, _ in @trials {
@@ -173,7 +182,7 @@ fn Recovery.first_ready(self, period: Period, watcher: Watcher, calm_needed: Per
   }
 
   ready = @trials.keys().filter(name => @calm_run(name, period, watcher) >= calm_needed)
-  ready.min_by(name => (not @protected.has(name), @series_with(name, period, watcher), name[..]))
+  ready.min_by(name => @return_order(name, @series_with(name, period, watcher)))
 }
 
 fn Recovery.next_trial(
@@ -260,7 +269,7 @@ pub fn Recovery.end_period(
 }
 
 // The label that's next to come back after `passed` silent periods, and how many it stays out for
-// in all. They're all calm and have no series, so only protection and names decide the order.
+// in all. Each of those is calm for every label, and has no series.
 fn Recovery.next_in_silence(self, passed: Size, calm_needed: PeriodCount) -> (Text, Int)? {
   claim (result is none) == @trials.is_empty()
   claim if result is some((first, turn)) {
@@ -272,16 +281,13 @@ fn Recovery.next_in_silence(self, passed: Size, calm_needed: PeriodCount) -> (Te
       }
   }
 
-  (turn, _, first) = try @trials
-    .map(
-      (name, trial) => (
-        max(calm_needed - trial.calm_periods, passed + 1),
-        not @protected.has(name),
-        name[..],
-      )
-    )
+  (turn, first) = try @trials
+    .map((name, trial) => {
+      soonest = max(calm_needed - trial.calm_periods, passed + 1)
+      (soonest, @return_order(name, series: 0))
+    })
     .min()
-  (first, turn)
+  (first.name, turn)
 }
 
 // Does what `end_period` would for each of `count` silent periods, in a time that doesn't depend on
