@@ -43,9 +43,8 @@ pub type Metric {
   // Only a removed label is on trial.
   claim @recovery.is_for(@open.value)
 
-  // **Protection.** No label trades places with a protected one.
+  // Restoring goes by the same protected labels as folding does.
   claim identical(@recovery.protected, @policy.protected)
-  claim @recovery.suspects_none_of(@policy.protected.value)
 
 pub spec fn Metric.periods(self) -> [Frozen<Period>] { @closed.items() + [@open] }
 
@@ -144,12 +143,7 @@ fn Metric.close_period(edit self) {
   claim every name: Text { @shortest_wait(name) >= (old self).shortest_wait(name) - 1 }
 
   // The next suspect is chosen from what this period ended with.
-  claim @recovery.has_chosen_suspect(
-    old @recovery.value,
-    old @open.value,
-    old @watcher.value,
-    @policy.protected.value,
-  )
+  claim @recovery.has_chosen_suspect(old @recovery.value, old @open.value, old @watcher.value)
 
   restored =
     @recovery.edit_value(recovery => recovery.end_period(@open.value, @watcher.value, @policy.calm))

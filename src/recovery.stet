@@ -41,6 +41,9 @@ pub type Recovery {
 }
   claim every _, trial in @trials { trial.is_complete(@key, @allowance) }
 
+  // **Protection.** No label trades places with a protected one.
+  claim if @suspect is some(name) { not @protected.has(name) }
+
 pub fn Recovery.new(key: HashKey, policy: Policy) -> Recovery {
   Recovery { key, allowance: policy.allowance, protected: policy.protected }
 }
@@ -196,12 +199,12 @@ fn Recovery.next_trial(
 }
 
 // Ranking is costly, so it's left out if nothing is removed, when there's no label to trade with.
-fn Recovery.next_suspect(self, period: Period, watcher: Watcher, protected: Set<Text>) -> Text? {
+fn Recovery.next_suspect(self, period: Period, watcher: Watcher) -> Text? {
   if period.removals.is_empty() { return none }
   labels = watcher.labels()
   if labels.is_empty() { return @suspect }
   watcher.highest_ranked(
-    labels.filter(name => not period.removals.has(name) and not protected.has(name))
+    labels.filter(name => not period.removals.has(name) and not @protected.has(name))
   )
 }
 
@@ -226,8 +229,7 @@ pub fn Recovery.end_period(
     @trials.has(name) == (period.removals.has(name) and name != result)
   }
 
-  claim @is_fresh() and @has_chosen_suspect(old self, period, watcher, @protected.value)
-  claim if (old self).suspects_none_of(@protected.value) { @suspects_none_of(@protected.value) }
+  claim @is_fresh() and @has_chosen_suspect(old self, period, watcher)
 
   // A calm period brings a label nearer, or if it's ready, brings back one that it doesn't outrank.
   claim every name, _ in period.removals {
@@ -263,7 +265,7 @@ pub fn Recovery.end_period(
     }
   }
 
-  @suspect = @next_suspect(period, watcher, @protected.value)
+  @suspect = @next_suspect(period, watcher)
   @trials = trials
   restored
 }

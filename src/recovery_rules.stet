@@ -43,10 +43,6 @@ pub spec fn Recovery.tries_all_of(self, period: Period) -> Bool {
   every name, _ in period.removals { @trials.has(name) }
 }
 
-pub spec fn Recovery.suspects_none_of(self, names: Set<Text>) -> Bool {
-  not (@suspect is some(suspect) and names.has(suspect))
-}
-
 // An unprotected label never takes a protected one's turn.
 pub spec fn Recovery.outranks(self, name: Text, other: Text) -> Bool {
   @protected.has(name) and not @protected.has(other)
@@ -152,31 +148,27 @@ pub spec fn Recovery.has_chosen_suspect(
   before: Recovery,
   period: Period,
   watcher: Watcher,
-  protected: Set<Text>,
 ) -> Bool {
   if period.removals.is_empty() { return true }
   if watcher.labels().is_empty() { return @suspect == before.suspect }
   suspect = @suspect
-    else return every name in watcher.labels() { period.removals.has(name) or protected.has(name) }
+    else return every name in watcher.labels() { period.removals.has(name) or @protected.has(name) }
   watcher.labels().has(suspect)
     and not period.removals.has(suspect)
-    and not protected.has(suspect)
+    and not @protected.has(suspect)
     and every name in watcher.labels() {
       period.removals.has(name)
-        or protected.has(name)
+        or @protected.has(name)
         or watcher.estimate(name).new_values <= watcher.estimate(suspect).new_values
     }
 }
 
 // Protection makes no difference to the suspect after a period that had no protected label.
-pub proof fn Recovery.unsent_names_change_no_suspect(
-  self,
-  period: Period,
-  watcher: Watcher,
-  protected: Set<Text>,
-) {
-  require every name in watcher.labels() { not protected.has(name) }
-  claim @next_suspect(period, watcher, protected) == @next_suspect(period, watcher, Set())
+pub proof fn Recovery.unsent_names_change_no_suspect(self, period: Period, watcher: Watcher) {
+  require every name in watcher.labels() { not @protected.has(name) }
+
+  spec without_protection = Recovery { ..self, protected: Frozen.of(Set()) }
+  claim @next_suspect(period, watcher) == without_protection.next_suspect(period, watcher)
 }
 
 // Each trial has gained this increment's series, unless it had it, and nothing else.
