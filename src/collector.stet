@@ -7,7 +7,8 @@ import ./exactness { stands_for }
 import ./metric { History, Metric, Removed, Stretches, active, are_singles, still_kept }
 import ./period { Period }
 import ./policy { ClockTime, Policy }
-import ./series { Label, max_count }
+import ./selection { Selection }
+import ./series { max_count }
 import ./statsd { Batch, Increment }
 import ./watcher { Estimate, HashKey }
 
@@ -111,11 +112,11 @@ fn Collector.record(edit self, increment: Increment) fails Refusal {
 
   // It's counted under its own labels, apart from those that were removed.
   claim if succeeds {
-    every label: Label {
-      added = if increment.labels.has(label) { increment.amount } else { 0 }
-      @metrics[increment.metric].open.hides(label.name)
-        or @open_count(increment.metric, label)
-          == (old self).open_count(increment.metric, label) + added
+    every selection: Selection {
+      added = if selection.picks(increment.labels) { increment.amount } else { 0 }
+      not selection.is_shown_by(@metrics[increment.metric].open.value)
+        or @open_amount(increment.metric, selection)
+          == (old self).open_amount(increment.metric, selection) + added
     }
   }
 

@@ -9,8 +9,8 @@ spec fn Collector.open_total(self, name: Text) -> Int {
   if @is_current(name) { @metrics[name].open.series.total } else { 0 }
 }
 
-spec fn Collector.open_count(self, name: Text, label: Label) -> Int {
-  if @is_current(name) { @metrics[name].open.series.count_with(label) } else { 0 }
+spec fn Collector.open_amount(self, name: Text, selection: Selection) -> Int {
+  if @is_current(name) { selection.count_in(@metrics[name].open.series) } else { 0 }
 }
 
 spec fn Collector.left_at(self, name: Text, now: Moment) -> [Frozen<Period>] {
@@ -100,33 +100,36 @@ spec fn accepted(total: Int, name: Text, increments: [Increment]) -> [Increment]
 }
 
 // **Batch totals.** Whatever they fold, a metric's increments add exactly their amounts to its
-// open period, and to each label that it still shows. Its closed periods don't change.
+// open period, and to each combination of the labels that it still shows. Its closed periods don't
+// change.
 pub proof fn increments_add_up(
   before: Metric,
   after: Metric,
   name: Text,
   increments: [Increment],
   now: ClockTime,
-  label: Label,
 ) {
   require identical(alone(before, name, increments, now), some(after))
 
   spec counted = accepted(before.open.series.total, name, increments)
   claim after.open.series.total == before.open.series.total + counted.sum(one => one.amount)
-  claim after.open.hides(label.name)
-    or after.open.series.count_with(label)
-      == before.open.series.count_with(label)
-        + counted.sum(one => if one.labels.has(label) { one.amount } else { 0 })
+  claim every selection: Selection {
+    added = counted.sum(one => if selection.picks(one.labels) { one.amount } else { 0 })
+    not selection.is_shown_by(after.open.value)
+      or (selection.is_shown_by(before.open.value)
+        and selection.count_in(after.open.series) == selection.count_in(before.open.series) + added)
+  }
+
   claim identical(after.closed, before.closed) and after.open.start == before.open.start
 
   if increments.size > 0
       and alone(before, name, increments[..increments.size - 1], now) is some(earlier) {
-    increments_add_up(before, earlier, name, increments[..increments.size - 1], now, label)
+    increments_add_up(before, earlier, name, increments[..increments.size - 1], now)
   }
 }
 
-// **Combinations.** Whatever a metric's increments fold, its open period goes on standing for all
-// that it has counted.
+// So its open period goes on standing for all that it has counted, which is what the claims about
+// replies in exactness.stet begin from.
 pub proof fn increments_stay_exact(
   before: Metric,
   after: Metric,
@@ -142,20 +145,5 @@ pub proof fn increments_stay_exact(
     earlier_ones + accepted(before.open.series.total, name, increments),
   )
 
-  if increments.size > 0
-      and alone(before, name, increments[..increments.size - 1], now) is some(earlier) {
-    increments_add_up(before, earlier, name, increments[..increments.size - 1], now, Label {
-      name,
-      value: "",
-    })
-
-    increments_stay_exact(
-      before,
-      earlier,
-      name,
-      increments[..increments.size - 1],
-      now,
-      earlier_ones,
-    )
-  }
+  increments_add_up(before, after, name, increments, now)
 }

@@ -74,7 +74,6 @@ pub fn Metric.add(edit self, labels: [Label], amount: Count, now: ClockTime) {
   require @open.series.has_room_for(amount)
   proved require is_unambiguous(labels)
   claim @open.series.total == old @open.series.total + amount
-  claim @open.stays_exact(old @open.value, labels, amount)
   claim @open.keeps_combinations(old @open.value, labels, amount)
   claim @open.hid_only_with_cause(old @open.value, labels)
   claim @open.kept_protected(old @open.value, @open.placed(labels), @policy.protected.value)

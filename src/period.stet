@@ -285,18 +285,8 @@ fn note_removals(
   }
 }
 
-// A label that can still be broken down has exact counts after this increment, and one that
-// couldn't be before it still can't.
-pub spec fn Period.stays_exact(self, before: Period, labels: [Label], amount: Count) -> Bool {
-  every label: Label {
-    added = if labels.has(label) { amount } else { 0 }
-    @hides(label.name)
-      or (not before.hides(label.name)
-        and @series.count_with(label) == before.series.count_with(label) + added)
-  }
-}
-
-// The same holds for every combination of the labels that it still shows, under any filter on them.
+// After this increment, every combination of the labels that it still shows has an exact count,
+// under any filter on them. A label that was hidden before it still is.
 pub spec fn Period.keeps_combinations(
   self,
   before: Period,
@@ -351,7 +341,6 @@ pub fn Period.add(
   // **Totals.** The total grows by exactly the amount, whether or not labels are folded.
   claim @series.total == old @series.total + amount
 
-  claim @stays_exact(old self, old labels, amount)
   claim @keeps_combinations(old self, old labels, amount)
   claim @removed_no_more_than_needed(old self, old labels)
   claim @kept_protected(old self, old labels, protected)

@@ -29,11 +29,6 @@ pub type SeriesSet {
 
 pub fn SeriesSet.new() -> SeriesSet { SeriesSet {} }
 
-// What a reader would be told for one value of one label.
-pub spec fn SeriesSet.count_with(self, label: Label) -> Int {
-  @counts.entry_list().sum(entry => if entry.key.has(label) { entry.value } else { 0 })
-}
-
 pub spec fn lacks(labels: [Label], name: Str) -> Bool {
   every label in labels { label.name != name }
 }
@@ -151,11 +146,6 @@ pub fn SeriesSet.add(edit self, take labels: List<Label>, amount: Count) {
     @counts.has(key) == (key.value == old labels or (old @counts).has(key))
   }
 
-  claim every label: Label {
-    @count_with(label)
-      == (old self).count_with(label) + if (old labels).has(label) { amount } else { 0 }
-  }
-
   claim every selection: Selection {
     selection.count_in(self)
       == selection.count_in(old self) + if selection.picks(old labels) { amount } else { 0 }
@@ -197,10 +187,6 @@ pub fn SeriesSet.size_without(self, names: [Text]) -> Size {
 // it's merged, so the labels are never held twice.
 pub fn SeriesSet.without(take self, names: [Text]) -> SeriesSet {
   claim result.total == old @total
-  claim every label: Label {
-    names.has(label.name) or result.count_with(label) == (old self).count_with(label)
-  }
-
   claim every selection: Selection {
     (any name in names { selection.uses(name) })
       or selection.count_in(result) == selection.count_in(old self)
@@ -212,12 +198,6 @@ pub fn SeriesSet.without(take self, names: [Text]) -> SeriesSet {
   var merged = SeriesSet()
   for at, (labels, count) in take (take @counts).into_list() {
     invariant merged.total == entries[..at].sum(entry => entry.value)
-    invariant every label: Label {
-      names.has(label.name)
-        or merged.count_with(label)
-          == entries[..at].sum(entry => if entry.key.has(label) { entry.value } else { 0 })
-    }
-
     invariant every selection: Selection {
       (any name in names { selection.uses(name) })
         or selection.count_in(merged)
