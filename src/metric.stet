@@ -1,7 +1,7 @@
-// One metric's recent periods.
+// One metric: counting in its open period, and closing each period as it ends.
 must not panic
 
-part past, metric_rules, lemmas/metric
+part past, metric_rules, past_rules
 
 import ./period { Extent, Period }
 import ./policy { ClockTime, Policy, max_periods, max_seconds }
@@ -9,14 +9,6 @@ import ./recovery { Recovery }
 import ./selection { Selection }
 import ./series { Count, Label, is_unambiguous }
 import ./watcher { Estimate, HashKey, Watcher }
-
-// A metric's periods one by one, oldest first, as TOTAL reads them. Those with increments are
-// shared with the metric, and not copied. A silent one may be a blank, which lacks its removals.
-pub type History = List<Frozen<Period>> where it.size <= max_periods
-
-// A metric's past as it's stored, oldest first, and as EXPLAIN reads it. A stretch is one period,
-// or a whole silence, and has all of its removals.
-pub type Stretches { pub readonly all: List<Frozen<Period>> }
 
 pub type Metric {
   pub readonly policy: Policy,
@@ -45,18 +37,6 @@ pub type Metric {
 
   // Restoring goes by the same protected labels as folding does.
   claim identical(@recovery.protected, @policy.protected)
-
-pub spec fn Metric.periods(self) -> [Frozen<Period>] { @closed.items() + [@open] }
-
-// The periods with an increment that aren't too old yet.
-pub spec fn Metric.left_at(self, now: Moment) -> [Frozen<Period>] {
-  still_kept(active(@periods()), @policy, now)
-}
-
-// Neither the metric nor any of its closed periods is due to be freed.
-pub spec fn Metric.is_trimmed(self, now: Moment) -> Bool {
-  now < @expires() and every period in @closed.items() { is_kept(period.value, @policy, now) }
-}
 
 pub fn Metric.new(policy: Policy, key: HashKey, now: ClockTime) -> Metric {
   claim active(result.periods()).size == 0
@@ -246,36 +226,6 @@ fn Metric.close_silence(edit self, now: ClockTime) {
   proof @silence_was_on_time(old self, silence.value, turns, count)
 }
 
-// Time has dropped the periods that are too old, and changed nothing in the rest.
-pub spec fn Metric.is_what_remains_of(self, before: Metric, now: Moment) -> Bool {
-  @policy == before.policy
-    and @open.start == max(before.open.start, now.round_down(@policy.period))
-    and identical(active(@periods()), before.left_at(now))
-}
-
-// It has nothing that it didn't have before, so it takes no more memory.
-pub spec fn Metric.is_part_of(self, before: Metric) -> Bool {
-  identical(@closed.items(), before.closed.items().last_items(@closed.size))
-    and @policy == before.policy
-    and identical(@open, before.open)
-    and identical(@watcher, before.watcher)
-    and identical(@recovery, before.recovery)
-}
-
-// When it's forgotten, unless it has another increment. By then its periods are all too old, and it
-// has been silent for a whole one.
-pub fn Metric.expires(self) -> Moment { @open.start + @policy.period * max(@policy.keep, 2) }
-
-pub fn Metric.drop_old_periods(edit self, now: ClockTime) {
-  proved require now < @expires()
-  claim @is_trimmed(now) and identical(@left_at(now), (old self).left_at(now))
-  claim @is_part_of(old self)
-
-  drop_too_old(edit @closed, @policy, proof_only(@open.start), now)
-}
-
-spec fn Metric.is_fresh(self) -> Bool { @open.is_empty() and @recovery.is_fresh() }
-
 // Closes every period that has ended.
 pub fn Metric.advance(edit self, now: ClockTime) {
   claim @is_what_remains_of(old self, now)
@@ -317,70 +267,6 @@ pub fn Metric.caught_up(self, now: ClockTime) -> Metric {
   var later = copy self
   later.advance(now)
   later
-}
-
-// They end with the open period, and reach no further back than what's kept.
-pub spec fn Metric.shows_all_that_is_kept(self, periods: [Frozen<Period>]) -> Bool {
-  periods.size > 0
-    and identical(periods[periods.size - 1], @open)
-    and lead_up_to(periods, @policy, @open.end)
-    and periods[0].start.micros() == max(
-      @periods()[0].start.micros(),
-      @open.start.micros() - @policy.period.micros() * (@policy.keep - 1),
-    )
-}
-
-// All that's kept. If the first stretch is a silence, it may be cut short.
-fn Metric.stretches(self) -> Stretches {
-  claim identical(active(result.all), active(@periods()))
-  claim @shows_all_that_is_kept(result.all)
-  claim identical(result.all[1..], @periods()[1..])
-  claim identical(result.all[0], @periods()[0])
-    or result.all[0].is_remainder_of(@periods()[0].value)
-
-  var periods = @closed.map(period => copy period)
-  periods.push(@open)
-  if periods[0].start + @policy.retention() < @open.start {
-    prove @closed.size > 0
-    proof cut_at_oldest_kept(periods[0].value, @policy, @open.start)
-    periods[0] = Frozen.of(periods[0].remainder(@open.start - @policy.retention(), periods[0].end))
-    prove identical(periods, [periods[0]] + @periods()[1..])
-    prove identical(@periods(), [@periods()[0]] + @periods()[1..])
-  }
-
-  Stretches { all: periods }
-}
-
-// If the metric has fallen silent, this includes the time since.
-pub fn Metric.stretches_at(self, now: ClockTime) -> Stretches {
-  proved require @open.start <= now
-  claim identical(active(result.all), @left_at(now))
-  claim result.all.last()?.start == now.round_down(@policy.period)
-
-  // **Restoring.** A reader sees what an increment would find, so each label is back on time.
-  claim @restores_on_time(result.all) and @caught_up(now).shows_all_that_is_kept(result.all)
-
-  if now < @open.end {
-    proof @none_is_too_old(now)
-    proof rounds_to_start(@open.start, @policy.period, now)
-    proof @is_on_time_so_far()
-    proof @stretches_are_on_time(self)
-    return @stretches()
-  }
-
-  later = @caught_up(now)
-  later.stretches()
-}
-
-// TOTAL has no use for a silence's removals, so the periods of a long one are left blank.
-pub fn Metric.history_at(self, now: ClockTime) -> History {
-  proved require @open.start <= now
-  claim identical(active(result), @left_at(now))
-  claim result.last()?.start == now.round_down(@policy.period)
-  claim are_singles(result, @policy, now.round_down(@policy.period) + @policy.period)
-  claim result.first()?.start == @stretches_at(now).all.first()?.start
-
-  one_by_one(@stretches_at(now).all, @policy)
 }
 
 pub fn Metric.estimates(self, now: ClockTime) -> List<Estimate> {

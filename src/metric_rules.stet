@@ -1,5 +1,8 @@
-// The terms that the claims about when a label comes back use. None of this is run.
+// The terms and lemmas for claims about when a label comes back. None of this is run.
 part of metric
+
+// Nothing has been sent in the open period.
+spec fn Metric.is_fresh(self) -> Bool { @open.is_empty() and @recovery.is_fresh() }
 
 // The removed labels that could go before this one, and itself. For a protected label, those are
 // only the protected ones.
@@ -71,4 +74,73 @@ spec fn Metric.is_on_time(self, period: Period) -> Bool {
       earliest <= period.start.micros()
     }
   }
+}
+
+proof fn Metric.has_no_need_of_the_past(self, now: ClockTime) {
+  claim identical(@without_past().caught_up(now).open, @caught_up(now).open)
+}
+
+proof fn Metric.is_on_time_so_far(self) {
+  claim @restores_on_time(@periods())
+
+  ends_are_spread(@closed.items(), @policy, @open.start)
+}
+
+proof fn Metric.is_on_time_since(self, before: Metric, period: Period) {
+  require @policy == before.policy
+    and before.open.start <= @open.start
+    and @has_recovered(before)
+    and @has_waited(before)
+  claim if @is_on_time(period) { before.is_on_time(period) }
+}
+
+proof fn Metric.stretches_are_on_time(self, later: Metric) {
+  require @restores_on_time(later.periods())
+  claim @restores_on_time(later.stretches().all)
+
+  stretches = later.stretches().all
+  first = later.periods()[0]
+  prove first.end <= @open.start or @is_on_time(first.value)
+  prove stretches[0].end <= @open.start or @is_on_time(stretches[0].value)
+}
+
+// This turns the waits, which are in periods, into times.
+proof fn Metric.silence_was_on_time(
+  self,
+  before: Metric,
+  silence: Period,
+  turns: Map<Text, Size>,
+  count: Int,
+) {
+  spec start = before.open.start.micros()
+  spec length = @policy.period.micros()
+
+  require @policy == before.policy and @open.start.micros() == start + length * count
+  require silence.start == before.open.start and silence.end == @open.start and count >= 0
+  require every name: Text {
+    silence.removals.has(name) == before.open.removals.has(name)
+      and @open.removals.has(name) == (before.open.removals.has(name) and not turns.has(name))
+      and @shortest_wait(name) + count >= before.shortest_wait(name)
+  }
+
+  require every name, _ in @open.removals {
+    @longest_silent_wait(name) + count <= before.longest_silent_wait(name)
+  }
+
+  require every name, removal in silence.removals {
+    if turns.get(name) is some(turn) {
+      before.shortest_wait(name) <= turn <= before.longest_silent_wait(name)
+        and removal.extent is :until(moment)
+        and moment.micros() == start + length * turn
+    } else {
+      removal.extent is :whole
+    }
+  }
+
+  claim @has_recovered(before) and @has_waited(before)
+  claim before.is_on_time(@open.value) and before.is_on_time(silence)
+
+  prove @has_recovered(before) and @has_waited(before)
+  prove @is_on_time(@open.value)
+  @is_on_time_since(before, @open.value)
 }

@@ -1,40 +1,24 @@
-// How a metric's periods follow one another, and expire. A silence is stored as one long period.
+// How long a metric's periods are kept, and the two forms in which a reader gets them.
 part of metric
 
-spec fn is_laid_out(period: Period, policy: Policy) -> Bool {
-  length = policy.period.micros()
-  period.allowance == policy.allowance
-    and period.start.micros().floor_mod(length) == 0
-    and period.end.micros().floor_mod(length) == 0
-    and period.start.micros() + length <= period.end.micros()
-    and period.start.seconds() <= max_seconds
-    and (period.is_empty() or is_single(period, policy))
-}
+// A metric's periods one by one, oldest first, as TOTAL reads them. Those with increments are
+// shared with the metric, and not copied. A silent one may be a blank, which lacks its removals.
+pub type History = List<Frozen<Period>> where it.size <= max_periods
 
-spec fn is_single(period: Period, policy: Policy) -> Bool {
-  period.end.micros() == period.start.micros() + policy.period.micros()
-}
+// A metric's past as it's stored, oldest first, and as EXPLAIN reads it. A stretch is one period,
+// or a whole silence, and has all of its removals.
+pub type Stretches { pub readonly all: List<Frozen<Period>> }
 
-// They have no gaps or overlaps, and the last one ends at `end`.
-pub spec fn lead_up_to(periods: [Frozen<Period>], policy: Policy, end: Moment) -> Bool {
-  (every period in periods { is_laid_out(period.value, policy) })
-    and (every at in 1..periods.size { periods[at - 1].end == periods[at].start })
-    and (periods.size == 0 or periods[periods.size - 1].end == end)
-}
+// When it's forgotten, unless it has another increment. By then its periods are all too old, and it
+// has been silent for a whole one.
+pub fn Metric.expires(self) -> Moment { @open.start + @policy.period * max(@policy.keep, 2) }
 
-// A silence is kept for as long as its last period would be.
-spec fn is_kept(period: Period, policy: Policy, now: Moment) -> Bool {
-  now.micros() < period.end.micros() + policy.period.micros() * (policy.keep - 1)
-}
+pub fn Metric.drop_old_periods(edit self, now: ClockTime) {
+  proved require now < @expires()
+  claim @is_trimmed(now) and identical(@left_at(now), (old self).left_at(now))
+  claim @is_part_of(old self)
 
-// The periods that aren't too old yet.
-pub spec fn still_kept(periods: [Frozen<Period>], policy: Policy, now: Moment) -> [Frozen<Period>] {
-  periods.filter(period => is_kept(period.value, policy, now))
-}
-
-// The periods that had any increment.
-pub spec fn active(periods: [Frozen<Period>]) -> [Frozen<Period>] {
-  periods.filter(period => period.series.counts.size > 0)
+  drop_too_old(edit @closed, @policy, proof_only(@open.start), now)
 }
 
 // `end` is when the last of them ended.
@@ -87,30 +71,57 @@ fn drop_too_old(
   proof ends_are_spread(closed.items(), policy, end)
 }
 
-// Adds a blank period for each of a silence's.
-fn add_blanks(edit periods: List<Frozen<Period>>, silence: Period, policy: Policy) {
-  proved require is_laid_out(silence, policy) and silence.end.seconds() <= max_seconds
-  proved require are_singles(periods, policy, silence.start)
-  claim are_singles(periods, policy, silence.end)
-  claim identical(active(periods), active(old periods))
-  claim periods.first()?.start == ((old periods).first()?.start else silence.start)
-  claim (periods.size - old periods.size) * policy.period.micros()
-    == silence.end.micros() - silence.start.micros()
+// All that's kept. If the first stretch is a silence, it may be cut short.
+fn Metric.stretches(self) -> Stretches {
+  claim identical(active(result.all), active(@periods()))
+  claim @shows_all_that_is_kept(result.all)
+  claim identical(result.all[1..], @periods()[1..])
+  claim identical(result.all[0], @periods()[0])
+    or result.all[0].is_remainder_of(@periods()[0].value)
 
-  var start = silence.start
-  while start < silence.end {
-    invariant start <= silence.end and start.micros().floor_mod(policy.period.micros()) == 0
-    invariant are_singles(periods, policy, start)
-    invariant (periods.first()?.start else start)
-      == ((old periods).first()?.start else silence.start)
-
-    periods.push(Frozen.of(Period(start, policy.period, policy.allowance)))
-    start += policy.period
+  var periods = @closed.map(period => copy period)
+  periods.push(@open)
+  if periods[0].start + @policy.retention() < @open.start {
+    prove @closed.size > 0
+    proof cut_at_oldest_kept(periods[0].value, @policy, @open.start)
+    periods[0] = Frozen.of(periods[0].remainder(@open.start - @policy.retention(), periods[0].end))
+    prove identical(periods, [periods[0]] + @periods()[1..])
+    prove identical(@periods(), [@periods()[0]] + @periods()[1..])
   }
+
+  Stretches { all: periods }
 }
 
-pub spec fn are_singles(periods: [Frozen<Period>], policy: Policy, end: Moment) -> Bool {
-  lead_up_to(periods, policy, end) and every period in periods { is_single(period.value, policy) }
+// If the metric has fallen silent, this includes the time since.
+pub fn Metric.stretches_at(self, now: ClockTime) -> Stretches {
+  proved require @open.start <= now
+  claim identical(active(result.all), @left_at(now))
+  claim result.all.last()?.start == now.round_down(@policy.period)
+
+  // **Restoring.** A reader sees what an increment would find, so each label is back on time.
+  claim @restores_on_time(result.all) and @caught_up(now).shows_all_that_is_kept(result.all)
+
+  if now < @open.end {
+    proof @none_is_too_old(now)
+    proof rounds_to_start(@open.start, @policy.period, now)
+    proof @is_on_time_so_far()
+    proof @stretches_are_on_time(self)
+    return @stretches()
+  }
+
+  later = @caught_up(now)
+  later.stretches()
+}
+
+// TOTAL has no use for a silence's removals, so the periods of a long one are left blank.
+pub fn Metric.history_at(self, now: ClockTime) -> History {
+  proved require @open.start <= now
+  claim identical(active(result), @left_at(now))
+  claim result.last()?.start == now.round_down(@policy.period)
+  claim are_singles(result, @policy, now.round_down(@policy.period) + @policy.period)
+  claim result.first()?.start == @stretches_at(now).all.first()?.start
+
+  one_by_one(@stretches_at(now).all, @policy)
 }
 
 // Splits each silence into its periods.
@@ -141,4 +152,26 @@ fn one_by_one(stretches: [Frozen<Period>], policy: Policy) -> History {
   }
 
   periods
+}
+
+// Adds a blank period for each of a silence's.
+fn add_blanks(edit periods: List<Frozen<Period>>, silence: Period, policy: Policy) {
+  proved require is_laid_out(silence, policy) and silence.end.seconds() <= max_seconds
+  proved require are_singles(periods, policy, silence.start)
+  claim are_singles(periods, policy, silence.end)
+  claim identical(active(periods), active(old periods))
+  claim periods.first()?.start == ((old periods).first()?.start else silence.start)
+  claim (periods.size - old periods.size) * policy.period.micros()
+    == silence.end.micros() - silence.start.micros()
+
+  var start = silence.start
+  while start < silence.end {
+    invariant start <= silence.end and start.micros().floor_mod(policy.period.micros()) == 0
+    invariant are_singles(periods, policy, start)
+    invariant (periods.first()?.start else start)
+      == ((old periods).first()?.start else silence.start)
+
+    periods.push(Frozen.of(Period(start, policy.period, policy.allowance)))
+    start += policy.period
+  }
 }

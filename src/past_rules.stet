@@ -1,5 +1,85 @@
-// Facts that the proofs about a metric's periods use.
+// The terms and lemmas for claims about how a metric's periods follow one another, and expire. None
+// of this is run.
 part of metric
+
+spec fn is_laid_out(period: Period, policy: Policy) -> Bool {
+  length = policy.period.micros()
+  period.allowance == policy.allowance
+    and period.start.micros().floor_mod(length) == 0
+    and period.end.micros().floor_mod(length) == 0
+    and period.start.micros() + length <= period.end.micros()
+    and period.start.seconds() <= max_seconds
+    and (period.is_empty() or is_single(period, policy))
+}
+
+spec fn is_single(period: Period, policy: Policy) -> Bool {
+  period.end.micros() == period.start.micros() + policy.period.micros()
+}
+
+// They have no gaps or overlaps, and the last one ends at `end`.
+pub spec fn lead_up_to(periods: [Frozen<Period>], policy: Policy, end: Moment) -> Bool {
+  (every period in periods { is_laid_out(period.value, policy) })
+    and (every at in 1..periods.size { periods[at - 1].end == periods[at].start })
+    and (periods.size == 0 or periods[periods.size - 1].end == end)
+}
+
+pub spec fn are_singles(periods: [Frozen<Period>], policy: Policy, end: Moment) -> Bool {
+  lead_up_to(periods, policy, end) and every period in periods { is_single(period.value, policy) }
+}
+
+// A silence is kept for as long as its last period would be.
+spec fn is_kept(period: Period, policy: Policy, now: Moment) -> Bool {
+  now.micros() < period.end.micros() + policy.period.micros() * (policy.keep - 1)
+}
+
+// The periods that aren't too old yet.
+pub spec fn still_kept(periods: [Frozen<Period>], policy: Policy, now: Moment) -> [Frozen<Period>] {
+  periods.filter(period => is_kept(period.value, policy, now))
+}
+
+// The periods that had any increment.
+pub spec fn active(periods: [Frozen<Period>]) -> [Frozen<Period>] {
+  periods.filter(period => period.series.counts.size > 0)
+}
+
+pub spec fn Metric.periods(self) -> [Frozen<Period>] { @closed.items() + [@open] }
+
+// The periods with an increment that aren't too old yet.
+pub spec fn Metric.left_at(self, now: Moment) -> [Frozen<Period>] {
+  still_kept(active(@periods()), @policy, now)
+}
+
+// Neither the metric nor any of its closed periods is due to be freed.
+pub spec fn Metric.is_trimmed(self, now: Moment) -> Bool {
+  now < @expires() and every period in @closed.items() { is_kept(period.value, @policy, now) }
+}
+
+// Time has dropped the periods that are too old, and changed nothing in the rest.
+pub spec fn Metric.is_what_remains_of(self, before: Metric, now: Moment) -> Bool {
+  @policy == before.policy
+    and @open.start == max(before.open.start, now.round_down(@policy.period))
+    and identical(active(@periods()), before.left_at(now))
+}
+
+// It has nothing that it didn't have before, so it takes no more memory.
+pub spec fn Metric.is_part_of(self, before: Metric) -> Bool {
+  identical(@closed.items(), before.closed.items().last_items(@closed.size))
+    and @policy == before.policy
+    and identical(@open, before.open)
+    and identical(@watcher, before.watcher)
+    and identical(@recovery, before.recovery)
+}
+
+// They end with the open period, and reach no further back than what's kept.
+pub spec fn Metric.shows_all_that_is_kept(self, periods: [Frozen<Period>]) -> Bool {
+  periods.size > 0
+    and identical(periods[periods.size - 1], @open)
+    and lead_up_to(periods, @policy, @open.end)
+    and periods[0].start.micros() == max(
+      @periods()[0].start.micros(),
+      @open.start.micros() - @policy.period.micros() * (@policy.keep - 1),
+    )
+}
 
 // Each period ends at least a period after the one before.
 proof fn ends_are_spread(periods: [Frozen<Period>], policy: Policy, end: Moment) {
@@ -88,77 +168,8 @@ proof fn cut_at_oldest_kept(period: Period, policy: Policy, open_start: Moment) 
   claim period.start.micros() + length <= oldest and oldest + length <= period.end.micros()
 }
 
-proof fn Metric.is_on_time_so_far(self) {
-  claim @restores_on_time(@periods())
-
-  ends_are_spread(@closed.items(), @policy, @open.start)
-}
-
-proof fn Metric.is_on_time_since(self, before: Metric, period: Period) {
-  require @policy == before.policy
-    and before.open.start <= @open.start
-    and @has_recovered(before)
-    and @has_waited(before)
-  claim if @is_on_time(period) { before.is_on_time(period) }
-}
-
-proof fn Metric.stretches_are_on_time(self, later: Metric) {
-  require @restores_on_time(later.periods())
-  claim @restores_on_time(later.stretches().all)
-
-  stretches = later.stretches().all
-  first = later.periods()[0]
-  prove first.end <= @open.start or @is_on_time(first.value)
-  prove stretches[0].end <= @open.start or @is_on_time(stretches[0].value)
-}
-
-proof fn Metric.has_no_need_of_the_past(self, now: ClockTime) {
-  claim identical(@without_past().caught_up(now).open, @caught_up(now).open)
-}
-
 proof fn next_is_laid_out(next: Period, policy: Policy, now: ClockTime) {
   require next.start == now.round_down(policy.period) and next.end == next.start + policy.period
   require next.allowance == policy.allowance
   claim is_single(next, policy) and is_laid_out(next, policy)
-}
-
-// This turns the waits, which are in periods, into times.
-proof fn Metric.silence_was_on_time(
-  self,
-  before: Metric,
-  silence: Period,
-  turns: Map<Text, Size>,
-  count: Int,
-) {
-  spec start = before.open.start.micros()
-  spec length = @policy.period.micros()
-
-  require @policy == before.policy and @open.start.micros() == start + length * count
-  require silence.start == before.open.start and silence.end == @open.start and count >= 0
-  require every name: Text {
-    silence.removals.has(name) == before.open.removals.has(name)
-      and @open.removals.has(name) == (before.open.removals.has(name) and not turns.has(name))
-      and @shortest_wait(name) + count >= before.shortest_wait(name)
-  }
-
-  require every name, _ in @open.removals {
-    @longest_silent_wait(name) + count <= before.longest_silent_wait(name)
-  }
-
-  require every name, removal in silence.removals {
-    if turns.get(name) is some(turn) {
-      before.shortest_wait(name) <= turn <= before.longest_silent_wait(name)
-        and removal.extent is :until(moment)
-        and moment.micros() == start + length * turn
-    } else {
-      removal.extent is :whole
-    }
-  }
-
-  claim @has_recovered(before) and @has_waited(before)
-  claim before.is_on_time(@open.value) and before.is_on_time(silence)
-
-  prove @has_recovered(before) and @has_waited(before)
-  prove @is_on_time(@open.value)
-  @is_on_time_since(before, @open.value)
 }
