@@ -37,6 +37,8 @@ pub spec fn stripped(labels: [Label], removed: [Text]) -> [Label] {
   labels.filter(label => not removed.has(label.name))
 }
 
+pub spec fn all_but(names: [Text], spared: Text) -> [Text] { names.filter(name => name != spared) }
+
 // How many series these sets of labels make, once some names are removed.
 pub spec fn count_series(keys: [SeriesKey], removed: [Text]) -> Int {
   opaque
