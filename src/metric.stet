@@ -159,8 +159,7 @@ fn Metric.close_silence(edit self, now: ClockTime) {
 
   start = @open.start
   end = now.round_down(@policy.period)
-  proof rounds_to_start(@open.end, @policy.period, now)
-  proof whole_periods(start, end, @policy.period)
+  proof spans_whole_periods(@open.value, @policy, now)
   count = (end - start).micros() / @policy.period.micros()
   names: ProofOnly<List<Text>> = proof_only(@open.removals.keys())
   turns = @recovery.edit_value(recovery => recovery.end_silence(count, @policy.calm, names))
@@ -169,60 +168,15 @@ fn Metric.close_silence(edit self, now: ClockTime) {
   }))
 
   next = @open.remainder(end, end + @policy.period)
-  prove every name, turn in turns {
-    @open.removals.get(name)?.extent is some(:until(moment))
-      and moment.micros() == start.micros() + @policy.period.micros() * turn
-      and moment <= end
-  }
-
-  prove every name, removal in @open.removals { turns.has(name) or removal.extent is :whole }
-  prove every name, removal in next.removals { not turns.has(name) and removal.extent is :whole }
-  prove identical(next.removals.keys(), names.filter(name => not turns.has(name))) by {
-    filter_same(names, name => next.removals.has(name), name => not turns.has(name))
-  }
-
-  prove every name: Text {
-    next.removals.keys().count(other => not @recovery.outranks(name, other))
-        + @recovery.gone_ahead(name, turns, names)
-      == (old self).line_for(name)
-  } by {
-    @recovery.line_moves_up(name, turns, names)
-  }
-
-  proof next_is_laid_out(next, @policy, now)
   spec silence = @open
   @closed.push_back(replace(edit @open, Frozen.of(next)))
-  proof empty_periods_add_nothing((old @closed).items(), silence)
-  proof empty_periods_add_nothing((old @closed).items(), old @open)
   drop_too_old(edit @closed, @policy, proof_only(end), end)
-  proof empty_periods_add_nothing(@closed.items(), @open)
 
-  prove every name: Text {
-    @open.removals.has(name) == ((old @open).removals.has(name) and not turns.has(name))
-  }
-
-  prove every name, _ in (old @open).removals {
-    (old self).longest_silent_wait(name) == (old self).longest_wait(name)
-      and (old self).shortest_wait(name) == (old @recovery).periods_to_go(name, @policy.calm)
-  }
-
-  prove every name, _ in @open.removals {
-    @longest_silent_wait(name) == @longest_wait(name)
-      and @shortest_wait(name) == @recovery.periods_to_go(name, @policy.calm)
-  }
-
-  prove every name, _ in @open.removals {
-    @longest_wait(name) + count <= (old self).longest_wait(name)
-  }
-
-  prove every name: Text {
-    @shortest_wait(name) + count >= (old self).shortest_wait(name)
-  }
-
-  prove every name, turn in turns {
-    (old self).shortest_wait(name) <= turn <= (old self).longest_silent_wait(name)
-  }
-
+  // The metric is whole again, has lost no increment, and got each label back on time.
+  proof next_is_laid_out(@open.value, @policy, now)
+  proof the_others_stay_out(old self, silence.value, @open.value, turns, count)
+  proof silence_adds_nothing(old self, silence, @closed.items(), @open)
+  proof @silence_shortens_waits(old self, turns, count)
   proof @silence_was_on_time(old self, silence.value, turns, count)
 }
 

@@ -104,6 +104,87 @@ proof fn Metric.stretches_are_on_time(self, later: Metric) {
   prove stretches[0].end <= @open.start or @is_on_time(stretches[0].value)
 }
 
+// Each removal that a silence began with lasts until its label's turn, if it had one.
+spec fn ends_at_turns(silence: Period, turns: Map<Text, Size>, length: Duration) -> Bool {
+  every name, removal in silence.removals {
+    if turns.get(name) is some(turn) {
+      removal.extent is :until(moment)
+        and moment.micros() == silence.start.micros() + length.micros() * turn
+    } else {
+      removal.extent is :whole
+    }
+  }
+}
+
+// The period after a silence has just the removals of the labels that had no turn in it.
+proof fn the_others_stay_out(
+  before: Metric,
+  silence: Period,
+  next: Period,
+  turns: Map<Text, Size>,
+  count: Int,
+) {
+  spec names = before.open.removals.keys()
+
+  require identical(silence.removals.keys(), names)
+  require ends_at_turns(silence, turns, before.policy.period) and next.has_what_is_left_of(silence)
+  require next.start.micros() == silence.start.micros() + before.policy.period.micros() * count
+  require every _, turn in turns { turn <= count }
+
+  claim every name, removal in next.removals { not turns.has(name) and removal.extent is :whole }
+  claim identical(next.removals.keys(), names.filter(name => not turns.has(name)))
+  claim every name: Text {
+    next.removals.has(name) == (before.open.removals.has(name) and not turns.has(name))
+  }
+
+  prove every name, _ in turns {
+    not silence.removals.has(name) or silence.removals[name].is_over_by(next.start)
+  }
+
+  filter_same(names, name => next.removals.has(name), name => not turns.has(name))
+}
+
+// A silence takes its length off each wait, and a label's turn in it comes just as its wait ends.
+proof fn Metric.silence_shortens_waits(self, before: Metric, turns: Map<Text, Size>, count: Int) {
+  spec names = before.open.removals.keys()
+
+  require identical(@policy, before.policy) and @is_fresh() and before.is_fresh() and count >= 0
+  require before.recovery.tries_all_of(before.open.value)
+  require @recovery.has_taken_turns(before.recovery.value, turns, count, @policy.calm, names)
+  require identical(@open.removals.keys(), names.filter(name => not turns.has(name)))
+
+  claim every name: Text { @shortest_wait(name) + count >= before.shortest_wait(name) }
+  claim every name, _ in @open.removals {
+    @longest_silent_wait(name) + count <= before.longest_silent_wait(name)
+  }
+
+  claim every name, turn in turns {
+    before.shortest_wait(name) <= turn <= before.longest_silent_wait(name)
+  }
+
+  prove every name: Text {
+    @line_for(name) + @recovery.gone_ahead(name, turns, names) == before.line_for(name)
+  } by {
+    @recovery.line_moves_up(name, turns, names)
+  }
+
+  prove every name: Text {
+    @open.removals.has(name) == (before.open.removals.has(name) and not turns.has(name))
+  }
+
+  prove every name, _ in before.open.removals {
+    before.longest_silent_wait(name) == before.longest_wait(name)
+      and before.shortest_wait(name) == before.recovery.periods_to_go(name, @policy.calm)
+  }
+
+  prove every name, _ in @open.removals {
+    @longest_silent_wait(name) == @longest_wait(name)
+      and @shortest_wait(name) == @recovery.periods_to_go(name, @policy.calm)
+  }
+
+  prove every name, _ in @open.removals { @longest_wait(name) + count <= before.longest_wait(name) }
+}
+
 // This turns the waits, which are in periods, into times.
 proof fn Metric.silence_was_on_time(
   self,
@@ -127,14 +208,9 @@ proof fn Metric.silence_was_on_time(
     @longest_silent_wait(name) + count <= before.longest_silent_wait(name)
   }
 
-  require every name, removal in silence.removals {
-    if turns.get(name) is some(turn) {
-      before.shortest_wait(name) <= turn <= before.longest_silent_wait(name)
-        and removal.extent is :until(moment)
-        and moment.micros() == start + length * turn
-    } else {
-      removal.extent is :whole
-    }
+  require ends_at_turns(silence, turns, @policy.period)
+  require every name, turn in turns {
+    before.shortest_wait(name) <= turn <= before.longest_silent_wait(name)
   }
 
   claim @has_recovered(before) and @has_waited(before)

@@ -101,6 +101,18 @@ proof fn whole_periods(start: Moment, end: Moment, length: policy.PeriodLength) 
   claim 0 <= elapsed / length.micros() <= elapsed / 1_000_000
 }
 
+proof fn spans_whole_periods(open: Period, policy: Policy, now: ClockTime) {
+  require is_laid_out(open, policy) and open.end <= now
+
+  spec length = policy.period.micros()
+  spec elapsed = now.round_down(policy.period).micros() - open.start.micros()
+  claim open.end <= now.round_down(policy.period)
+  claim elapsed == length * (elapsed / length) and 0 <= elapsed / length <= elapsed / 1_000_000
+
+  rounds_to_start(open.end, policy.period, now)
+  whole_periods(open.start, now.round_down(policy.period), policy.period)
+}
+
 proof fn kept_through_the_period(period: Period, policy: Policy, start: Moment, now: Moment) {
   require is_laid_out(period, policy) and start.micros().floor_mod(policy.period.micros()) == 0
   require is_kept(period, policy, start) and now.micros() < start.micros() + policy.period.micros()
@@ -154,6 +166,22 @@ proof fn rounds_past(start: Moment, count: Int, length: policy.PeriodLength, now
 proof fn empty_periods_add_nothing(periods: [Frozen<Period>], next: Frozen<Period>) {
   require next.is_empty()
   claim identical(active(periods + [next]), active(periods))
+}
+
+// `closed` and `next` are the metric's periods once its empty open one has become a silence.
+proof fn silence_adds_nothing(
+  before: Metric,
+  silence: Frozen<Period>,
+  closed: [Frozen<Period>],
+  next: Frozen<Period>,
+) {
+  require before.open.is_empty() and silence.is_empty() and next.is_empty()
+  claim identical(active(before.closed.items() + [silence]), active(before.periods()))
+  claim identical(active(closed + [next]), active(closed))
+
+  empty_periods_add_nothing(before.closed.items(), silence)
+  empty_periods_add_nothing(before.closed.items(), before.open)
+  empty_periods_add_nothing(closed, next)
 }
 
 // Only a silence can begin before the oldest period that's kept, and end after it.

@@ -302,24 +302,7 @@ pub fn Recovery.end_silence(
 ) -> Map<Text, Size> {
   proved require @is_fresh() and every name, _ in @trials { removed.has(name) }
   claim terminates
-  claim @is_fresh()
-  claim every name: Text {
-    (old @trials).has(name) == (@trials.has(name) or result.has(name))
-  }
-
-  // A label isn't back before it's ready, and then only waits for those that it doesn't outrank.
-  claim every name, turn in result {
-    ready = (old self).periods_to_go(name, calm_needed)
-    not @trials.has(name)
-      and ready <= turn <= count
-      and turn < ready + @gone_ahead(name, result, removed)
-  }
-
-  claim every name, _ in @trials {
-    ready = (old self).periods_to_go(name, calm_needed)
-    @periods_to_go(name, calm_needed) == max(ready - count, 1)
-      and count < ready + @gone_ahead(name, result, removed)
-  }
+  claim @is_fresh() and @has_taken_turns(old self, result, count, calm_needed, removed)
 
   var turns = Map<Text, Size>(), passed: Size = 0
   while @next_in_silence(passed, calm_needed) is some((name, turn)) and turn <= count {

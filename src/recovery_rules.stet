@@ -53,6 +53,32 @@ pub spec fn Recovery.gone_ahead(self, name: Text, turns: Map<Text, Size>, remove
   removed.count(other => turns.has(other) and not @outranks(name, other))
 }
 
+// In `count` silent periods, just the labels in `turns` came back. A label isn't back before it's
+// ready, and then only waits for those that it doesn't outrank.
+pub spec fn Recovery.has_taken_turns(
+  self,
+  before: Recovery,
+  turns: Map<Text, Size>,
+  count: Int,
+  calm: PeriodCount,
+  removed: [Text],
+) -> Bool {
+  (every name: Text {
+    before.trials.has(name) == (@trials.has(name) or turns.has(name))
+  })
+    and (every name, turn in turns {
+      ready = before.periods_to_go(name, calm)
+      not @trials.has(name)
+        and ready <= turn <= count
+        and turn < ready + @gone_ahead(name, turns, removed)
+    })
+    and every name, _ in @trials {
+      ready = before.periods_to_go(name, calm)
+      @periods_to_go(name, calm) == max(ready - count, 1)
+        and count < ready + @gone_ahead(name, turns, removed)
+    }
+}
+
 proof fn Recovery.one_more_gone(
   self,
   name: Text,
