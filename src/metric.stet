@@ -112,6 +112,7 @@ fn Metric.close_period(edit self) {
 
   // A new period hides nothing new, and each label's wait is shorter, or has started again.
   claim every name: Text { not @open.hides(name) or (old @open).removals.has(name) }
+  claim @open.has_freed_places_of(old @open.value, (old @watcher).regulars())
   claim @recovery.is_fresh() and @recovery.tries_all_of(@open.value)
 
   claim every name, _ in @open.removals {
@@ -148,6 +149,7 @@ fn Metric.close_silence(edit self, now: ClockTime) {
   claim @open.start == now.round_down(@policy.period) and @is_fresh()
   claim identical(@left_at(now), (old self).left_at(now))
   claim @closed.size <= old @closed.size + 1
+  claim @open.has_freed_places_of(old @open.value, [])
   claim @has_recovered(old self) and @has_waited(old self)
   claim every period in @periods() {
     period.end <= old @open.start or (old self).is_on_time(period.value)
@@ -191,6 +193,9 @@ pub fn Metric.advance(edit self, now: ClockTime) {
 
   // **Waking.** It stores the period that ended, and at most one more for a silence of any length.
   claim @closed.size <= old @closed.size + 2
+
+  // **Places.** After a silent period, every place is free again, apart from the removed labels'.
+  claim if old @open.end + @policy.period <= now { @open.has_freed_places_of(old @open.value, []) }
 
   proof @is_on_time_so_far()
   if @open.end <= now {

@@ -157,11 +157,7 @@ pub fn Period.next(self, restored: Str?, regulars: [Text]) -> Period {
   claim result.removals.size
     == @removals.size - if restored is some(name) and @removals.has(name) { 1 } else { 0 }
 
-  // Every other place is free again.
-  claim every name: Text {
-    result.names.has(name)
-      == (@names.has(name) and (result.removals.has(name) or regulars.has(name)))
-  }
+  claim result.has_freed_places_of(self, regulars)
 
   removals = @removals.filter((name, _) => name != restored)
   names = Set.of(@names.keys().filter(name => removals.has(name) or regulars.has(name)))

@@ -21,6 +21,14 @@ spec fn Period.placed_only(self, before: Period, labels: [Label]) -> Bool {
       or (before.crowding is none and labels.any(label => label.name == @crowding?.label)))
 }
 
+// Of the places that an earlier period had, it has just those of its removed labels and of the
+// `regulars`. Every other place is free again.
+pub spec fn Period.has_freed_places_of(self, earlier: Period, regulars: [Text]) -> Bool {
+  every name: Text {
+    @names.has(name) == (earlier.names.has(name) and (@removals.has(name) or regulars.has(name)))
+  }
+}
+
 // After this increment, every combination of the labels that it still shows has an exact count,
 // under any filter on them. A label that was hidden before it still is.
 pub spec fn Period.keeps_combinations(

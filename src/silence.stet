@@ -31,6 +31,9 @@ pub fn Period.remainder(self, start: Moment, end: Moment) -> Period {
   claim result.start == start and result.end == end and result.allowance == @allowance
   claim result.is_empty() and result.has_what_is_left_of(self)
 
+  // No label is a regular after a silence, so only the removed ones keep their places.
+  claim result.has_freed_places_of(self, []) and result.crowding is none
+
   removals = @removals.filter((_, removal) => not removal.is_over_by(start))
   names = Set.of(@names.keys().filter(name => removals.has(name)))
   Period { start, end, allowance: @allowance, removals, names }
