@@ -2,86 +2,20 @@
 must only panic explicitly
 
 import json
-import siphash
-import ./breakdown { break_down, can_split, total_of, unknown_in }
+import ./breakdown { break_down, total_of, unknown_in }
 import ./collector { Stats, Summary }
 import ./explanation
-import ./filter { can_judge, keeps }
 import ./metric { History, Stretches }
-import ./request { Names, TotalQuery }
-import ./sample { Sample }
-import ./series { Combination, Label, value_of }
+import ./request { TotalQuery }
+import ./series { Combination }
 import ./steps { blocks_of }
-import ./watcher { Estimate, HashKey }
+import ./watcher { Estimate }
 
 fn listing(lines: [Text]) -> Text {
   var reply = "OK {lines.size}\n"
   for line in lines { reply.add("{line}\n") }
 
   reply
-}
-
-// A line's text is held in a few places on its way out.
-inline fn memory_for_line(text_size: Int) -> Int { 128 + 4 * text_size }
-
-// The most that JSON can make of a value. An escape takes up to six bytes.
-fn quoted_size(value: Str) -> Int {
-  value.size + 5 * value.bytes.count(byte => byte < ' ' or byte is '"' | '\\')
-}
-
-// The line begins with `value`, and each of its values has a space and two quotes. Those after the
-// first take some more while they're counted.
-fn memory_for_value_line(labels: [Label], names: Names) -> Int {
-  text_size = 5 + names.sum(name => 3 + quoted_size(value_of(labels, name) else ""))
-  memory_for_line(text_size) + 32 * (names.size - 1)
-}
-
-// The estimate samples these in place of combinations, and it's none if there are no values. The
-// key is secret, or a sender could choose values that no sample keeps.
-fn fingerprint(labels: [Label], names: [Text], key: HashKey) -> u64? {
-  var hash: u64? = none
-  for at, name in names {
-    value = value_of(labels, name) else continue
-    hash = siphash.siphash13(key, (hash else 0) +% u64(at), value)
-  }
-
-  hash
-}
-
-// Nothing is reserved for the estimate itself, so it can't remember every combination.
-fn memory_for_values(periods: History, query: TotalQuery, key: HashKey) -> Int {
-  if query.by.is_empty() { return 0 }
-  var lines = Sample()
-  for period in periods {
-    if not can_judge(period.value, query.filter) or not can_split(period.value, query.by) {
-      continue
-    }
-
-    for labels, _ in period.series.counts {
-      if not keeps(query.filter, labels.value) { continue }
-      if fingerprint(labels.value, query.by, key) is some(hash) {
-        lines.add(hash, () => memory_for_value_line(labels.value, query.by))
-      }
-    }
-  }
-
-  lines.sum()
-}
-
-// This is for a step's few other lines, which add up when there are many steps.
-const memory_per_step = 1024
-
-// Roughly the most memory that `total` needs. An estimate too large for an Int is refused anyway.
-pub fn memory_for_total(history: History, query: TotalQuery, key: HashKey) -> Int {
-  claim never panics
-
-  blocks = blocks_of(history, query)
-  var bytes = if query.step is none { 0 } else { blocks.size * memory_per_step }
-  for periods in blocks {
-    bytes = bytes.saturating_add(memory_for_values(periods, query, key))
-  }
-
-  bytes
 }
 
 fn value_line(values: Combination, count: Int) -> Text {
@@ -152,18 +86,6 @@ pub fn explain(stretches: Stretches) -> Text {
   claim never panics
 
   listing(explanation.explain(stretches))
-}
-
-// Roughly the most memory that `metrics` and its summaries need.
-pub fn memory_for_metrics(name_sizes: [Size]) -> Int {
-  claim never panics
-
-  var bytes = 0
-  for size in name_sizes {
-    bytes = bytes.saturating_add(64 + size + memory_for_line(size))
-  }
-
-  bytes
 }
 
 pub fn metrics(summaries: [Summary]) -> Text {

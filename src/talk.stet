@@ -9,8 +9,8 @@ import ./collector { Shared }
 import ./ingest
 import ./policy { Allowance, ClockTime, PeriodLength }
 import ./replies
+import ./reply_memory
 import ./request { Request, TotalQuery }
-import ./sample
 import ./steady_clock { SteadyClock }
 import ./watcher { HashKey }
 
@@ -18,12 +18,11 @@ const max_line_size = 1024
 const busy = "ERR busy\n"
 const unknown_metric = "ERR unknown_metric\n"
 
-// A query remembers some values, and can make one open period's table of series be copied.
 pub fn options(allowance: Allowance) -> listener.Options {
   listener.Options {
-    shutdown_timeout: 4s,
-    files_per_connection: 0,
-    memory_per_connection: (20 << 10) + sample.capacity * 48 + allowance * 64,
+    shutdown_timeout: 4s,     // Replies that are under way get this long. There's nothing to save.
+    files_per_connection: 0,  // A reader needs nothing but its own socket.
+    memory_per_connection: reply_memory.for_connection(allowance),
   }
 }
 
@@ -62,7 +61,7 @@ fn answer(
       connection.send(replies.labels(estimates))
     }
     :metrics => {
-      connection.reserve_memory(replies.memory_for_metrics(Shared.name_sizes()))
+      connection.reserve_memory(reply_memory.for_metrics(Shared.name_sizes()))
       connection.send(listing(clock.now()))
     }
     :stats => connection.send(replies.stats(Shared.stats(), ingest.dropped_datagrams(increments)))
@@ -120,8 +119,7 @@ fn attempt_total(
   claim never uses network.io except [reserve_at_once]
 
   history = Shared.history(query.metric, now) else return :small(unknown_metric)
-  bytes =
-    cores.compute(() => replies.memory_for_total(history, query, key)) else return :small(busy)
+  bytes = cores.compute(() => reply_memory.for_total(history, query, key)) else return :small(busy)
 
   // The estimate is rough, so a reply that grew a little while it waited doesn't wait again.
   if bytes - bytes / 8 > reserved and not reserve_at_once(edit connection, bytes) {
