@@ -34,9 +34,9 @@ pub fn dropped_datagrams(socket: net.Socket) -> Int? {
   if Datagrams.get_option(socket, :dropped) is :ok(:number(count)) { count } else { none }
 }
 
-// Replies that wait for their readers aren't in the 70% that the collector may fill. If there are
-// very many, filling that as well would take the process over its limit.
-fn is_within_limit() -> Bool { runtime.reserve(0, is_lasting: false) is not none }
+// Whether the whole process is under 90% of its memory limit. A reservation that isn't lasting is
+// refused from `serving.Split.cut`, which is 29/32 of the limit, so this asks for one of no bytes.
+fn process_has_room() -> Bool { runtime.reserve(0, is_lasting: false) is not none }
 
 fn record(datagram: [u8], now: ClockTime) {
   // **Memory.** Only a few increments are recorded for each time that there's found to be room.
@@ -47,7 +47,9 @@ fn record(datagram: [u8], now: ClockTime) {
   }
 
   for batch in statsd.parse_datagram(datagram).split(increments_per_check) {
-    if config.has_memory_for_growth() and is_within_limit() {
+    // The first test is that the collector is under its 70%. Replies that wait for their readers
+    // aren't in that, and many of them on top of it would take the process over its limit.
+    if config.has_memory_for_growth() and process_has_room() {
       Shared.record_batch(batch, now)
     } else {
       Shared.refuse_batch(batch, now)

@@ -11,7 +11,11 @@ import ./series { Combination }
 import ./steps { blocks_of }
 import ./watcher { Estimate }
 
-fn listing(lines: [Text]) -> Text {
+pub const bad_request = "ERR bad_request\n"
+pub const busy = "ERR busy\n"
+pub const unknown_metric = "ERR unknown_metric\n"
+
+fn ok_reply(lines: [Text]) -> Text {
   var reply = "OK {lines.size}\n"
   for line in lines { reply.add("{line}\n") }
 
@@ -73,19 +77,19 @@ pub fn total(history: History, query: TotalQuery) -> Text {
   var lines = List<Text>()
   for periods in blocks_of(history, query) { add_block(edit lines, periods, query) }
 
-  listing(lines)
+  ok_reply(lines)
 }
 
 pub fn labels(estimates: [Estimate]) -> Text {
   claim never panics
 
-  listing(estimates.map(each => "label {each.label} values={each.values} new={each.new_values}"))
+  ok_reply(estimates.map(each => "label {each.label} values={each.values} new={each.new_values}"))
 }
 
 pub fn explain(stretches: Stretches) -> Text {
   claim never panics
 
-  listing(explanation.explain(stretches))
+  ok_reply(explanation.explain(stretches))
 }
 
 pub fn metrics(summaries: [Summary]) -> Text {
@@ -95,14 +99,14 @@ pub fn metrics(summaries: [Summary]) -> Text {
     each => "metric {each.metric} series={each.series} removed={each.removed.count()}"
   )
   lines.sort()  // That's by name, since the space after one is less than any of its characters.
-  listing(lines)
+  ok_reply(lines)
 }
 
 pub fn stats(lines: Stats, dropped_datagrams: Int?) -> Text {
   claim never panics
 
   dropped = if dropped_datagrams is some(count) { "{count}" } else { "unknown" }
-  listing([
+  ok_reply([
     "counted {lines.counted}",
     "malformed {lines.malformed}",
     "too_many_metrics {lines.too_many_metrics}",

@@ -8,15 +8,13 @@ import server/listener
 import ./collector { Shared }
 import ./ingest
 import ./policy { Allowance, ClockTime, PeriodLength }
-import ./replies
+import ./replies { bad_request, busy, unknown_metric }
 import ./reply_memory
 import ./request { Request, TotalQuery }
 import ./steady_clock { SteadyClock }
 import ./watcher { HashKey }
 
-const max_line_size = 1024
-const busy = "ERR busy\n"
-const unknown_metric = "ERR unknown_metric\n"
+const max_request_size = 1024
 
 pub fn options(allowance: Allowance) -> listener.Options {
   listener.Options {
@@ -35,10 +33,10 @@ pub fn handle_connection(
 ) {
   loop {
     connection.mark_idle()  // A shutdown doesn't wait for a connection that is between requests.
-    line = connection.read_line(max_line_size)
+    line = connection.read_line(max_request_size)
 
     // A bad line closes the connection, since the client may be speaking some other protocol.
-    asked = request.parse(line, period) else return connection.send("ERR bad_request\n")
+    asked = request.parse(line, period) else return connection.send(bad_request)
     answer(edit connection, asked, increments, clock, key)
   }
 }
@@ -55,36 +53,36 @@ fn answer(
 ) {
   match asked {
     :total(query) => send_total(edit connection, query, clock, key)
-    :explain(metric) => connection.send(explanation(metric, clock.now()))
+    :explain(metric) => connection.send(explain_reply(metric, clock.now()))
     :labels(metric) => {
       estimates = Shared.estimates(metric, clock.now()) else return connection.send(unknown_metric)
       connection.send(replies.labels(estimates))
     }
     :metrics => {
       connection.reserve_memory(reply_memory.for_metrics(Shared.name_sizes()))
-      connection.send(listing(clock.now()))
+      connection.send(metrics_reply(clock.now()))
     }
     :stats => connection.send(replies.stats(Shared.stats(), ingest.dropped_datagrams(increments)))
   }
 }
 
-fn explanation(metric: Str, now: ClockTime) -> Text {
+fn explain_reply(metric: Str, now: ClockTime) -> Text {
   claim never uses network.io
 
   stretches = Shared.stretches(metric, now) else return unknown_metric
   cores.compute(() => replies.explain(stretches)) else busy
 }
 
-fn listing(now: ClockTime) -> Text {
+fn metrics_reply(now: ClockTime) -> Text {
   claim never uses network.io
 
   summaries = Shared.summaries(now)
   cores.compute(() => replies.metrics(summaries)) else busy
 }
 
-// A plain Text is copied back to this core, which reads no increments meanwhile. So a large reply
-// comes back in a Frozen.
-type Attempt = small(Text) | large(Frozen<Text>) | needs_memory(Int)
+// What came of trying to answer a TOTAL without waiting for memory. A plain Text is copied back to
+// this core, which reads no increments meanwhile. So a large reply comes back in a Frozen.
+type Attempt = small(Text) | large(Frozen<Text>) | needs_memory(Int) | unknown_metric | busy
 
 // Copying this much takes a few milliseconds.
 const piece_size = 8 << 20
@@ -101,6 +99,8 @@ fn send_total(
     match take attempt_total(edit connection, query, reserved, clock.now(), key) {
       :small(reply) => return connection.send(reply)
       :large(reply) => return connection.send(thaw(reply))
+      :unknown_metric => return connection.send(unknown_metric)
+      :busy => return connection.send(busy)
       :needs_memory(bytes) => {
         connection.reserve_memory(bytes)
         reserved = bytes
@@ -118,10 +118,11 @@ fn attempt_total(
 ) -> Attempt {
   claim never uses network.io except [reserve_at_once]
 
-  history = Shared.history(query.metric, now) else return :small(unknown_metric)
-  bytes = cores.compute(() => reply_memory.for_total(history, query, key)) else return :small(busy)
+  history = Shared.history(query.metric, now) else return :unknown_metric
+  bytes = cores.compute(() => reply_memory.for_total(history, query, key)) else return :busy
 
-  // The estimate is rough, so a reply that grew a little while it waited doesn't wait again.
+  // The estimate is rough, so a reply that grew a little while it waited doesn't wait again. It's
+  // enough to have reserved seven eighths.
   if bytes - bytes / 8 > reserved and not reserve_at_once(edit connection, bytes) {
     return :needs_memory(bytes)
   }
@@ -129,7 +130,7 @@ fn attempt_total(
   cores.compute(() => {
     reply = replies.total(history, query)
     if reply.size <= piece_size { Attempt.small(reply) } else { Attempt.large(Frozen.of(reply)) }
-  }) else :small(busy)
+  }) else :busy
 }
 
 fn reserve_at_once(edit connection: listener.Connection, bytes: Int) -> Bool {
@@ -153,7 +154,7 @@ fn thaw(take reply: Frozen<Text>) -> List<u8> {
 pub fn send_goodbye(socket: net.Conn, reason: listener.EndReason) {
   match reason {
     :full => _ = Net.write(socket, busy)
-    :too_long => _ = Net.write(socket, "ERR bad_request\n")
+    :too_long => _ = Net.write(socket, bad_request)
     :draining | :idle | :stopped(_) | :closed | :aborted => {}
   }
 }
