@@ -10,7 +10,7 @@ import ./period { Period }
 import ./policy { max_periods }
 import ./series { Combination, Count, find_values, is_unlabeled, max_count, values_of }
 
-// A period that's `folded` or `unknown`, because a label was removed from it.
+// A period that's `folded` or `unknown`, because a label was removed from it or crowded out of it.
 pub data Gap { start: Moment, end: Moment, total: Count }
 
 pub data Breakdown {
@@ -174,7 +174,7 @@ pub fn break_down(periods: History, filter: [Condition], names: [Text]) -> Break
   claim result.sum() == total_of(periods, filter)
 
   // The gaps are exactly the periods that counted something that meets the filter while one of the
-  // labels was removed.
+  // labels was removed or crowded out.
   claim result.gaps == gaps_in(periods, filter, names)
 
   // Each combination has just what was counted under it, and `unlabeled` just what had none of the

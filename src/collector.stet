@@ -66,7 +66,7 @@ fn drop_old_periods(edit metrics: Map<Text, Metric>, now: ClockTime) {
   for _, edit metric in metrics { metric.drop_old_periods(now) }
 }
 
-// Every call that uses the metrics begins with this, so periods expire without a timer. A metric
+// Every call that uses any period begins with this, so periods expire without a timer. A metric
 // only gets its new periods with its next increment, since memory has been checked by then.
 fn Collector.advance(edit self, now: ClockTime) {
   // **Expiry.** Time drops just the periods that are too old, and leaves the rest as they were.

@@ -73,14 +73,14 @@ fn Metric.new_values(self, period: Period, name: Text) -> Int {
   period.values(name).difference(@previous(period).values(name)).size
 }
 
-// The new values, the values and the name of each label in the period, most suspect first.
+// The new values, the values and the name of each label in the period, highest ranked first.
 fn Metric.ranked(self, period: Period) -> List<(Int, Int, Text)> {
   period.names_seen()
     .map(name => (@new_values(period, name), period.values(name).size, copy name))
     .sorted_by(((new, values, name)) => (-new, -values, name[..]))
 }
 
-// What's still gone once each of the ranked labels that fits is put back, least suspect first.
+// What's still gone once each of the ranked labels that fits is put back, lowest ranked first.
 fn Metric.spare(self, period: Period, all_gone: [Text], ranked: [Text]) -> List<Text> {
   var gone = copy all_gone
   for name in reverse ranked {
@@ -97,21 +97,21 @@ fn Metric.fold(edit self, now: Moment) {
   series = period.count_series(removed)
   if series <= @policy.allowance { return }
 
-  suspects = @ranked(period).filter(suspect => not removed.has(suspect.2))
+  candidates = @ranked(period).filter(ranked => not removed.has(ranked.2))
 
-  // The protected labels are kept, or if they don't fit together, the least suspect that do.
-  names = suspects.map(suspect => suspect.2)
+  // The protected labels are kept, or if they don't fit together, the lowest ranked that do.
+  names = candidates.map(ranked => ranked.2)
   others = names.filter(name => not @policy.protected.has(name))
   var gone = removed + others
   if period.count_series(gone) > @policy.allowance {
     gone = @spare(period, removed + names, names.filter(name => not others.has(name)))
   }
 
-  // So are the least suspect of the others that fit together with those.
+  // So are the lowest ranked of the others that fit together with those.
   gone = @spare(period, gone, others)
 
   sizes = "series={series} allowance={@policy.allowance} merged={period.count_series(gone)}"
-  for (new, values, label) in suspects {
+  for (new, values, label) in candidates {
     reason = "values={values} new={new} {sizes}"
     if gone.has(label) { @removals.push(Removal { label, at: now, reason }) }
   }

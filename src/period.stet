@@ -1,4 +1,5 @@
-// What one metric counted in one period, and which labels were removed to fit its allowance.
+// What one metric counted in one period, or in a whole silence, and which labels were removed to
+// fit its allowance.
 must not panic
 
 part places, silence, period_rules

@@ -21,10 +21,9 @@ type Tally { series: Hashes = Hashes(), unfolded: ProofOnly<List<Unfolded>> = pr
 // The series that the open period would have with one removed label back, in each of the ways that
 // it could be calm for that label.
 type Trial {
-  back: Tally = Tally {},    // With nothing else changed.
-  traded: Tally = Tally {},  // With the suspect out. It's only for an unprotected label.
-  // With all unprotected ones out. It's only for a protected one.
-  protected_only: Tally = Tally {},
+  back: Tally = Tally {},            // With nothing else changed.
+  traded: Tally = Tally {},          // For an unprotected label, with the suspect out.
+  protected_only: Tally = Tally {},  // For a protected label, with every unprotected one out.
   calm_periods: Size = 0,
 }
 

@@ -8,7 +8,7 @@ import ./sketch { Sketch }
 // It's secret, so that a sender can't choose values that fool the sketches.
 pub type HashKey = [u8; 16]
 
-// `new_values` are those that the label didn't have in the last period with any increments.
+// `new_values` are those that the label didn't have in the last period with any labels.
 pub data Estimate { label: Text, values: Size, new_values: Size }
 
 pub type Watcher {
@@ -32,7 +32,7 @@ pub fn Watcher.observe(edit self, labels: [Label]) {
 
 pub fn Watcher.labels(self) -> List<Text> { @current.keys() }
 
-// The labels that this period and the one before it both had.
+// The labels of this period that the last one with any labels had too.
 pub fn Watcher.regulars(self) -> List<Text> { @labels().filter(name => @earlier.has(name)) }
 
 // A period without labels leaves `earlier` alone, or a pause would make every value look new.

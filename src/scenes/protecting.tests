@@ -89,7 +89,7 @@ test "protected labels may use the whole allowance" {
   })
 }
 
-test "if the protected labels alone exceed the allowance, the most suspect goes until it's calm" {
+test "if the protected labels alone exceed the allowance, the highest ranked goes until it's calm" {
   with_server(protecting, () => {
     start = next_period()
     emit_each("p", (pods_and_statuses() + ["pod:c,status:200"]).map(labels => "{labels},env:prod"))
@@ -104,7 +104,7 @@ test "if the protected labels alone exceed the allowance, the most suspect goes 
   })
 }
 
-test "a protected label that can stay is kept before a less suspect one that's unprotected" {
+test "a protected label that can stay is kept before a lower ranked one that's unprotected" {
   with_server(protecting, () => {
     _ = next_period()
     emit_each("p", List.filled_by(5, i => "pod:{i},status:{i % 3},zone:{i % 2}"))
