@@ -137,6 +137,9 @@ fn Collector.record(edit self, increment: Increment) fails Refusal {
 
   edit metric = @metrics.get_or_insert_by(increment.metric, () => Metric(@policy, @key, @now))
   metric.advance(@now)
+
+  // Its open period is now the present one, which adding to it doesn't change.
+  prove @now < metric.open.end
   if not metric.open.series.has_room_for(increment.amount) { fail :overflow }
   metric.add(increment.labels, increment.amount, @now)
 }
