@@ -216,7 +216,6 @@ proof fn Metric.silence_was_on_time(
   claim @has_recovered(before) and @has_waited(before)
   claim before.is_on_time(@open.value) and before.is_on_time(silence)
 
-  prove @has_recovered(before) and @has_waited(before)
   prove @is_on_time(@open.value)
   @is_on_time_since(before, @open.value)
 }

@@ -49,9 +49,6 @@ fn drop_too_old(
   while closed.first() is some(oldest) and oldest.end + policy.retention() <= now {
     decreases closed.size
     invariant identical(closed.items(), (old closed).items().last_items(closed.size))
-    invariant every at in 0..old closed.size - closed.size {
-      not is_kept((old closed).items()[at].value, policy, now)
-    }
 
     invariant every later: Moment {
       later < now

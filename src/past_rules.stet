@@ -109,7 +109,6 @@ proof fn spans_whole_periods(open: Period, policy: Policy, now: ClockTime) {
   claim open.end <= now.round_down(policy.period)
   claim elapsed == length * (elapsed / length) and 0 <= elapsed / length <= elapsed / 1_000_000
 
-  rounds_to_start(open.end, policy.period, now)
   whole_periods(open.start, now.round_down(policy.period), policy.period)
 }
 
@@ -163,11 +162,6 @@ proof fn rounds_past(start: Moment, count: Int, length: policy.PeriodLength, now
   claim if boundary <= now.micros() { boundary <= now.round_down(length).micros() }
 }
 
-proof fn empty_periods_add_nothing(periods: [Frozen<Period>], next: Frozen<Period>) {
-  require next.is_empty()
-  claim identical(active(periods + [next]), active(periods))
-}
-
 // `closed` and `next` are the metric's periods once its empty open one has become a silence.
 proof fn silence_adds_nothing(
   before: Metric,
@@ -178,10 +172,6 @@ proof fn silence_adds_nothing(
   require before.open.is_empty() and silence.is_empty() and next.is_empty()
   claim identical(active(before.closed.items() + [silence]), active(before.periods()))
   claim identical(active(closed + [next]), active(closed))
-
-  empty_periods_add_nothing(before.closed.items(), silence)
-  empty_periods_add_nothing(before.closed.items(), before.open)
-  empty_periods_add_nothing(closed, next)
 }
 
 // Only a silence can begin before the oldest period that's kept, and end after it.
